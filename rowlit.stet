@@ -1,0 +1,3 @@
+// Reads, compares and writes the rows of a PostgreSQL text export.
+
+must only panic explicitly

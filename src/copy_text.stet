@@ -1,0 +1,121 @@
+// The outermost layer of a row. Tabs separate its fields, a backslash begins an escape, and \N
+// alone is a null.
+
+must only panic explicitly
+
+import ./fault { Fault }
+
+// Returns the size of the field that `text` begins with, which runs up to a tab that isn't escaped.
+pub fn field_size(text: [u8]) -> Size {
+  claim result <= text.size
+
+  var at = 0
+  while at < text.size and text[at] != '\t' {
+    at += if text[at] == '\\' and at + 1 < text.size { 2 } else { 1 }
+  }
+
+  at
+}
+
+// Returns the bytes that a field spells, or none if it's a null.
+pub fn unescape(field: [u8]) -> List<u8>? fails Fault {
+  if field == ['\\', 'N'] { return none }
+
+  var content = List<u8>(), at = 0
+  content.reserve(field.size)
+  while at < field.size {
+    (code, size) = first_code(field[at..]) else fail Fault {
+      problem: if field[at] == '\\' { :bad_escape } else { :line_break },
+      offset: at,
+    }
+
+    if code == 0 { fail Fault { problem: :zero_byte, offset: at } }
+    content.push(u8.of(code) else fail Fault { problem: :bad_escape, offset: at })
+    at += size
+  }
+
+  content
+}
+
+// Turns an offset in what `unescape` returned into the offset in `field` where that byte is
+// spelled.
+pub fn locate(field: [u8], offset: Size) -> Size {
+  claim result <= field.size
+
+  var at = 0, count = 0
+  while count < offset and first_code(field[at..]) is some((_, size)) {
+    at += size
+    count += 1
+  }
+
+  at
+}
+
+// Returns the code of the first byte that `text` spells, and the size of its spelling.
+inline fn first_code(text: [u8]) -> (Int, Size)? {
+  claim if result is some((_, size)) { 1 <= size <= text.size }
+
+  first = try text.first()
+  if first is '\n' | '\r' { return none }
+  if first == '\\' { read_escape(text) } else { (Int(first), 1) }
+}
+
+fn read_escape(text: [u8]) -> (Int, Size)? {
+  claim if result is some((_, size)) { 2 <= size <= text.size }
+
+  letter = try text.get(1)
+  if letter == '.' { return none }  // The database would take it for the end of the data.
+
+  if digit_at(text, 1, 8) is some(first) {
+    second = digit_at(text, 2, 8) else return (first, 2)
+    third = digit_at(text, 3, 8) else return (first * 8 + second, 3)
+    return (first * 64 + second * 8 + third, 4)
+  }
+
+  if letter == 'x' and digit_at(text, 2, 16) is some(first) {
+    second = digit_at(text, 3, 16) else return (first, 3)
+    return (first * 16 + second, 4)
+  }
+
+  (Int(escaped_byte(letter)), 2)
+}
+
+fn digit_at(text: [u8], at: Size, radix: Int) -> Int? {
+  require radix is 8 | 16
+
+  Int(try (try text.get(at)).to_digit(radix))
+}
+
+table escaped_byte(letter: u8) -> u8 {
+  'b'  => 8
+  't'  => 9
+  'n'  => 10
+  'v'  => 11
+  'f'  => 12
+  'r'  => 13
+  else => letter
+}
+
+table escape_letter(byte: u8) -> u8? {
+  8    => 'b'
+  9    => 't'
+  10   => 'n'
+  11   => 'v'
+  12   => 'f'
+  13   => 'r'
+  '\\' => '\\'
+  else => none
+}
+
+// Appends the field that spells `content`, where none is a null.
+pub fn add_field(edit row: List<u8>, content: [u8]?) {
+  bytes = content else return row.extend(`\N`)
+  for byte in bytes {
+    if escape_letter(byte) is some(letter) {
+      row.push('\\')
+      row.push(letter)
+    } else {
+      row.push(byte)
+    }
+  }
+}
