@@ -4,7 +4,17 @@ pub table Problem | message: Str {
   bad_escape      | "a backslash that doesn't begin a valid escape"
   line_break      | "a line break that isn't escaped"
   zero_byte       | "a zero byte, which no value's text can hold"
+  unclosed_quote  | "a quote that's never closed"
+  unexpected_byte | "a byte that doesn't belong here"
+  unexpected_end  | "a value that ends too soon"
+  too_few_fields  | "too few fields"
+  too_many_fields | "too many fields"
 }
 
 // A problem at an offset in the text that was being read.
 pub data Fault { problem: Problem, offset: Size }
+
+// Returns the same fault, as it's seen in a text that has `size` more bytes in front.
+pub fn Fault.after(self, size: Size) -> Fault {
+  Fault { ..self, offset: Size.of(size + @offset) else panic("a fault is inside its text") }
+}

@@ -1,0 +1,56 @@
+// A position in the text of one value, with the steps that the readers of every type share.
+
+import ./fault { Fault }
+
+// What the database counts as whitespace.
+pub const spaces = ascii_set(" \t\n\r\u{b}\u{c}")
+
+// A part of a text, and the offset at which it begins there.
+pub data Token { text: [u8], start: Size }
+
+pub type Cursor { text: [u8], pub readonly at: Size } where at <= text.size
+
+pub fn Cursor.new(text: [u8]) -> Cursor { Cursor { text, at: 0 } }
+
+pub fn Cursor.rest(self) -> [u8] { @text[@at..] }
+
+pub fn Cursor.peek(self) -> u8? { @text.get(@at) }
+
+pub fn Cursor.eat(edit self, byte: u8) -> Bool {
+  if @peek() != byte { return false }
+  @at += 1
+  true
+}
+
+// Steps over `word` if it comes next, in either case.
+pub fn Cursor.eat_word(edit self, word: [u8]) -> Bool {
+  next = @text.slice(@at, @at + word.size) else return false
+  if not next.equals_no_case_ascii(word) { return false }
+  @at += word.size
+  true
+}
+
+pub fn Cursor.eat_token(edit self, size: Size) -> Token {
+  require size <= @rest().size
+
+  start = @at
+  @at += size
+  Token { text: @text[start..@at], start }
+}
+
+pub fn Cursor.skip_spaces(edit self) { @at = @text.skip(@at, spaces) }
+
+pub fn Cursor.expect_byte(edit self, byte: u8) fails Fault {
+  if not @eat(byte) { fail @unexpected() }
+}
+
+// Fails unless only whitespace is left.
+pub fn Cursor.expect_end(edit self) fails Fault {
+  @skip_spaces()
+  if @at < @text.size { fail @unexpected() }
+}
+
+// Returns the fault to report when what comes next isn't what was wanted.
+pub fn Cursor.unexpected(self) -> Fault {
+  Fault { problem: if @at < @text.size { :unexpected_byte } else { :unexpected_end }, offset: @at }
+}

@@ -1,0 +1,77 @@
+// The layer of a record, such as (7,"a b",). A field with nothing in it is a null.
+
+import ./cursor { Cursor, Token }
+import ./fault { Fault }
+import ./quoting
+
+// What closes a list of fields. A range's bounds are spelled as a record's fields are.
+pub type Closer = parenthesis | parenthesis_or_bracket
+
+// Splits a record that should have `count` fields into their tokens, which are still quoted.
+pub fn split(text: [u8], count: Size) -> List<Token> fails Fault {
+  claim if succeeds { result.size == count }
+
+  var input = Cursor(text), fields = List<Token>()
+  input.skip_spaces()
+  input.expect_byte('(')
+  fields.push(eat_field(edit input, :parenthesis))
+  while fields.size < count and input.eat(',') { fields.push(eat_field(edit input, :parenthesis)) }
+
+  if input.peek() is none { fail input.unexpected() }
+  if fields.size < count { fail Fault { problem: :too_few_fields, offset: input.at } }
+  if fields.size > count or not input.eat(')') {
+    fail Fault { problem: :too_many_fields, offset: input.at }
+  }
+
+  input.expect_end()
+  fields
+}
+
+pub fn eat_field(edit input: Cursor, closer: Closer) -> Token fails Fault {
+  size = field_size(input.rest(), closer) catch fault { fail fault.after(input.at) }
+  input.eat_token(size)
+}
+
+// Returns the size of the field that `text` begins with, which runs up to a comma or a closer that
+// isn't quoted or escaped.
+pub fn field_size(text: [u8], closer: Closer) -> Size fails Fault {
+  claim if succeeds { result <= text.size }
+
+  var at = 0, is_quoted = false, quote_start = 0
+  while at < text.size and (is_quoted or not ends_field(text[at], closer)) {
+    if quoting.begins_pair(text[at..], is_quoted) {
+      at += 2
+    } else {
+      if text[at] == '"' { (is_quoted, quote_start) = (not is_quoted, at) }
+      at += 1
+    }
+  }
+
+  if is_quoted { fail Fault { problem: :unclosed_quote, offset: quote_start } }
+  at
+}
+
+fn ends_field(byte: u8, closer: Closer) -> Bool {
+  byte is ',' | ')' or (byte == ']' and closer is :parenthesis_or_bracket)
+}
+
+// Returns the bytes that a field spells, or none if it's a null.
+pub fn read_field(token: [u8]) -> List<u8>? {
+  if token.is_empty() { none } else { quoting.unquote(token) }
+}
+
+// Appends the field that spells `content`, where none is a null.
+pub fn add_field(edit out: List<u8>, content: [u8]?, closer: Closer) {
+  bytes = content else return
+  if bytes.is_empty() or bytes.any(byte => needs_quotes(byte, closer)) {
+    quoting.add_quoted(edit out, bytes, :doubled)
+  } else {
+    out.extend(bytes)
+  }
+}
+
+// These are the bytes that the database quotes, so that a row is written as it would export it.
+fn needs_quotes(byte: u8, closer: Closer) -> Bool {
+  byte is '"' | '\\' | '(' | ')' | ',' | ' ' | '\t'..='\r'
+    or (byte is '[' | ']' and closer is :parenthesis_or_bracket)
+}
