@@ -4,6 +4,7 @@ import ./fault { Fault }
 
 // What the database counts as whitespace.
 pub const spaces = ascii_set(" \t\n\r\u{b}\u{c}")
+const digits = ascii_set("0123456789")
 
 // A part of a text, and the offset at which it begins there.
 pub data Token { text: [u8], start: Size }
@@ -36,6 +37,27 @@ pub fn Cursor.eat_token(edit self, size: Size) -> Token {
   start = @at
   @at += size
   Token { text: @text[start..@at], start }
+}
+
+// Steps over a sign if there is one, and returns whether it was a minus.
+pub fn Cursor.eat_sign(edit self) -> Bool { not @eat('+') and @eat('-') }
+
+// Returns the digits that come next, of which there may be none.
+pub fn Cursor.eat_digits(edit self) -> [u8] {
+  start = @at
+  @at = @text.skip(start, digits)
+  @text[start..@at]
+}
+
+// Reads a whole number from `low` to `high`, which may have a sign.
+pub fn Cursor.expect_integer(edit self, low: Int, high: Int) -> Int fails Fault {
+  claim if succeeds { low <= result <= high }
+
+  start = @at
+  _ = @eat_sign()
+  if @eat_digits().is_empty() { fail @unexpected() }
+  if @text[start..@at].to_int() is some(number) and low <= number <= high { return number }
+  fail Fault { problem: :out_of_range, offset: start }
 }
 
 pub fn Cursor.skip_spaces(edit self) { @at = @text.skip(@at, spaces) }

@@ -1,14 +1,18 @@
 // What can be wrong with a row.
 
-pub table Problem | message: Str {
-  bad_escape      | "a backslash that doesn't begin a valid escape"
-  line_break      | "a line break that isn't escaped"
-  zero_byte       | "a zero byte, which no value's text can hold"
-  unclosed_quote  | "a quote that's never closed"
-  unexpected_byte | "a byte that doesn't belong here"
-  unexpected_end  | "a value that ends too soon"
-  too_few_fields  | "too few fields"
-  too_many_fields | "too many fields"
+pub table Problem     | message: Str {
+  bad_escape          | "a backslash that doesn't begin a valid escape"
+  line_break          | "a line break that isn't escaped"
+  zero_byte           | "a zero byte, which no value's text can hold"
+  unclosed_quote      | "a quote that's never closed"
+  unexpected_byte     | "a byte that doesn't belong here"
+  unexpected_end      | "a value that ends too soon"
+  too_few_fields      | "too few fields"
+  too_many_fields     | "too many fields"
+  out_of_range        | "a number that's out of range"
+  ragged_array        | "an item that's shaped unlike the first one in its array"
+  wrong_dimensions    | "subscripts that don't match the array's items"
+  too_many_dimensions | "an array of more than six dimensions"
 }
 
 // A problem at an offset in the text that was being read.

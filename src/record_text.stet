@@ -28,7 +28,7 @@ pub fn split(text: [u8], count: Size) -> List<Token> fails Fault {
 }
 
 pub fn eat_field(edit input: Cursor, closer: Closer) -> Token fails Fault {
-  size = field_size(input.rest(), closer) catch fault { fail fault.after(input.at) }
+  size = field_size(input.rest(), closer) catch inner { fail inner.after(input.at) }
   input.eat_token(size)
 }
 
@@ -72,6 +72,7 @@ pub fn add_field(edit out: List<u8>, content: [u8]?, closer: Closer) {
 
 // These are the bytes that the database quotes, so that a row is written as it would export it.
 fn needs_quotes(byte: u8, closer: Closer) -> Bool {
-  byte is '"' | '\\' | '(' | ')' | ',' | ' ' | '\t'..='\r'
+  byte is '"' | '\\' | '(' | ')' | ','
+    or cursor.spaces.has(byte)
     or (byte is '[' | ']' and closer is :parenthesis_or_bracket)
 }

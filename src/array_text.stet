@@ -1,0 +1,151 @@
+// The layer of an array, such as {1,NULL,"a b"}, {{1,2},{3,4}} or [0:1]={1,2}. The word NULL is a
+// null, in either case, unless it has a quote or a backslash.
+
+import ./cursor { Cursor, Token }
+import ./fault { Fault }
+import ./quoting
+
+// These three limits are the database's.
+const max_dimensions = 6
+const min_subscript = -2_147_483_648
+const max_subscript = 2_147_483_646
+
+pub const default_first_index = 1
+
+pub data Dimension { first_index: i32, size: Size }
+
+// An array's elements, still quoted, in the order that they're written. An array with no elements
+// has no dimensions.
+pub data Layout { dimensions: List<Dimension>, elements: List<Token> }
+
+pub fn split(text: [u8]) -> Layout fails Fault {
+  var input = Cursor(text), elements = List<Token>()
+  input.skip_spaces()
+  start = input.at
+  declared = eat_subscripts(edit input)
+  sizes = eat_braces(edit input, edit elements) catch TooDeep(_) {
+    fail Fault { problem: :too_many_dimensions, offset: input.at }
+  }
+
+  input.expect_end()
+
+  if not declared.is_empty() {
+    if declared.map(dimension => dimension.size) != sizes {
+      fail Fault { problem: :wrong_dimensions, offset: start }
+    }
+
+    return Layout { dimensions: declared, elements }
+  }
+
+  if elements.is_empty() { return Layout { dimensions: [], elements } }
+  dimensions = sizes.map(size => Dimension { first_index: default_first_index, size })
+  Layout { dimensions, elements }
+}
+
+// Reads the [0:1][3]= that an array may begin with.
+fn eat_subscripts(edit input: Cursor) -> List<Dimension> fails Fault {
+  var dimensions = List<Dimension>()
+  while input.eat('[') {
+    start = input.at
+    var first = default_first_index, last = input.expect_integer(min_subscript, max_subscript)
+    if input.eat(':') {
+      (first, last) = (last, input.expect_integer(min_subscript, max_subscript))
+    }
+
+    if last < first { fail Fault { problem: :wrong_dimensions, offset: start } }
+    input.expect_byte(']')
+    input.skip_spaces()
+    dimensions.push(Dimension { first_index: i32(first), size: last - first + 1 })
+  }
+
+  if not dimensions.is_empty() { input.expect_byte('=') }
+  input.skip_spaces()
+  dimensions
+}
+
+// Reads a pair of braces, adds their elements to `elements`, and returns their size in each
+// dimension.
+fn eat_braces(edit input: Cursor, edit elements: List<Token>) -> List<Size> {
+  max_depth max_dimensions
+
+  input.expect_byte('{')
+  input.skip_spaces()
+  if input.eat('}') { return [0] }
+
+  var count = 0, item_sizes = List<Size>()
+  loop {
+    start = input.at
+    var sizes = List<Size>()
+    if input.peek() == '{' {
+      sizes = eat_braces(edit input, edit elements)
+    } else {
+      elements.push(eat_element(edit input))
+    }
+
+    if count > 0 and sizes != item_sizes { fail Fault { problem: :ragged_array, offset: start } }
+    item_sizes = sizes
+    count += 1
+
+    input.skip_spaces()
+    if input.eat('}') { return [count] + item_sizes }
+    input.expect_byte(',')
+    input.skip_spaces()
+  }
+}
+
+fn eat_element(edit input: Cursor) -> Token fails Fault {
+  size = element_size(input.rest()) else fail Fault { problem: :unclosed_quote, offset: input.at }
+  if size == 0 { fail input.unexpected() }
+  input.eat_token(size)
+}
+
+// Returns the size of the element that `text` begins with, or none if its quote isn't closed.
+// Unlike a record's field, an element is quoted whole or not at all.
+pub fn element_size(text: [u8]) -> Size? {
+  claim if result is some(size) { size <= text.size }
+
+  if text.first() == '"' { quoted_size(text) } else { bare_size(text) }
+}
+
+fn quoted_size(text: [u8]) -> Size? {
+  var at = 1
+  while at < text.size {
+    if text[at] == '"' { return at + 1 }
+    at += if text[at] == '\\' { 2 } else { 1 }
+  }
+
+  none
+}
+
+// Whitespace at the end isn't part of the element, unless it's escaped.
+fn bare_size(text: [u8]) -> Size {
+  var at = 0, size = 0
+  while at < text.size and text[at] is not ',' | '{' | '}' | '"' {
+    byte = text[at]
+    at += if byte == '\\' and at + 1 < text.size { 2 } else { 1 }
+    if not cursor.spaces.has(byte) { size = at }
+  }
+
+  size
+}
+
+// Returns the bytes that an element spells, or none if it's a null.
+pub fn read_element(token: [u8]) -> List<u8>? {
+  if is_null_word(token) { none } else { quoting.unquote(token) }
+}
+
+fn is_null_word(text: [u8]) -> Bool { text is ['N' | 'n', 'U' | 'u', 'L' | 'l', 'L' | 'l'] }
+
+// Appends the element that spells `content`, where none is a null.
+pub fn add_element(edit out: List<u8>, content: [u8]?) {
+  bytes = content else return out.extend("NULL")
+  if bytes.is_empty() or is_null_word(bytes) or bytes.any(needs_quotes) {
+    quoting.add_quoted(edit out, bytes, :backslash)
+  } else {
+    out.extend(bytes)
+  }
+}
+
+fn needs_quotes(byte: u8) -> Bool {
+  byte is '"' | '\\' | '{' | '}' | ',' or cursor.spaces.has(byte)
+}
