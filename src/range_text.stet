@@ -1,0 +1,32 @@
+// The layer of a range, such as [1,5), ("a b",) or empty. A bound with nothing in it is absent.
+
+import ./cursor { Cursor, Token }
+import ./fault { Fault }
+import ./record_text
+
+// One side of a range, whose token is still quoted.
+pub data Side { token: Token, is_inclusive: Bool }
+
+// Returns a range's lower and upper sides, or none if it's the word empty.
+pub fn split(text: [u8]) -> (Side, Side)? fails Fault {
+  var input = Cursor(text)
+  input.skip_spaces()
+  if input.eat_word("empty") {
+    input.expect_end()
+    return none
+  }
+
+  includes_lower = input.eat('[')
+  if not includes_lower { input.expect_byte('(') }
+  lower = record_text.eat_field(edit input, :parenthesis_or_bracket)
+  input.expect_byte(',')
+  upper = record_text.eat_field(edit input, :parenthesis_or_bracket)
+  includes_upper = input.eat(']')
+  if not includes_upper { input.expect_byte(')') }
+  input.expect_end()
+
+  (
+    Side { token: lower, is_inclusive: includes_lower },
+    Side { token: upper, is_inclusive: includes_upper },
+  )
+}
