@@ -1,0 +1,178 @@
+// Reads and writes integers, floats and exact decimals.
+
+import ./cursor { Cursor }
+import ./fault { Fault }
+
+// These two limits on a numeric are the database's.
+const max_whole_digits = 131_072
+const max_places = 16_383
+
+pub type Exponent = Int where -max_places <= it < max_whole_digits
+
+// The number `digits` times ten to the power of `exponent`, so 1.50 is "150" and -2.
+pub data Decimal { is_negative: Bool, digits: Text, exponent: Exponent }
+
+pub type Numeric = minus_infinity | finite(Decimal) | infinity | not_a_number
+
+pub fn read_integer(text: [u8], low: Int, high: Int) -> Int fails Fault {
+  var input = Cursor(text)
+  input.skip_spaces()
+  number = input.expect_integer(low, high)
+  input.expect_end()
+  number
+}
+
+// The parts of a number such as -12.50e3, with the offset where it begins and its whole text.
+data Notation {
+  start: Size,
+  text: [u8],
+  is_negative: Bool,
+  whole: [u8],
+  fraction: [u8],
+  power: i32,
+}
+
+type Spelling = minus_infinity | finite(Notation) | infinity | not_a_number
+
+fn read_spelling(text: [u8]) -> Spelling fails Fault {
+  var input = Cursor(text)
+  input.skip_spaces()
+  start = input.at
+  is_negative = input.eat_sign()
+  spelling: Spelling = if input.eat_word("infinity") or input.eat_word("inf") {
+    if is_negative { :minus_infinity } else { :infinity }
+  } else if input.eat_word("nan") {
+    :not_a_number
+  } else {
+    whole = input.eat_digits()
+    _ = input.eat('.')
+    fraction = input.eat_digits()
+    if whole.is_empty() and fraction.is_empty() { fail input.unexpected() }
+    power = if input.eat_word("e") {
+      input.expect_integer(i32.min_value(), i32.max_value())
+    } else {
+      0
+    }
+
+    :finite(Notation {
+      start,
+      text: text[start..input.at],
+      is_negative,
+      whole,
+      fraction,
+      power: i32(power),
+    })
+  }
+
+  input.expect_end()
+  spelling
+}
+
+fn Notation.is_zero(self) -> Bool {
+  @whole.all(digit => digit == '0') and @fraction.all(digit => digit == '0')
+}
+
+fn Notation.out_of_range(self) -> Fault { Fault { problem: :out_of_range, offset: @start } }
+
+pub fn read_float8(text: [u8]) -> F64 fails Fault { read_float(text, number => number.to_float()) }
+
+pub fn read_float4(text: [u8]) -> F32 fails Fault {
+  // Rounding to 64 bits and then to 32 could be one step off.
+  F32(read_float(text, number => number.to_f32().map(rounded => F64(rounded))))
+}
+
+fn read_float(text: [u8], round: fn([u8]) -> F64?) -> F64 fails Fault {
+  match read_spelling(text) {
+    :minus_infinity => -F64.infinity()
+    :infinity => F64.infinity()
+    :not_a_number => F64.nan()
+    :finite(notation) => {
+      number = round(notation.text) else fail notation.out_of_range()
+      if number == 0.0 and not notation.is_zero() { fail notation.out_of_range() }
+      number
+    }
+  }
+}
+
+pub fn float8_text(number: F64) -> Text { special_float_text(number) else "{number}" }
+pub fn float4_text(number: F32) -> Text { special_float_text(F64(number)) else "{number}" }
+
+fn special_float_text(number: F64) -> Text? {
+  if number.is_nan() { return "NaN" }
+  if not number.is_finite() {
+    return if number < 0.0 { "-Infinity" } else { "Infinity" }
+  }
+
+  if number == 0.0 and number.bits() != 0 { "-0" } else { none }
+}
+
+pub fn read_numeric(text: [u8]) -> Numeric fails Fault {
+  match read_spelling(text) {
+    :minus_infinity => :minus_infinity
+    :infinity => :infinity
+    :not_a_number => :not_a_number
+    :finite(notation) => :finite(notation.decimal() else fail notation.out_of_range())
+  }
+}
+
+// Returns none if the database couldn't hold the number.
+fn Notation.decimal(self) -> Decimal? {
+  exponent = Int(@power) - @fraction.size
+  if @is_zero() {
+    return Decimal { is_negative: false, digits: "0", exponent: try Exponent.of(min(exponent, 0)) }
+  }
+
+  digits = concat([@whole, @fraction]).trim_start_chars("0").utf8_lossy()
+  if digits.size + exponent > max_whole_digits { return none }
+  Decimal { is_negative: @is_negative, digits, exponent: try Exponent.of(exponent) }
+}
+
+pub fn Numeric.text(self) -> Text {
+  match self {
+    :minus_infinity => "-Infinity"
+    :infinity => "Infinity"
+    :not_a_number => "NaN"
+    :finite(decimal) => decimal.text()
+  }
+}
+
+fn Decimal.text(self) -> Text {
+  sign = if @is_negative { "-" } else { "" }
+  if @exponent >= 0 { return "{sign}{@digits}{"0".repeat(@exponent)}" }
+
+  places = -@exponent
+  padded = @digits.pad_start(places + 1, '0')
+  fraction = padded.last_bytes(places)
+  "{sign}{padded.trim_suffix(fraction)}.{fraction}"
+}
+
+// Orders numbers as the database does: 1.50 is neither less nor more than 1.5, and NaN is greatest.
+pub fn Numeric.is_less(self, other: Numeric) -> Bool {
+  if self is :finite(mine) and other is :finite(theirs) { return mine.is_less(theirs) }
+  rank(self) < rank(other)
+}
+
+table rank(number: Numeric) -> Int {
+  :minus_infinity => 0
+  :finite(_)      => 1
+  :infinity       => 2
+  :not_a_number   => 3
+}
+
+fn Decimal.is_less(self, other: Decimal) -> Bool {
+  match (@sign(), other.sign()) {
+    (1, 1) => @magnitude() < other.magnitude()
+    (-1, -1) => other.magnitude() < @magnitude()
+    (mine, theirs) => mine < theirs
+  }
+}
+
+fn Decimal.sign(self) -> Int {
+  if @digits.trim_chars("0").is_empty() { 0 } else if @is_negative { -1 } else { 1 }
+}
+
+// Returns the place of the first digit that isn't zero, and the digits from it to the last such
+// one.
+fn Decimal.magnitude(self) -> (Int, Str) {
+  (@digits.trim_start_chars("0").size + @exponent, @digits.trim_chars("0"))
+}
