@@ -49,6 +49,15 @@ pub fn Cursor.eat_digits(edit self) -> [u8] {
   @text[start..@at]
 }
 
+pub fn Cursor.expect_digit(edit self, radix: Int) -> Int fails Fault {
+  require radix is 8 | 10 | 16
+  claim if succeeds { 0 <= result < radix }
+
+  digit = @peek()?.to_digit(radix) else fail @unexpected()
+  @at += 1
+  digit
+}
+
 // Reads a whole number from `low` to `high`, which may have a sign.
 pub fn Cursor.expect_integer(edit self, low: Int, high: Int) -> Int fails Fault {
   claim if succeeds { low <= result <= high }
