@@ -50,7 +50,7 @@ pub fn Cursor.eat_digits(edit self) -> [u8] {
 }
 
 pub fn Cursor.expect_digit(edit self, radix: Int) -> Int fails Fault {
-  require radix is 8 | 10 | 16
+  require 2 <= radix <= 16
   claim if succeeds { 0 <= result < radix }
 
   digit = @peek()?.to_digit(radix) else fail @unexpected()

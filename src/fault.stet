@@ -13,6 +13,7 @@ pub table Problem     | message: Str {
   ragged_array        | "an item that's shaped unlike the first one in its array"
   wrong_dimensions    | "subscripts that don't match the array's items"
   too_many_dimensions | "an array of more than six dimensions"
+  not_a_boolean       | "a boolean that's neither true nor false"
 }
 
 // A problem at an offset in the text that was being read.
