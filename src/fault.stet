@@ -14,6 +14,9 @@ pub table Problem     | message: Str {
   wrong_dimensions    | "subscripts that don't match the array's items"
   too_many_dimensions | "an array of more than six dimensions"
   not_a_boolean       | "a boolean that's neither true nor false"
+  unknown_type        | "a type that isn't known, which can be declared as text"
+  duplicate_name      | "a name that's used twice"
+  too_deep            | "nesting that's too deep"
 }
 
 // A problem at an offset in the text that was being read.

@@ -1,0 +1,165 @@
+// The types of a table's columns, and the text that declares them, as in
+// "id int8, parts (code text, shelf_life daterange)[]".
+
+import ./calendar { Zone }
+import ./cursor { Cursor }
+import ./fault { Fault }
+
+pub type Scalar =
+  | boolean
+  | int2
+  | int4
+  | int8
+  | float4
+  | float8
+  | numeric
+  | text
+  | bytea
+  | uuid
+  | date
+  | timestamp(Zone)
+
+// The database stores a discrete range as [low, high), however it was written.
+pub type Spacing = discrete | continuous
+
+// One array type stands for any number of dimensions, so an array's element is never an array.
+pub type Type = scalar(Scalar) | array(Type) | record(List<Field>) | range(Type, Spacing)
+
+// A name is kept as it was declared, with any quotes, so that a path can only be read one way.
+pub data Field { name: Text, field_type: Type }
+
+// Each record or range doubles the quotes inside it, so a row can't hold values even this deep.
+pub const max_nesting = 32
+
+pub fn parse_columns(declaration: Str) -> List<Field> fails Fault {
+  var input = Cursor(declaration)
+  columns = eat_fields(edit input) catch TooDeep(_) {
+    fail Fault { problem: :too_deep, offset: input.at }
+  }
+
+  input.expect_end()
+  columns
+}
+
+fn eat_fields(edit input: Cursor) -> List<Field> {
+  var fields = List<Field>(), names = Set<Text>()
+  loop {
+    input.skip_spaces()
+    start = input.at
+    name = eat_name(edit input)
+    if names.has(name) { fail Fault { problem: :duplicate_name, offset: start } }
+    names.add(name)
+    fields.push(Field { name, field_type: eat_type(edit input) })
+    if not input.eat(',') { return fields }
+  }
+}
+
+fn eat_name(edit input: Cursor) -> Text fails Fault {
+  if input.peek() != '"' {
+    return eat_identifier(edit input) else fail input.unexpected()
+  }
+
+  // A doubled quote looks like two quoted parts in a row.
+  start = input.at
+  var name = ""
+  while input.eat('"') {
+    size = input.rest().find('"') else fail Fault { problem: :unclosed_quote, offset: start }
+    name.add("\"{input.eat_token(size + 1).text.utf8_lossy()}")
+  }
+
+  name
+}
+
+fn eat_identifier(edit input: Cursor) -> Text? {
+  size = input.rest().find_where(byte => not is_identifier_byte(byte)) else input.rest().size
+  if size == 0 { none } else { input.eat_token(size).text.utf8_lossy() }
+}
+
+fn is_identifier_byte(byte: u8) -> Bool {
+  byte is 'a'..='z' | 'A'..='Z' | '0'..='9' | '_' | '$' | 128..=255
+}
+
+// Reads a type and the whitespace around it.
+fn eat_type(edit input: Cursor) -> Type {
+  max_depth max_nesting
+
+  input.skip_spaces()
+  base: Type = if input.eat('(') {
+    fields = eat_fields(edit input)
+    input.expect_byte(')')
+    :record(fields)
+  } else if input.eat_word("range(") {
+    bound = eat_type(edit input)
+    input.expect_byte(')')
+    :range(bound, :continuous)
+  } else {
+    start = input.at
+    named_type(eat_type_name(edit input)) else fail Fault { problem: :unknown_type, offset: start }
+  }
+
+  if eat_brackets(edit input) { :array(base) } else { base }
+}
+
+// Reads a name such as "timestamp(3) with time zone", and returns its words without the modifier.
+fn eat_type_name(edit input: Cursor) -> Text fails Fault {
+  var words = List<Text>()
+  while eat_identifier(edit input) is some(word) {
+    words.push(word.lower_ascii())
+    input.skip_spaces()
+    if input.eat('(') {
+      _ = input.eat_token(input.rest().skip(0, modifier_bytes))
+      input.expect_byte(')')
+      input.skip_spaces()
+    }
+  }
+
+  if words.is_empty() { fail input.unexpected() }
+  words.join(" ")
+}
+
+const modifier_bytes = ascii_set("0123456789,- ")
+
+// Steps over any [] or [3][4], and returns whether there were some.
+fn eat_brackets(edit input: Cursor) -> Bool fails Fault {
+  var has_brackets = false
+  input.skip_spaces()
+  while input.eat('[') {
+    _ = input.eat_digits()
+    input.expect_byte(']')
+    input.skip_spaces()
+    has_brackets = true
+  }
+
+  has_brackets
+}
+
+fn named_type(name: Str) -> Type? {
+  match name {
+    "int4range" => :range(:scalar(:int4), :discrete)
+    "int8range" => :range(:scalar(:int8), :discrete)
+    "daterange" => :range(:scalar(:date), :discrete)
+    "numrange" => :range(:scalar(:numeric), :continuous)
+    "tsrange" => :range(:scalar(:timestamp(:without_zone)), :continuous)
+    "tstzrange" => :range(:scalar(:timestamp(:with_zone)), :continuous)
+    else => :scalar(try named_scalar(name))
+  }
+}
+
+fn named_scalar(name: Str) -> Scalar? {
+  match name {
+    "bool" | "boolean" => :boolean
+    "int2" | "smallint" => :int2
+    "int4" | "int" | "integer" => :int4
+    "int8" | "bigint" => :int8
+    "float4" | "real" => :float4
+    "float8" | "double precision" => :float8
+    "numeric" | "decimal" => :numeric
+    "text" | "varchar" | "character varying" | "char" | "character" | "bpchar" => :text
+    "bytea" => :bytea
+    "uuid" => :uuid
+    "date" => :date
+    "timestamp" | "timestamp without time zone" => :timestamp(:without_zone)
+    "timestamptz" | "timestamp with time zone" => :timestamp(:with_zone)
+    else => none
+  }
+}
