@@ -17,6 +17,7 @@ pub table Problem     | message: Str {
   unknown_type        | "a type that isn't known, which can be declared as text"
   duplicate_name      | "a name that's used twice"
   too_deep            | "nesting that's too deep"
+  reversed_range      | "a range whose lower bound is above its upper bound"
 }
 
 // A problem at an offset in the text that was being read.
