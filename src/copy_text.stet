@@ -1,9 +1,28 @@
 // The outermost layer of a row. Tabs separate its fields, a backslash begins an escape, and \N
 // alone is a null.
 
-must only panic explicitly
-
+import ./cursor { Cursor, Token }
 import ./fault { Fault }
+
+// Splits a row that should have `count` fields into their tokens, which are still escaped. The row
+// may have its line ending.
+pub fn split(row: [u8], count: Size) -> List<Token> fails Fault {
+  claim if succeeds { result.size == count }
+
+  line = row.strip_suffix("\n") else row
+  var input = Cursor(line.strip_suffix("\r") else line), fields = List<Token>()
+  fields.push(input.eat_token(field_size(input.rest())))
+  while fields.size < count and input.eat('\t') {
+    fields.push(input.eat_token(field_size(input.rest())))
+  }
+
+  if fields.size < count { fail Fault { problem: :too_few_fields, offset: input.at } }
+  if fields.size > count or input.peek() is not none {
+    fail Fault { problem: :too_many_fields, offset: input.at }
+  }
+
+  fields
+}
 
 // Returns the size of the field that `text` begins with, which runs up to a tab that isn't escaped.
 pub fn field_size(text: [u8]) -> Size {

@@ -1,0 +1,163 @@
+// Peels a row's layers, from the outside in, into typed values.
+//
+// Each layer reports a fault by its offset in the text that it was given. On the way out, each
+// enclosing layer turns that into an offset in its own text, so a good row pays nothing for it. In
+// the same way, `path` is left at the value that failed.
+
+import ./array_text { Dimension }
+import ./binary
+import ./calendar
+import ./copy_text
+import ./cursor { Token }
+import ./fault { Fault, Problem }
+import ./numbers
+import ./paths { Step }
+import ./quoting
+import ./range_text { Side }
+import ./ranges
+import ./record_text
+import ./types { Field, Scalar, Spacing, Type }
+import ./values { Array, Bound, Range, Value }
+
+// `offset` counts bytes from 0, in the row as it was passed in. `path` names the value that's at
+// fault, and is empty if the row has the wrong number of fields.
+pub data RowError { problem: Problem, offset: Size, path: Text }
+
+pub fn decode(columns: [Field], row: [u8]) -> List<Value> fails RowError {
+  var path = List<Step>()
+  read_row(columns, row, edit path) catch found {
+    fail RowError { problem: found.problem, offset: found.offset, path: paths.text(columns, path) }
+  }
+}
+
+fn read_row(columns: [Field], row: [u8], edit path: List<Step>) -> List<Value> fails Fault {
+  var fields = List<Value>()
+  fields.reserve(columns.size)
+  for index, token in copy_text.split(row, columns.size) {
+    path.push(:field(index))
+    value = read_column(token.text, columns[index].field_type, edit path) catch inner {
+      fail inner.after(token.start)
+    }
+
+    fields.push(value)
+    _ = path.pop()
+  }
+
+  fields
+}
+
+fn read_column(field: [u8], value_type: Type, edit path: List<Step>) -> Value fails Fault {
+  read_value(copy_text.unescape(field), value_type, edit path) catch inner {
+    fail Fault { ..inner, offset: copy_text.locate(field, inner.offset) }
+  }
+}
+
+// Reads a part of an array, a record or a range, where `content` is what `token` spells.
+fn read_part(
+  token: Token,
+  take content: List<u8>?,
+  part_type: Type,
+  step: Step,
+  edit path: List<Step>,
+) -> Value fails Fault {
+  path.push(step)
+  value = read_value(content, part_type, edit path) catch inner {
+    fail Fault { ..inner, offset: quoting.locate(token.text, inner.offset) }.after(token.start)
+  }
+
+  _ = path.pop()
+  value
+}
+
+fn read_value(take content: List<u8>?, value_type: Type, edit path: List<Step>) -> Value
+    fails Fault {
+  text = take content else return :null
+  match value_type {
+    :scalar(scalar) => read_scalar(text, scalar)
+    :array(element_type) => {
+      layout = array_text.split(text)
+      :array(read_array(layout.dimensions, layout.elements, element_type, edit path))
+    }
+    :record(fields) => :record(read_record(text, fields, edit path))
+    :range(bound_type, spacing) => read_range(text, bound_type, spacing, edit path)
+  }
+}
+
+fn read_scalar(take text: List<u8>, scalar: Scalar) -> Value fails Fault {
+  match scalar {
+    :boolean => :boolean(binary.read_boolean(text))
+    :int2 => :integer(numbers.read_integer(text, i16.min_value(), i16.max_value()))
+    :int4 => :integer(numbers.read_integer(text, i32.min_value(), i32.max_value()))
+    :int8 => :integer(numbers.read_integer(text, Int.min_value(), Int.max_value()))
+    :float4 => :float4(numbers.read_float4(text))
+    :float8 => :float8(numbers.read_float8(text))
+    :numeric => :numeric(numbers.read_numeric(text))
+    :text => :text(text)
+    :bytea => :bytea(binary.read_bytea(text))
+    :uuid => :uuid(binary.read_uuid(text))
+    :date => :date(calendar.read_date(text))
+    :timestamp(:without_zone) => :timestamp(calendar.read_timestamp(text, :without_zone))
+    :timestamp(:with_zone) => :timestamptz(calendar.read_timestamp(text, :with_zone))
+  }
+}
+
+fn read_array(
+  dimensions: [Dimension],
+  elements: [Token],
+  element_type: Type,
+  edit path: List<Step>,
+) -> Array fails Fault {
+  outer = dimensions.first()
+    else return Array { first_index: array_text.default_first_index, items: [] }
+
+  var items = List<Value>()
+  items.reserve(outer.size)
+  if dimensions.size == 1 {
+    for index, token in elements {
+      step = Step.subscript(Int(outer.first_index) + index)
+      items.push(
+        read_part(token, array_text.read_element(token.text), element_type, step, edit path)
+      )
+    }
+  } else {
+    if not 0 < outer.size <= elements.size { panic("each item of an array has elements") }
+    for inner in elements.chunks(elements.size / outer.size) {
+      path.push(:subscript(Int(outer.first_index) + items.size))
+      items.push(:array(read_array(dimensions[1..], inner, element_type, edit path)))
+      _ = path.pop()
+    }
+  }
+
+  Array { first_index: outer.first_index, items }
+}
+
+fn read_record(text: [u8], fields: [Field], edit path: List<Step>) -> List<Value> fails Fault {
+  var parts = List<Value>()
+  parts.reserve(fields.size)
+  for index, token in record_text.split(text, fields.size) {
+    content = record_text.read_field(token.text)
+    parts.push(read_part(token, content, fields[index].field_type, :field(index), edit path))
+  }
+
+  parts
+}
+
+fn read_range(text: [u8], bound_type: Type, spacing: Spacing, edit path: List<Step>) -> Value
+    fails Fault {
+  (lower, upper) = range_text.split(text) else return :empty_range
+  range = Range {
+    lower: read_bound(lower, bound_type, :lower, edit path),
+    upper: read_bound(upper, bound_type, :upper, edit path),
+  }
+
+  ranges.normalize(range, bound_type, spacing) catch problem {
+    fail Fault { problem, offset: text.skip(0, cursor.spaces) }
+  }
+}
+
+fn read_bound(side: Side, bound_type: Type, step: Step, edit path: List<Step>) -> Bound
+    fails Fault {
+  content = record_text.read_field(side.token.text) else return :unbounded
+  value = read_part(side.token, content, bound_type, step, edit path)
+  if side.is_inclusive { :inclusive(value) } else { :exclusive(value) }
+}
