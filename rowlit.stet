@@ -2,13 +2,21 @@
 
 must only panic explicitly
 
+import ./src/comparison
 import ./src/decoder { RowError }
 import ./src/fault { Fault, Problem }
+import ./src/paths
 import ./src/types { Field }
 import ./src/values { Value }
 
 // A table's columns. It never changes, so several threads can use one at once.
 pub type Schema { columns: List<Field> }
+
+// The values that two rows have at a path, such as parts[2].shelf_life.upper.
+pub data Difference { path: Text, left: Value, right: Value }
+
+// Which of two rows couldn't be decoded. If neither could, it's the left.
+pub type CompareError = left(RowError) | right(RowError)
 
 // Reads a declaration such as "id int8, parts (code text, shelf_life daterange)[]".
 export fn Schema.parse(declaration: Str) -> Schema fails Fault {
@@ -18,6 +26,20 @@ export fn Schema.parse(declaration: Str) -> Schema fails Fault {
 // Returns a value for each column. `row` is one line of an export, with or without its line ending.
 export fn Schema.decode(self, row: [u8]) -> List<Value> fails RowError {
   decoder.decode(@columns, row)
+}
+
+// Returns every difference between two rows' values, so none if they're only spelled differently.
+export fn Schema.compare(self, left: [u8], right: [u8]) -> List<Difference> fails CompareError {
+  left_values = @decode(left) catch error { fail CompareError.left(error) }
+  right_values = @decode(right) catch error { fail CompareError.right(error) }
+
+  var differences = List<Difference>()
+  for found in take comparison.mismatches(left_values, right_values) {
+    path = paths.text(@columns, found.path)
+    differences.push(Difference { path, left: found.left, right: found.right })
+  }
+
+  differences
 }
 
 // Returns a problem in words, such as "a quote that's never closed".

@@ -152,6 +152,10 @@ pub fn Numeric.is_less(self, other: Numeric) -> Bool {
   rank(self) < rank(other)
 }
 
+pub fn Numeric.equals(self, other: Numeric) -> Bool {
+  not @is_less(other) and not other.is_less(self)
+}
+
 table rank(number: Numeric) -> Int {
   :minus_infinity => 0
   :finite(_)      => 1

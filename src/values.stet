@@ -29,3 +29,10 @@ pub data Array { first_index: i32, items: List<Value> }
 pub data Range { lower: Bound, upper: Bound }
 
 pub type Bound = unbounded | inclusive(Value) | exclusive(Value)
+
+pub fn Bound.value(self) -> read Value? {
+  match self {
+    :unbounded => none
+    :inclusive(value) | :exclusive(value) => value
+  }
+}
