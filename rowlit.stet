@@ -4,6 +4,7 @@ must only panic explicitly
 
 import ./src/comparison
 import ./src/decoder { RowError }
+import ./src/encoder { EncodeError }
 import ./src/fault { Fault, Problem }
 import ./src/paths
 import ./src/types { Field }
@@ -40,6 +41,16 @@ export fn Schema.compare(self, left: [u8], right: [u8]) -> List<Difference> fail
   }
 
   differences
+}
+
+// Returns the line, with its line feed, that loads as these values. It needs one for each column.
+export fn Schema.encode(self, fields: [Value]) -> List<u8> fails EncodeError {
+  encoder.encode(@columns, fields, encoder.max_row_size)
+}
+
+// Returns a value's text as a query would show it, without a row's escapes, or none for a null.
+export fn literal(value: Value) -> List<u8>? fails Problem {
+  encoder.literal(value, encoder.max_row_size)
 }
 
 // Returns a problem in words, such as "a quote that's never closed".

@@ -6,7 +6,7 @@ import ./fault { Fault }
 import ./quoting
 
 // These three limits are the database's.
-const max_dimensions = 6
+pub const max_dimensions = 6
 const min_subscript = -2_147_483_648
 const max_subscript = 2_147_483_646
 

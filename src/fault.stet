@@ -18,6 +18,8 @@ pub table Problem     | message: Str {
   duplicate_name      | "a name that's used twice"
   too_deep            | "nesting that's too deep"
   reversed_range      | "a range whose lower bound is above its upper bound"
+  too_large           | "a row that's too large for the database to load"
+  would_change        | "a value that would reload as a different one"
 }
 
 // A problem at an offset in the text that was being read.
