@@ -19,8 +19,8 @@ pub data Difference { path: Text, left: Value, right: Value }
 // Which of two rows couldn't be decoded. If neither could, it's the left.
 pub type CompareError = left(RowError) | right(RowError)
 
-// Reads a declaration such as "id int8, parts (code text, shelf_life daterange)[]".
-export fn Schema.parse(declaration: Str) -> Schema fails Fault {
+// Reads a declaration in UTF-8, such as "id int8, parts (code text, shelf_life daterange)[]".
+export fn Schema.parse(declaration: [u8]) -> Schema fails Fault {
   Schema { columns: types.parse_columns(declaration) }
 }
 

@@ -31,7 +31,12 @@ pub data Field { name: Text, field_type: Type }
 // Each record or range doubles the quotes inside it, so a row can't hold values even this deep.
 pub const max_nesting = 32
 
-pub fn parse_columns(declaration: Str) -> List<Field> fails Fault {
+// This takes bytes, since a Str that isn't UTF-8 would abort the C program that passed it.
+pub fn parse_columns(declaration: [u8]) -> List<Field> fails Fault {
+  if declaration.find_invalid_utf8() is some(offset) {
+    fail Fault { problem: :unexpected_byte, offset }
+  }
+
   var input = Cursor(declaration)
   columns = eat_fields(edit input) catch TooDeep(_) {
     fail Fault { problem: :too_deep, offset: input.at }

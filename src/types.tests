@@ -35,3 +35,10 @@ test "types nest only so deep" {
   expect type_of("(a ".repeat(31) + "int" + ")".repeat(31)) succeeds
   expect type_of("(a ".repeat(each(32, 100_000))) fails Fault { problem: :too_deep, .. }
 }
+
+test "a declaration that isn't UTF-8 is refused" {
+  expect parse_columns(['a', 0xf6, ' ', 'i', 'n', 't']) fails Fault {
+    problem: :unexpected_byte,
+    offset: 1,
+  }
+}

@@ -1,0 +1,4 @@
+id bigint,
+name text,
+checked timestamptz,
+supplies (code text, lots text[], doses numeric[], usable daterange)[]

@@ -1,0 +1,179 @@
+// A small checker that uses the library. It pairs two files' rows by their line numbers.
+// It exits with 0 if all is well, 1 if rows differ, and 2 if something couldn't be read or written.
+#include "rowlit.h"
+
+#include <inttypes.h>
+#include <stdio.h>
+#include <stdlib.h>
+#include <string.h>
+
+typedef enum { ALL_WELL, DIFFERENT, TROUBLE } Status;
+
+typedef struct {
+  const char *name;
+  FILE *file;
+  char *buffer;
+  size_t capacity;
+  size_t line;
+  rowlit_Bytes row;
+} Export;
+
+static Status worse(Status a, Status b) { return a > b ? a : b; }
+
+static _Noreturn void give_up(const char *name) {
+  perror(name);
+  exit(TROUBLE);
+}
+
+static Export open_export(const char *name) {
+  FILE *file = fopen(name, "rb");
+  if (!file) give_up(name);
+  return (Export){.name = name, .file = file};
+}
+
+static void close_export(Export *export) {
+  fclose(export->file);
+  free(export->buffer);
+}
+
+static bool next_row(Export *export) {
+  ssize_t size = getline(&export->buffer, &export->capacity, export->file);
+  if (ferror(export->file) || (size < 0 && !feof(export->file))) give_up(export->name);
+  if (size < 0) return false;
+
+  export->line++;
+  export->row = (rowlit_Bytes){(const uint8_t *)export->buffer, (size_t)size};
+  return true;
+}
+
+static void report_problem(rowlit_Text path, rowlit_Problem problem) {
+  rowlit_Str message = rowlit_describe(problem);
+  if (path.size > 0) fprintf(stderr, "%.*s: ", (int)path.size, path.data);
+  fprintf(stderr, "%.*s\n", (int)message.size, message.data);
+}
+
+static void report_bad_row(const Export *export, const rowlit_RowError *error) {
+  fflush(stdout);
+  fprintf(stderr, "%s, line %zu, byte %" PRId64 ": ", export->name, export->line, error->offset);
+  report_problem(error->path, error->problem);
+}
+
+// Prints a value as SQL would, so that NULL, '' and 'NULL' look different.
+static void print_value(const rowlit_Value *value) {
+  rowlit_U8ListOrNoneOrProblem text = rowlit_literal(value);
+  if (text.kind == rowlit_U8ListOrNoneOrProblem_failed) {
+    fputs("(too large to show)", stdout);
+  } else if (!text.ok.is_some) {
+    fputs("NULL", stdout);
+  } else {
+    putchar('\'');
+    for (size_t at = 0; at < text.ok.value.size; at++) {
+      if (text.ok.value.data[at] == '\'') putchar('\'');
+      putchar(text.ok.value.data[at]);
+    }
+    putchar('\'');
+    rowlit_drop_U8ListOrNone(&text.ok);
+  }
+}
+
+static Status compare_rows(const rowlit_Schema *schema, const Export *left, const Export *right) {
+  rowlit_DifferenceListOrCompareError result = rowlit_Schema_compare(schema, left->row, right->row);
+  if (result.kind == rowlit_DifferenceListOrCompareError_failed) {
+    if (result.failed.kind == rowlit_CompareError_left) {
+      report_bad_row(left, &result.failed.left);
+    } else {
+      report_bad_row(right, &result.failed.right);
+    }
+    rowlit_drop_CompareError(&result.failed);
+    return TROUBLE;
+  }
+
+  for (size_t index = 0; index < result.ok.size; index++) {
+    const rowlit_Difference *difference = &result.ok.data[index];
+    printf("line %zu: %.*s: ", left->line, (int)difference->path.size, difference->path.data);
+    print_value(&difference->left);
+    fputs(" <> ", stdout);
+    print_value(&difference->right);
+    putchar('\n');
+  }
+
+  Status status = result.ok.size > 0 ? DIFFERENT : ALL_WELL;
+  rowlit_drop_DifferenceList(&result.ok);
+  return status;
+}
+
+static Status compare_files(const rowlit_Schema *schema, const char *first, const char *second) {
+  Export left = open_export(first), right = open_export(second);
+  Status status = ALL_WELL;
+  for (;;) {
+    bool has_left = next_row(&left), has_right = next_row(&right);
+    if (!has_left && !has_right) break;
+
+    if (has_left && has_right) {
+      status = worse(status, compare_rows(schema, &left, &right));
+    } else {
+      const Export *longer = has_left ? &left : &right;
+      printf("line %zu: only in %s\n", longer->line, longer->name);
+      status = worse(status, DIFFERENT);
+    }
+  }
+
+  close_export(&left);
+  close_export(&right);
+  return status;
+}
+
+static Status rewrite_row(const rowlit_Schema *schema, const Export *export) {
+  rowlit_ValueListOrRowError values = rowlit_Schema_decode(schema, export->row);
+  if (values.kind == rowlit_ValueListOrRowError_failed) {
+    report_bad_row(export, &values.failed);
+    rowlit_drop_RowError(&values.failed);
+    return TROUBLE;
+  }
+
+  rowlit_U8ListOrEncodeError row =
+      rowlit_Schema_encode(schema, (rowlit_ValueSlice){values.ok.data, values.ok.size});
+  rowlit_drop_ValueList(&values.ok);
+  if (row.kind == rowlit_U8ListOrEncodeError_failed) {
+    fprintf(stderr, "%s, line %zu: ", export->name, export->line);
+    report_problem(row.failed.path, row.failed.problem);
+    rowlit_drop_EncodeError(&row.failed);
+    return TROUBLE;
+  }
+
+  fwrite(row.ok.data, 1, row.ok.size, stdout);
+  rowlit_drop_U8List(&row.ok);
+  return ALL_WELL;
+}
+
+// Stops at the first bad row, so that what's written never has a gap in it.
+static Status rewrite_file(const rowlit_Schema *schema, const char *name) {
+  Export export = open_export(name);
+  Status status = ALL_WELL;
+  while (status == ALL_WELL && next_row(&export)) status = rewrite_row(schema, &export);
+  close_export(&export);
+  return status;
+}
+
+int main(int argc, char **argv) {
+  bool is_compare = argc == 5 && strcmp(argv[1], "compare") == 0;
+  if (!is_compare && !(argc == 4 && strcmp(argv[1], "rewrite") == 0)) {
+    fputs("usage: rowcheck compare COLUMNS FILE FILE\n"
+          "       rowcheck rewrite COLUMNS FILE\n", stderr);
+    return TROUBLE;
+  }
+
+  rowlit_SchemaOrFault schema =
+      rowlit_Schema_parse((rowlit_Bytes){(const uint8_t *)argv[2], strlen(argv[2])});
+  if (schema.kind == rowlit_SchemaOrFault_failed) {
+    fprintf(stderr, "columns, byte %" PRId64 ": ", schema.failed.offset);
+    report_problem((rowlit_Text){0}, schema.failed.problem);
+    return TROUBLE;
+  }
+
+  Status status = is_compare ? compare_files(&schema.ok, argv[3], argv[4])
+                             : rewrite_file(&schema.ok, argv[3]);
+  rowlit_drop_Schema(&schema.ok);
+  if (fflush(stdout) != 0 || ferror(stdout)) give_up("standard output");
+  return status;
+}

@@ -1,0 +1,82 @@
+"""Runs the built checker. test/hosts.sh builds it, and starts this in the package's folder."""
+import subprocess
+import tempfile
+import unittest
+from pathlib import Path
+
+DEMO_COLUMNS = Path("demo/columns.txt").read_text()
+
+
+def rowcheck(*arguments):
+    done = subprocess.run(["dist/rowcheck", *arguments], capture_output=True, text=True, timeout=60)
+    return done.returncode, done.stdout, done.stderr
+
+
+class RowcheckTest(unittest.TestCase):
+    def export(self, text):
+        file = tempfile.NamedTemporaryFile("w")
+        self.addCleanup(file.close)
+        file.write(text)
+        file.flush()
+        return file.name
+
+    def test_the_demo_reports_its_differences_and_its_damaged_row(self):
+        offset = Path("demo/recovery.tsv").read_text().splitlines()[2].index("O")
+        self.assertEqual(
+            rowcheck("compare", DEMO_COLUMNS, "demo/main.tsv", "demo/recovery.tsv"),
+            (
+                2,
+                "line 2: supplies[1].lots[2]: NULL <> 'NULL'\n"
+                "line 2: supplies[1].lots[3]: '' <> NULL\n"
+                "line 2: supplies[1].usable.upper: '2029-01-01' <> '2028-01-01'\n",
+                f"demo/recovery.tsv, line 3, byte {offset}: supplies[1].doses[2]: "
+                "a byte that doesn't belong here\n",
+            ),
+        )
+
+    def test_an_export_is_rewritten_unchanged_but_in_utc(self):
+        self.assertEqual(
+            rowcheck("rewrite", DEMO_COLUMNS, "demo/main.tsv"),
+            (0, Path("demo/main.tsv").read_text().replace("09:30:00+01", "08:30:00+00"), ""),
+        )
+
+    def test_a_missing_row_is_a_difference(self):
+        shorter, longer = self.export("1\n"), self.export("01\r\n2")
+        self.assertEqual(
+            rowcheck("compare", "a int", shorter, longer), (1, f"line 2: only in {longer}\n", "")
+        )
+
+    def test_bad_columns_are_reported(self):
+        self.assertEqual(
+            rowcheck("rewrite", b"gr\xf6sse int", "demo/main.tsv"),
+            (2, "", "columns, byte 2: a byte that doesn't belong here\n"),
+        )
+
+    def test_a_row_with_a_million_records(self):
+        columns = "a (b int, c text[])[]"
+        row = "{" + ",".join(rf'"({n},\\"{{x,NULL}}\\")"' for n in range(1_000_000)) + "}\n"
+        original = self.export(row)
+        self.assertTrue(rowcheck("rewrite", columns, original) == (0, row, ""))
+        self.assertEqual(
+            rowcheck("compare", columns, original, self.export(row.replace("(999999,", "(,"))),
+            (1, "line 1: a[1000000].b: '999999' <> NULL\n", ""),
+        )
+
+    def test_an_error_under_a_million_quotes(self):
+        depth = 20
+        row = "(1x)"
+        for _ in range(depth - 1):
+            row = '("' + row.replace('"', '""') + '")'
+        name = self.export(row)
+        path = "a" + ".a" * depth
+        self.assertEqual(
+            rowcheck("rewrite", "a " + "(a " * depth + "int" + ")" * depth, name),
+            (
+                2,
+                "",
+                f"{name}, line 1, byte {row.index('x')}: {path}: a byte that doesn't belong here\n",
+            ),
+        )
+
+
+unittest.main()

@@ -1,0 +1,11 @@
+#!/bin/sh
+# Builds the library for C, and tests it from there. It runs in the package's folder.
+set -e
+
+stet build --lib c rowlit.stet -o dist/c
+compile() {
+  cc -O2 -Wall -Wextra -Werror -iquote dist/c "hosts/c/$1.c" dist/c/librowlit.a -pthread -o "dist/$1"
+}
+
+compile rowcheck
+python3 -B hosts/c/rowcheck_test.py
