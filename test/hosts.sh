@@ -7,5 +7,8 @@ compile() {
   cc -O2 -Wall -Wextra -Werror -iquote dist/c "hosts/c/$1.c" dist/c/librowlit.a -pthread -o "dist/$1"
 }
 
+compile api_test
+dist/api_test
+
 compile rowcheck
 python3 -B hosts/c/rowcheck_test.py

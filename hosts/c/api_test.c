@@ -1,0 +1,113 @@
+// Tests the values that cross between C and the library, in both directions.
+#include "rowlit.h"
+
+#include <assert.h>
+#include <pthread.h>
+#include <string.h>
+
+static rowlit_Bytes bytes(const char *text) {
+  return (rowlit_Bytes){(const uint8_t *)text, strlen(text)};
+}
+
+static bool equals(const void *data, size_t size, const char *text) {
+  return size == strlen(text) && (size == 0 || memcmp(data, text, size) == 0);
+}
+
+#define EQUALS(list, text) equals((list).data, (list).size, text)
+
+static rowlit_Schema schema_of(const char *declaration) {
+  rowlit_SchemaOrFault schema = rowlit_Schema_parse(bytes(declaration));
+  assert(schema.kind == rowlit_SchemaOrFault_ok);
+  return schema.ok;
+}
+
+static rowlit_Value text_value(char *text) {
+  return (rowlit_Value){.kind = rowlit_Value_text, .text = {(uint8_t *)text, strlen(text), 0}};
+}
+
+static void test_reading_typed_values(void) {
+  rowlit_Schema schema = schema_of("price numeric, lots (label text, usable daterange)[]");
+  rowlit_ValueListOrRowError row =
+      rowlit_Schema_decode(&schema, bytes("-1.50\t[0:1]={NULL,\"(x,\\\\\"(,2000-01-02]\\\\\")\"}"));
+  assert(row.kind == rowlit_ValueListOrRowError_ok && row.ok.size == 2);
+
+  rowlit_Decimal price = row.ok.data[0].numeric.finite;
+  assert(price.is_negative && EQUALS(price.digits, "150") && price.exponent == -2);
+
+  rowlit_Array lots = row.ok.data[1].array;
+  assert(lots.first_index == 0 && lots.items.size == 2);
+  assert(lots.items.data[0].kind == rowlit_Value_null);
+
+  rowlit_ValueList lot = lots.items.data[1].record;
+  const rowlit_Range *usable = lot.data[1].range.value;
+  assert(EQUALS(lot.data[0].text, "x"));
+  assert(usable->lower.kind == rowlit_Bound_unbounded);
+  assert(usable->upper.kind == rowlit_Bound_exclusive);
+  assert(usable->upper.exclusive.value->date.finite == 2);
+
+  rowlit_drop_ValueList(&row.ok);
+  rowlit_drop_Schema(&schema);
+}
+
+static void test_writing_values_that_c_built(void) {
+  rowlit_Schema schema = schema_of("labels text[], shelves int4range");
+  rowlit_Value labels[] = {{.kind = rowlit_Value_null}, text_value(""), text_value("NULL")};
+  rowlit_Value three = {.kind = rowlit_Value_integer, .integer = 3};
+  rowlit_Range shelves = {
+      .lower = {.kind = rowlit_Bound_inclusive, .inclusive = rowlit_ValueBox_of(three)},
+      .upper = {.kind = rowlit_Bound_unbounded},
+  };
+  rowlit_Value fields[] = {
+      {.kind = rowlit_Value_array, .array = {.first_index = 1, .items = {labels, 3, 0}}},
+      {.kind = rowlit_Value_range, .range = rowlit_RangeBox_of(shelves)},
+  };
+
+  rowlit_U8ListOrEncodeError row = rowlit_Schema_encode(&schema, (rowlit_ValueSlice){fields, 2});
+  assert(row.kind == rowlit_U8ListOrEncodeError_ok);
+  assert(EQUALS(row.ok, "{NULL,\"\",\"NULL\"}\t[3,)\n"));
+  rowlit_drop_U8List(&row.ok);
+
+  labels[1] = three;
+  row = rowlit_Schema_encode(&schema, (rowlit_ValueSlice){fields, 2});
+  assert(row.kind == rowlit_U8ListOrEncodeError_failed);
+  assert(row.failed.problem == rowlit_Problem_would_change && EQUALS(row.failed.path, "labels[2]"));
+
+  rowlit_drop_EncodeError(&row.failed);
+  rowlit_drop_RangeBox(&fields[1].range);
+  rowlit_drop_Schema(&schema);
+}
+
+static void *compare_many_rows(void *schema) {
+  for (int round = 0; round < 1000; round++) {
+    rowlit_DifferenceListOrCompareError result =
+        rowlit_Schema_compare(schema, bytes("{(1),(2)}"), bytes("{\"(1)\",(3)}"));
+    assert(result.kind == rowlit_DifferenceListOrCompareError_ok && result.ok.size == 1);
+    assert(EQUALS(result.ok.data[0].path, "a[2].b") && result.ok.data[0].right.integer == 3);
+    rowlit_drop_DifferenceList(&result.ok);
+
+    result = rowlit_Schema_compare(schema, bytes("{(1)}"), bytes("{(x)}"));
+    assert(result.kind == rowlit_DifferenceListOrCompareError_failed);
+    assert(result.failed.kind == rowlit_CompareError_right && result.failed.right.offset == 2);
+    rowlit_drop_CompareError(&result.failed);
+  }
+
+  return NULL;
+}
+
+static void test_threads_that_share_a_schema(void) {
+  rowlit_Schema schema = schema_of("a (b int)[]");
+  pthread_t threads[4];
+  for (int index = 0; index < 4; index++) {
+    int error = pthread_create(&threads[index], NULL, compare_many_rows, &schema);
+    assert(error == 0);
+  }
+
+  for (int index = 0; index < 4; index++) pthread_join(threads[index], NULL);
+  rowlit_drop_Schema(&schema);
+}
+
+int main(void) {
+  test_reading_typed_values();
+  test_writing_values_that_c_built();
+  test_threads_that_share_a_schema();
+}
