@@ -67,6 +67,7 @@ fn eat_subscripts(edit input: Cursor) -> List<Dimension> fails Fault {
 // dimension.
 fn eat_braces(edit input: Cursor, edit elements: List<Token>) -> List<Size> {
   max_depth max_dimensions
+  claim input.at >= old input.at
 
   input.expect_byte('{')
   input.skip_spaces()
@@ -74,6 +75,8 @@ fn eat_braces(edit input: Cursor, edit elements: List<Token>) -> List<Size> {
 
   var count = 0, item_sizes = List<Size>()
   loop {
+    invariant 0 <= count <= input.at
+
     start = input.at
     var sizes = List<Size>()
     if input.peek() == '{' {

@@ -3,6 +3,7 @@
 
 import ./cursor { Cursor, Token }
 import ./fault { Fault }
+import ./grammar
 
 // Splits a row that should have `count` fields into their tokens, which are still escaped. The row
 // may have its line ending.
@@ -27,9 +28,12 @@ pub fn split(row: [u8], count: Size) -> List<Token> fails Fault {
 // Returns the size of the field that `text` begins with, which runs up to a tab that isn't escaped.
 pub fn field_size(text: [u8]) -> Size {
   claim result <= text.size
+  claim result == grammar.size_to_tab(text)
 
   var at = 0
   while at < text.size and text[at] != '\t' {
+    invariant at + grammar.size_to_tab(text[at..]) == grammar.size_to_tab(text)
+
     at += if text[at] == '\\' and at + 1 < text.size { 2 } else { 1 }
   }
 
@@ -38,11 +42,23 @@ pub fn field_size(text: [u8]) -> Size {
 
 // Returns the bytes that a field spells, or none if it's a null.
 pub fn unescape(field: [u8]) -> List<u8>? fails Fault {
+  spec is_null = field == ['\\', 'N']
+
+  claim succeeds == (is_null or grammar.unescaped(field) is not none)
+  claim if succeeds {
+    result == if is_null { none } else { grammar.unescaped(field) }
+  }
+
   if field == ['\\', 'N'] { return none }
 
   var content = List<u8>(), at = 0
   content.reserve(field.size)
   while at < field.size {
+    invariant match grammar.unescaped(field[at..]) {
+      some(rest) => grammar.unescaped(field) == some(content + rest)
+      none => grammar.unescaped(field) is none
+    }
+
     (code, size) = first_code(field[at..]) else fail Fault {
       problem: if field[at] == '\\' { :bad_escape } else { :line_break },
       offset: at,
@@ -60,9 +76,16 @@ pub fn unescape(field: [u8]) -> List<u8>? fails Fault {
 // spelled.
 pub fn locate(field: [u8], offset: Size) -> Size {
   claim result <= field.size
+  claim if grammar.unescaped(field) is some(content) and offset <= content.size {
+    grammar.unescaped(field[result..]) == some(content[offset..])
+  }
 
   var at = 0, count = 0
   while count < offset and first_code(field[at..]) is some((_, size)) {
+    invariant if grammar.unescaped(field) is some(content) {
+      count <= content.size and grammar.unescaped(field[at..]) == some(content[count..])
+    }
+
     at += size
     count += 1
   }
@@ -73,6 +96,7 @@ pub fn locate(field: [u8], offset: Size) -> Size {
 // Returns the code of the first byte that `text` spells, and the size of its spelling.
 inline fn first_code(text: [u8]) -> (Int, Size)? {
   claim if result is some((_, size)) { 1 <= size <= text.size }
+  claim result == grammar.first_spelling(text)
 
   first = try text.first()
   if first is '\n' | '\r' { return none }
@@ -128,8 +152,12 @@ table escape_letter(byte: u8) -> u8? {
 
 // Appends the field that spells `content`, where none is a null.
 pub fn add_field(edit row: List<u8>, content: [u8]?) {
+  claim row == old row + if content is some(given) { grammar.escaped(given) } else { ['\\', 'N'] }
+
   bytes = content else return row.extend(`\N`)
-  for byte in bytes {
+  for at, byte in bytes {
+    invariant row + grammar.escaped(bytes[at..]) == old row + grammar.escaped(bytes)
+
     if escape_letter(byte) is some(letter) {
       row.push('\\')
       row.push(letter)

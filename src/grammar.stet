@@ -1,0 +1,72 @@
+// What each layer's text means, in slow and obvious terms. Only claims use these definitions, and
+// they share nothing with the code that they check.
+
+// ---- A row's fields ----
+
+// The bytes that a field spells, or none if it's invalid.
+pub spec fn unescaped(field: [u8]) -> [u8]? {
+  if field.is_empty() { return some([]) }
+  (code, size) = try first_spelling(field)
+  if not 1 <= code <= 255 { return none }
+  some([u8(code)] + try unescaped(field[size..]))
+}
+
+// The code of the first byte that `text` spells, and the size of its spelling.
+pub spec fn first_spelling(text: [u8]) -> (Int, Int)? {
+  claim if result is some((_, size)) { 1 <= size <= text.size }
+
+  match text {
+    [] | ['\n' | '\r', ..] | ['\\'] | ['\\', '.', ..] => none
+    ['\\', a, b, c, ..] if digit(a) < 8 and digit(b) < 8 and digit(c) < 8 =>
+      (digit(a) * 64 + digit(b) * 8 + digit(c), 4)
+    ['\\', a, b, ..] if digit(a) < 8 and digit(b) < 8 => (digit(a) * 8 + digit(b), 3)
+    ['\\', a, ..] if digit(a) < 8 => (digit(a), 2)
+    ['\\', 'x', a, b, ..] if digit(a) < 16 and digit(b) < 16 => (digit(a) * 16 + digit(b), 4)
+    ['\\', 'x', a, ..] if digit(a) < 16 => (digit(a), 3)
+    ['\\', 'b', ..] => (8, 2)
+    ['\\', 't', ..] => (9, 2)
+    ['\\', 'n', ..] => (10, 2)
+    ['\\', 'v', ..] => (11, 2)
+    ['\\', 'f', ..] => (12, 2)
+    ['\\', 'r', ..] => (13, 2)
+    ['\\', byte, ..] => (Int(byte), 2)
+    [byte, ..] => (Int(byte), 1)
+  }
+}
+
+// A hex digit's value, or 16 for any other byte.
+spec fn digit(byte: u8) -> Int {
+  match byte {
+    '0'..='9' => Int(byte) - 48
+    'A'..='F' => Int(byte) - 55
+    'a'..='f' => Int(byte) - 87
+    else => 16
+  }
+}
+
+pub spec fn escaped(content: [u8]) -> [u8] {
+  byte = content.first() else return []
+  escape_of(byte) + escaped(content[1..])
+}
+
+pub spec fn escape_of(byte: u8) -> [u8] {
+  match byte {
+    8 => ['\\', 'b']
+    9 => ['\\', 't']
+    10 => ['\\', 'n']
+    11 => ['\\', 'v']
+    12 => ['\\', 'f']
+    13 => ['\\', 'r']
+    '\\' => ['\\', '\\']
+    else => [byte]
+  }
+}
+
+// The number of bytes before the first tab that isn't escaped.
+pub spec fn size_to_tab(text: [u8]) -> Int {
+  match text {
+    [] | ['\t', ..] => 0
+    ['\\', _, ..] => 2 + size_to_tab(text[2..])
+    else => 1 + size_to_tab(text[1..])
+  }
+}
