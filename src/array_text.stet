@@ -3,6 +3,7 @@
 
 import ./cursor { Cursor, Token }
 import ./fault { Fault }
+import ./grammar
 import ./quoting
 
 // These three limits are the database's.
@@ -111,10 +112,20 @@ pub fn element_size(text: [u8]) -> Size? {
 }
 
 fn quoted_size(text: [u8]) -> Size? {
+  require not text.is_empty()
+  spec whole = grammar.size_through_quote(text[1..])
+
+  claim if result is some(size) { whole == some(size - 1) } else { whole is none }
+
   var at = 1
   while at < text.size {
+    invariant match grammar.size_through_quote(text[at..]) {
+      some(rest) => whole == some(at - 1 + rest)
+      none => whole is none
+    }
+
     if text[at] == '"' { return at + 1 }
-    at += if text[at] == '\\' { 2 } else { 1 }
+    at += if text[at] == '\\' and at + 1 < text.size { 2 } else { 1 }
   }
 
   none
@@ -122,8 +133,14 @@ fn quoted_size(text: [u8]) -> Size? {
 
 // Whitespace at the end isn't part of the element, unless it's escaped.
 fn bare_size(text: [u8]) -> Size {
+  claim result == grammar.bare_element_size(text)
+
   var at = 0, size = 0
   while at < text.size and text[at] is not ',' | '{' | '}' | '"' {
+    spec rest = grammar.bare_element_size(text[at..])
+
+    invariant grammar.bare_element_size(text) == if rest == 0 { size } else { at + rest }
+
     byte = text[at]
     at += if byte == '\\' and at + 1 < text.size { 2 } else { 1 }
     if not cursor.spaces.has(byte) { size = at }

@@ -70,3 +70,68 @@ pub spec fn size_to_tab(text: [u8]) -> Int {
     else => 1 + size_to_tab(text[1..])
   }
 }
+
+// ---- Quotes ----
+
+// The bytes that a token spells. `is_quoted` says whether a quote was opened before it.
+pub spec fn unquoted(token: [u8], is_quoted: Bool) -> [u8] {
+  match token {
+    [] => []
+    ['\\', byte, ..] => [byte] + unquoted(token[2..], is_quoted)
+    ['"', '"', ..] if is_quoted => ['"'] + unquoted(token[2..], true)
+    ['"', ..] => unquoted(token[1..], not is_quoted)
+    [byte, ..] => [byte] + unquoted(token[1..], is_quoted)
+  }
+}
+
+// What's written after an opening quote, where `escape` is the byte that goes before a quote.
+pub spec fn quoted_rest(content: [u8], escape: u8) -> [u8] {
+  match content {
+    [] => ['"']
+    ['"', ..] => [escape, '"'] + quoted_rest(content[1..], escape)
+    ['\\', ..] => ['\\', '\\'] + quoted_rest(content[1..], escape)
+    [byte, ..] => [byte] + quoted_rest(content[1..], escape)
+  }
+}
+
+// ---- A record's fields and a range's bounds ----
+
+// The number of bytes before the first delimiter that isn't quoted or escaped, or none if a quote
+// isn't closed.
+pub spec fn size_to_delimiter(text: [u8], is_quoted: Bool, is_bound: Bool) -> Int? {
+  match text {
+    [] => if is_quoted { none } else { 0 }
+    [byte, ..] if is_delimiter(byte, is_bound) and not is_quoted => 0
+    ['\\', _, ..] => 2 + try size_to_delimiter(text[2..], is_quoted, is_bound)
+    ['"', ..] => 1 + try size_to_delimiter(text[1..], not is_quoted, is_bound)
+    else => 1 + try size_to_delimiter(text[1..], is_quoted, is_bound)
+  }
+}
+
+pub spec fn is_delimiter(byte: u8, is_bound: Bool) -> Bool {
+  byte is ',' | ')' or (is_bound and byte == ']')
+}
+
+// ---- An array's elements ----
+
+// The number of bytes up to and including the first quote that isn't escaped.
+pub spec fn size_through_quote(text: [u8]) -> Int? {
+  match text {
+    [] => none
+    ['"', ..] => 1
+    ['\\', _, ..] => 2 + try size_through_quote(text[2..])
+    else => 1 + try size_through_quote(text[1..])
+  }
+}
+
+// The size of an element that has no quotes, without the whitespace after it.
+pub spec fn bare_element_size(text: [u8]) -> Int {
+  claim result >= 0
+
+  match text {
+    [] | [',' | '{' | '}' | '"', ..] => 0
+    ['\\', _, ..] => 2 + bare_element_size(text[2..])
+    [' ' | '\t'..='\r', ..] if bare_element_size(text[1..]) == 0 => 0
+    else => 1 + bare_element_size(text[1..])
+  }
+}

@@ -3,11 +3,17 @@
 // A backslash stands for the byte after it. A quote opens or closes a quoted part, except that two
 // quotes inside such a part stand for one.
 
+import ./grammar
+
 // Returns the bytes that a token spells.
 pub fn unquote(token: [u8]) -> List<u8> {
+  claim result == grammar.unquoted(token, false)
+
   var content = List<u8>(), at = 0, is_quoted = false
   content.reserve(token.size)
   while at < token.size {
+    invariant content + grammar.unquoted(token[at..], is_quoted) == grammar.unquoted(token, false)
+
     if begins_pair(token[at..], is_quoted) {
       content.push(token[at + 1])
       at += 2
@@ -24,10 +30,21 @@ pub fn unquote(token: [u8]) -> List<u8> {
 // The end of the content is just after its last byte's spelling, so it's at a closing quote and not
 // beyond it.
 pub fn locate(token: [u8], offset: Size) -> Size {
+  spec content = grammar.unquoted(token, false)
+
   claim result <= token.size
+  claim if offset <= content.size {
+    grammar.unquoted(token[result..], false) == content[offset..]
+      or grammar.unquoted(token[result..], true) == content[offset..]
+  }
 
   var at = 0, is_quoted = false, count = 0, content_end = 0
   while at < token.size {
+    invariant 0 <= count <= min(offset, content.size) and 0 <= content_end <= at <= token.size
+    invariant grammar.unquoted(token[at..], is_quoted) == content[count..]
+    invariant grammar.unquoted(token[content_end..], false) == content[count..]
+      or grammar.unquoted(token[content_end..], true) == content[count..]
+
     is_pair = begins_pair(token[at..], is_quoted)
     if token[at] == '"' and not is_pair {
       is_quoted = not is_quoted
@@ -53,8 +70,15 @@ pub type QuoteEscape = backslash | doubled
 
 // Appends `content` between quotes.
 pub fn add_quoted(edit out: List<u8>, content: [u8], escape: QuoteEscape) {
+  spec mark = if escape is :doubled { u8('"') } else { u8('\\') }
+
+  claim out == old out + ['"'] + grammar.quoted_rest(content, mark)
+
   out.push('"')
-  for byte in content {
+  for at, byte in content {
+    invariant out + grammar.quoted_rest(content[at..], mark)
+      == old out + ['"'] + grammar.quoted_rest(content, mark)
+
     if byte is '"' | '\\' {
       out.push(if escape is :doubled { byte } else { '\\' })
     }

@@ -2,6 +2,7 @@
 
 import ./cursor { Cursor, Token }
 import ./fault { Fault }
+import ./grammar
 import ./quoting
 
 // What closes a list of fields. A range's bounds are spelled as a record's fields are.
@@ -35,10 +36,18 @@ pub fn eat_field(edit input: Cursor, closer: Closer) -> Token fails Fault {
 // Returns the size of the field that `text` begins with, which runs up to a comma or a closer that
 // isn't quoted or escaped.
 pub fn field_size(text: [u8], closer: Closer) -> Size fails Fault {
-  claim if succeeds { result <= text.size }
+  spec is_bound = closer is :parenthesis_or_bracket
+  spec size = grammar.size_to_delimiter(text, false, is_bound)
+
+  claim if succeeds { result <= text.size and size == some(result) } else { size is none }
 
   var at = 0, is_quoted = false, quote_start = 0
   while at < text.size and (is_quoted or not ends_field(text[at], closer)) {
+    invariant match grammar.size_to_delimiter(text[at..], is_quoted, is_bound) {
+      some(rest) => size == some(at + rest)
+      none => size is none
+    }
+
     if quoting.begins_pair(text[at..], is_quoted) {
       at += 2
     } else {
