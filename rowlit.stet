@@ -31,6 +31,12 @@ export fn Schema.decode(self, row: [u8]) -> List<Value> fails RowError {
 
 // Returns every difference between two rows' values, so none if they're only spelled differently.
 export fn Schema.compare(self, left: [u8], right: [u8]) -> List<Difference> fails CompareError {
+  claim if @decode(left) returns ours and @decode(right) returns theirs {
+    succeeds and result.is_empty() == comparison.are_equal_rows(ours, theirs)
+  } else {
+    fails
+  }
+
   left_values = @decode(left) catch error { fail CompareError.left(error) }
   right_values = @decode(right) catch error { fail CompareError.right(error) }
 
@@ -45,6 +51,8 @@ export fn Schema.compare(self, left: [u8], right: [u8]) -> List<Difference> fail
 
 // Returns the line, with its line feed, that loads as these values. It needs one for each column.
 export fn Schema.encode(self, fields: [Value]) -> List<u8> fails EncodeError {
+  claim if succeeds { comparison.are_equal_rows(fields, @decode(result)) }
+
   encoder.encode(@columns, fields, encoder.max_row_size)
 }
 

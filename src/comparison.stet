@@ -10,13 +10,48 @@ pub data Mismatch { path: List<Step>, left: Value, right: Value }
 // as the two values have the same shape, so arrays of different sizes are one mismatch.
 pub fn mismatches(left: [Value], right: [Value]) -> List<Mismatch> {
   require left.size == right.size
+  claim result.is_empty() == are_equal_rows(left, right)
 
   var path = List<Step>(), found = List<Mismatch>()
   for index in 0..left.size {
+    invariant found.is_empty() == every done in 0..index { are_equal(left[done], right[done]) }
+
     compare(left[index], right[index], :field(index), edit path, edit found)
   }
 
   found
+}
+
+// What it means for one row to be a good copy of another.
+pub spec fn are_equal_rows(left: [Value], right: [Value]) -> Bool {
+  left.size == right.size and every index in 0..left.size { are_equal(left[index], right[index]) }
+}
+
+spec fn are_equal(left: Value, right: Value) -> Bool {
+  match left {
+    :array(a) => right is :array(b)
+      and a.first_index == b.first_index
+      and a.items.size == b.items.size
+      and every index in 0..a.items.size { are_equal(a.items[index], b.items[index]) }
+    :record(a) => right is :record(b)
+      and a.size == b.size
+      and every index in 0..a.size { are_equal(a[index], b[index]) }
+    :range(a) => right is :range(b)
+      and are_equal_bounds(a.lower, b.lower)
+      and are_equal_bounds(a.upper, b.upper)
+    :float4(a) => right is :float4(b) and if a.is_nan() { b.is_nan() } else { a == b }
+    :float8(a) => right is :float8(b) and if a.is_nan() { b.is_nan() } else { a == b }
+    :numeric(a) => right is :numeric(b) and a.equals(b)
+    else => left == right
+  }
+}
+
+spec fn are_equal_bounds(left: Bound, right: Bound) -> Bool {
+  match left {
+    :unbounded => right is :unbounded
+    :inclusive(a) => right is :inclusive(b) and are_equal(a, b)
+    :exclusive(a) => right is :exclusive(b) and are_equal(a, b)
+  }
 }
 
 // Compares the values that are one `step` on from `path`.
@@ -27,10 +62,20 @@ fn compare(
   edit path: List<Step>,
   edit found: List<Mismatch>,
 ) {
+  claim if are_equal(left, right) {
+    found.size == old found.size
+  } else {
+    found.size > old found.size
+  }
+
   path.push(step)
   match (left, right) {
     (:array(a), :array(b)) if a.first_index == b.first_index and a.items.size == b.items.size => {
       for index in 0..a.items.size {
+        invariant found.size >= old found.size
+        invariant (found.size == old found.size)
+          == every done in 0..index { are_equal(a.items[done], b.items[done]) }
+
         subscript = Step.subscript(Int(a.first_index) + index)
         compare(a.items[index], b.items[index], subscript, edit path, edit found)
       }
