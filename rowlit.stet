@@ -1,6 +1,7 @@
 // Reads, compares and writes the rows of a PostgreSQL text export.
 
 must only panic explicitly
+must terminate
 
 import ./src/comparison
 import ./src/decoder { RowError }

@@ -47,8 +47,12 @@ pub fn parse_columns(declaration: [u8]) -> List<Field> fails Fault {
 }
 
 fn eat_fields(edit input: Cursor) -> List<Field> {
+  claim input.rest().size <= (old input).rest().size
+
   var fields = List<Field>(), names = Set<Text>()
   loop {
+    decreases input.rest().size
+
     input.skip_spaces()
     start = input.at
     name = eat_name(edit input)
@@ -87,6 +91,7 @@ fn is_identifier_byte(byte: u8) -> Bool {
 // Reads a type and the whitespace around it.
 fn eat_type(edit input: Cursor) -> Type {
   max_depth max_nesting
+  claim input.rest().size <= (old input).rest().size
 
   input.skip_spaces()
   base: Type = if input.eat('(') {
