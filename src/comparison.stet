@@ -1,7 +1,7 @@
 // Finds where two rows' values differ.
 
 import ./paths { Step }
-import ./values { Bound, Value }
+import ./values { Bound, Range, Value }
 
 // The values that two rows have at one place.
 pub data Mismatch { path: List<Step>, left: Value, right: Value }
@@ -11,10 +11,13 @@ pub data Mismatch { path: List<Step>, left: Value, right: Value }
 pub fn mismatches(left: [Value], right: [Value]) -> List<Mismatch> {
   require left.size == right.size
   claim result.is_empty() == are_equal_rows(left, right)
+  claim every mismatch in result { leads_to(mismatch, 0, :record(left), :record(right)) }
 
   var path = List<Step>(), found = List<Mismatch>()
   for index in 0..left.size {
     invariant found.is_empty() == every done in 0..index { are_equal(left[done], right[done]) }
+    invariant path.is_empty()
+    invariant every mismatch in found { leads_to(mismatch, 0, :record(left), :record(right)) }
 
     compare(left[index], right[index], :field(index), edit path, edit found)
   }
@@ -54,6 +57,49 @@ spec fn are_equal_bounds(left: Bound, right: Bound) -> Bool {
   }
 }
 
+// Whether a mismatch's path, after its first `skipped` steps, leads from `left` and `right` to its
+// two values, and those aren't equal.
+spec fn leads_to(mismatch: Mismatch, skipped: Int, left: Value, right: Value) -> Bool {
+  decreases mismatch.path.size - skipped
+
+  step = mismatch.path.get(skipped)
+    else return identical(mismatch.left, left)
+      and identical(mismatch.right, right)
+      and not are_equal(left, right)
+
+  part_at(left, step) is some(a)
+    and part_at(right, step) is some(b)
+    and leads_to(mismatch, skipped + 1, a, b)
+}
+
+spec fn part_at(value: Value, step: Step) -> Value? {
+  match (value, step) {
+    (:record(fields), :field(index)) => fields.get(index)
+    (:array(array), :subscript(index)) => array.items.get(index - array.first_index)
+    (:range(Range { lower: :inclusive(bound) | :exclusive(bound), .. }), :lower) => bound
+    (:range(Range { upper: :inclusive(bound) | :exclusive(bound), .. }), :upper) => bound
+    else => none
+  }
+}
+
+// Whether `found` is `earlier` and then only mismatches inside `left` and `right`, which are at
+// `path`.
+spec fn adds_only_inside(
+  found: [Mismatch],
+  earlier: [Mismatch],
+  path: [Step],
+  left: Value,
+  right: Value,
+) -> Bool {
+  earlier.size <= found.size and every index, mismatch in found {
+    if index < earlier.size {
+      identical(mismatch, earlier[index])
+    } else {
+      path.is_prefix_of(mismatch.path) and leads_to(mismatch, path.size, left, right)
+    }
+  }
+}
+
 // Compares the values that are one `step` on from `path`.
 fn compare(
   left: Value,
@@ -68,11 +114,15 @@ fn compare(
     found.size > old found.size
   }
 
+  claim path == old path
+  claim adds_only_inside(found, old found, path + [step], left, right)
+
   path.push(step)
   match (left, right) {
     (:array(a), :array(b)) if a.first_index == b.first_index and a.items.size == b.items.size => {
       for index in 0..a.items.size {
-        invariant found.size >= old found.size
+        invariant path == old path + [step]
+        invariant adds_only_inside(found, old found, path, left, right)
         invariant (found.size == old found.size)
           == every done in 0..index { are_equal(a.items[done], b.items[done]) }
 
