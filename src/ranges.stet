@@ -1,6 +1,7 @@
 // Puts a range in the one form in which the database stores it.
 
 import ./calendar
+import ./comparison
 import ./fault { Problem }
 import ./types { Spacing, Type }
 import ./values { Range, Value }
@@ -29,7 +30,7 @@ fn is_empty(range: Range) -> Bool fails Problem {
   is_one_point = if is_less(lower, upper) is some(is_rising) {
     not is_rising
   } else {
-    lower == upper
+    comparison.mismatches([lower], [upper]).is_empty()
   }
 
   is_one_point and (range.lower is :exclusive(_) or range.upper is :exclusive(_))

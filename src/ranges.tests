@@ -1,3 +1,4 @@
+import ./numbers
 import ./values { Bound }
 
 type Small = Int where -3 <= it <= 3
@@ -75,4 +76,11 @@ test "the order of text is left to the database" {
   expect normalize(range, :scalar(:text), :continuous) == :range(range)
   point = Range { ..range, upper: :exclusive(:text(['a'])) }
   expect normalize(point, :scalar(:text), :continuous) == :empty_range
+}
+
+test "bounds that are records meet when they're equal, however their numbers are spelled" {
+  lower = Value.record([:numeric(numbers.read_numeric("1e1"))])
+  upper = Value.record([:numeric(numbers.read_numeric("10.0"))])
+  range = Range { lower: :inclusive(lower), upper: :exclusive(upper) }
+  expect normalize(range, :record(types.parse_columns("a numeric")), :continuous) == :empty_range
 }
