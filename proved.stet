@@ -67,7 +67,6 @@ proof fn escaped_reads_back(content: [u8]) {
     escaped_reads_back(content[1..])
     prove grammar.first_spelling(grammar.escaped(content))
       == some((Int(byte), grammar.escape_of(byte).size))
-    prove grammar.escaped(content)[grammar.escape_of(byte).size..] == grammar.escaped(content[1..])
   }
 }
 

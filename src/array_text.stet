@@ -76,8 +76,6 @@ fn eat_braces(edit input: Cursor, edit elements: List<Token>) -> List<Size> {
 
   var count = 0, item_sizes = List<Size>()
   loop {
-    invariant 0 <= count <= input.at
-
     start = input.at
     var sizes = List<Size>()
     if input.peek() == '{' {

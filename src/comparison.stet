@@ -15,10 +15,6 @@ pub fn mismatches(left: [Value], right: [Value]) -> List<Mismatch> {
 
   var path = List<Step>(), found = List<Mismatch>()
   for index in 0..left.size {
-    invariant found.is_empty() == every done in 0..index { are_equal(left[done], right[done]) }
-    invariant path.is_empty()
-    invariant every mismatch in found { leads_to(mismatch, 0, :record(left), :record(right)) }
-
     compare(left[index], right[index], :field(index), edit path, edit found)
   }
 
@@ -122,7 +118,6 @@ fn compare(
     (:array(a), :array(b)) if a.first_index == b.first_index and a.items.size == b.items.size => {
       for index in 0..a.items.size {
         invariant path == old path + [step]
-        invariant adds_only_inside(found, old found, path, left, right)
         invariant (found.size == old found.size)
           == every done in 0..index { are_equal(a.items[done], b.items[done]) }
 

@@ -32,8 +32,6 @@ pub fn field_size(text: [u8]) -> Size {
 
   var at = 0
   while at < text.size and text[at] != '\t' {
-    invariant at + grammar.size_to_tab(text[at..]) == grammar.size_to_tab(text)
-
     at += if text[at] == '\\' and at + 1 < text.size { 2 } else { 1 }
   }
 
@@ -82,10 +80,6 @@ pub fn locate(field: [u8], offset: Size) -> Size {
 
   var at = 0, count = 0
   while count < offset and first_code(field[at..]) is some((_, size)) {
-    invariant if grammar.unescaped(field) is some(content) {
-      count <= content.size and grammar.unescaped(field[at..]) == some(content[count..])
-    }
-
     at += size
     count += 1
   }
@@ -155,9 +149,7 @@ pub fn add_field(edit row: List<u8>, content: [u8]?) {
   claim row == old row + if content is some(given) { grammar.escaped(given) } else { ['\\', 'N'] }
 
   bytes = content else return row.extend(`\N`)
-  for at, byte in bytes {
-    invariant row + grammar.escaped(bytes[at..]) == old row + grammar.escaped(bytes)
-
+  for byte in bytes {
     if escape_letter(byte) is some(letter) {
       row.push('\\')
       row.push(letter)

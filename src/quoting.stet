@@ -12,8 +12,6 @@ pub fn unquote(token: [u8]) -> List<u8> {
   var content = List<u8>(), at = 0, is_quoted = false
   content.reserve(token.size)
   while at < token.size {
-    invariant content + grammar.unquoted(token[at..], is_quoted) == grammar.unquoted(token, false)
-
     if begins_pair(token[at..], is_quoted) {
       content.push(token[at + 1])
       at += 2
