@@ -45,3 +45,9 @@ test "a comparison says which row is damaged, even if they're the same bytes" {
   expect schema.compare("1", "1x") fails CompareError.right(error)
   expect schema.compare("1x", "1x") fails CompareError.left(error)
 }
+
+test "a value's literal has no row's escapes, and a null has none" {
+  fields = Schema.parse("a text[], b text").decode("\{\"x\\ty\"}\t\\N")
+  expect literal(fields[0]) == "\{\"x\ty\"}".bytes
+  expect literal(fields[1]) == none
+}

@@ -13,6 +13,7 @@ test "a row in the database's own spelling is written back unchanged" {
     ("a text[]", `{NULL,"","null","a b","\\"","\n",(x)}`),
     ("a int[]", `[1:2][-1:-1]={{1},{NULL}}`),
     ("a int[]", `{}`),
+    ("a tsrange, b range(float4)", "[-infinity,)\t(-Infinity,NaN]"),
     ("a (b text, c text, d text)", `(,"",NULL)`),
     ("a (b text[])[]", `{"(\\"{NULL,\\"\\"\\"\\",\\"\\"NULL\\"\\"}\\")",(),NULL}`),
     ("a daterange[]", `{empty,"(,)","[\\"0044-03-15 BC\\",infinity]"}`),
