@@ -9,7 +9,8 @@ const max_places = 16_383
 
 pub type Exponent = Int where -max_places <= it < max_whole_digits
 
-// The number `digits` times ten to the power of `exponent`, so 1.50 is "150" and -2.
+// The number `digits` times ten to the power of `exponent`, so 1.50 is "150" and -2. The exponent
+// is from -16,383 to 131,071.
 pub data Decimal { is_negative: Bool, digits: Text, exponent: Exponent }
 
 pub type Numeric = minus_infinity | finite(Decimal) | infinity | not_a_number
