@@ -51,3 +51,30 @@ test "a value's literal has no row's escapes, and a null has none" {
   expect literal(fields[0]) == "\{\"x\ty\"}".bytes
   expect literal(fields[1]) == none
 }
+
+const kits_columns = "id int, kits (code text, lots text[])[]"
+
+// A row that has `damage` at offset 22, inside the name of a lot.
+fn kits_row(damage: Str) -> Text { "7\t" + `{"(\\"EPI 1\\",\\"{A` + damage + `1,B2}\\")"}` }
+
+fn error_in(declaration: Str, row: Str) -> (Problem, Int, Text)? {
+  schema = Schema.parse(declaration)
+  _ = schema.decode(row) catch error { return (error.problem, error.offset, error.path) }
+  none
+}
+
+test error_in {
+  kits_columns, kits_row("")          => none
+  kits_columns, kits_row("\u{0}")     => some((:zero_byte, 22, "kits"))
+  kits_columns, kits_row("\r")        => some((:line_break, 22, "kits"))
+  "note text", `a\tb\tc\000defgh`     => some((:zero_byte, 7, "note"))
+  "note text", `\101\102\400CDEFGHIJ` => some((:bad_escape, 8, "note"))
+  "a int[]", `{\061,\062x}`           => some((:unexpected_byte, 10, "a[2]"))
+}
+
+test "a comparison locates a zero byte in either row" {
+  schema = Schema.parse(kits_columns)
+  error = RowError { problem: :zero_byte, offset: 22, path: "kits" }
+  expect schema.compare(kits_row(""), kits_row("\u{0}")) fails CompareError.right(error)
+  expect schema.compare(kits_row("\u{0}"), kits_row("")) fails CompareError.left(error)
+}
