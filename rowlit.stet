@@ -7,6 +7,7 @@ import ./src/comparison
 import ./src/decoder { RowError }
 import ./src/encoder { EncodeError }
 import ./src/fault { Fault, Problem }
+import ./src/grammar
 import ./src/paths
 import ./src/types { Field }
 import ./src/values { Value }
@@ -27,6 +28,11 @@ export fn Schema.parse(declaration: [u8]) -> Schema fails Fault {
 
 // Returns a value for each column. `row` is one line of an export, with or without its line ending.
 export fn Schema.decode(self, row: [u8]) -> List<Value> fails RowError {
+  // A zero byte, a bad escape or a line break is reported where it begins in `row` itself.
+  claim if fails RowError(error) and grammar.is_flaw(error.problem) {
+    grammar.is_first_flaw(grammar.line_of(row), error.problem, error.offset)
+  }
+
   decoder.decode(@columns, row)
 }
 
@@ -37,6 +43,9 @@ export fn Schema.compare(self, left: [u8], right: [u8]) -> List<Difference> fail
   } else {
     fails
   }
+
+  claim if fails CompareError.left(error) { @decode(left) fails RowError(own) and own == error }
+  claim if fails CompareError.right(error) { @decode(right) fails RowError(own) and own == error }
 
   left_values = @decode(left) catch error { fail CompareError.left(error) }
   right_values = @decode(right) catch error { fail CompareError.right(error) }

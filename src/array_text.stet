@@ -69,6 +69,7 @@ fn eat_subscripts(edit input: Cursor) -> List<Dimension> fails Fault {
 fn eat_braces(edit input: Cursor, edit elements: List<Token>) -> List<Size> {
   max_depth max_dimensions
   claim input.at >= old input.at
+  claim if fails Fault(found) { not grammar.is_flaw(found.problem) }
 
   input.expect_byte('{')
   input.skip_spaces()

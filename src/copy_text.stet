@@ -8,12 +8,17 @@ import ./grammar
 // Splits a row that should have `count` fields into their tokens, which are still escaped. The row
 // may have its line ending.
 pub fn split(row: [u8], count: Size) -> List<Token> fails Fault {
-  claim if succeeds { result.size == count }
+  claim if succeeds {
+    result.size == count and are_first_fields(result, grammar.line_of(row))
+  }
 
   line = row.strip_suffix("\n") else row
   var input = Cursor(line.strip_suffix("\r") else line), fields = List<Token>()
   fields.push(input.eat_token(field_size(input.rest())))
   while fields.size < count and input.eat('\t') {
+    invariant are_first_fields(fields, grammar.line_of(row))
+    invariant fields.last() is some(last) and end_of(last) == input.at
+
     fields.push(input.eat_token(field_size(input.rest())))
   }
 
@@ -24,6 +29,18 @@ pub fn split(row: [u8], count: Size) -> List<Token> fails Fault {
 
   fields
 }
+
+// Whether `tokens` are the fields that `line` begins with, each at its own offset.
+pub spec fn are_first_fields(tokens: [Token], line: [u8]) -> Bool {
+  every index, token in tokens {
+    token.start == (if index == 0 { 0 } else { end_of(tokens[index - 1]) + 1 })
+      and end_of(token) <= line.size
+      and token.text == line[token.start..end_of(token)]
+      and token.text.size == grammar.size_to_tab(line[token.start..])
+  }
+}
+
+spec fn end_of(token: Token) -> Int { token.start + token.text.size }
 
 // Returns the size of the field that `text` begins with, which runs up to a tab that isn't escaped.
 pub fn field_size(text: [u8]) -> Size {
@@ -47,6 +64,9 @@ pub fn unescape(field: [u8]) -> List<u8>? fails Fault {
     result == if is_null { none } else { grammar.unescaped(field) }
   }
 
+  claim if succeeds { grammar.size_to_flaw(field) == field.size }
+  claim if fails Fault(found) { grammar.is_first_flaw(field, found.problem, found.offset) }
+
   if field == ['\\', 'N'] { return none }
 
   var content = List<u8>(), at = 0
@@ -56,6 +76,8 @@ pub fn unescape(field: [u8]) -> List<u8>? fails Fault {
       some(rest) => grammar.unescaped(field) == some(content + rest)
       none => grammar.unescaped(field) is none
     }
+
+    invariant grammar.size_to_flaw(field) == at + grammar.size_to_flaw(field[at..])
 
     (code, size) = first_code(field[at..]) else fail Fault {
       problem: if field[at] == '\\' { :bad_escape } else { :line_break },

@@ -10,6 +10,7 @@ import ./calendar
 import ./copy_text
 import ./cursor { Token }
 import ./fault { Fault, Problem }
+import ./grammar
 import ./numbers
 import ./paths { Step }
 import ./quoting
@@ -31,9 +32,21 @@ pub fn decode(columns: [Field], row: [u8]) -> List<Value> fails RowError {
 }
 
 fn read_row(columns: [Field], row: [u8], edit path: List<Step>) -> List<Value> fails Fault {
+  spec line = grammar.line_of(row)
+
+  claim if fails Fault(found) and grammar.is_flaw(found.problem) {
+    grammar.is_first_flaw(line, found.problem, found.offset)
+  }
+
   var fields = List<Value>()
   fields.reserve(columns.size)
-  for index, token in copy_text.split(row, columns.size) {
+  tokens = copy_text.split(row, columns.size)
+  for index, token in tokens {
+    invariant if tokens.get(index) is some(next) {
+      grammar.size_to_flaw(line) == next.start + grammar.size_to_flaw(line[next.start..])
+    }
+
+    proof grammar.flaws_by_field(line[token.start..])
     path.push(:field(index))
     value = read_column(token.text, columns[index].field_type, edit path) catch inner {
       fail inner.after(token.start)
@@ -47,6 +60,11 @@ fn read_row(columns: [Field], row: [u8], edit path: List<Step>) -> List<Value> f
 }
 
 fn read_column(field: [u8], value_type: Type, edit path: List<Step>) -> Value fails Fault {
+  claim if succeeds { grammar.size_to_flaw(field) == field.size }
+  claim if fails Fault(found) and grammar.is_flaw(found.problem) {
+    grammar.is_first_flaw(field, found.problem, found.offset)
+  }
+
   read_value(copy_text.unescape(field), value_type, edit path) catch inner {
     fail Fault { ..inner, offset: copy_text.locate(field, inner.offset) }
   }
@@ -71,6 +89,9 @@ fn read_part(
 
 fn read_value(take content: List<u8>?, value_type: Type, edit path: List<Step>) -> Value
     fails Fault {
+  // Only the row's own layer finds flaws.
+  claim if fails Fault(found) { not grammar.is_flaw(found.problem) }
+
   text = take content else return :null
   match value_type {
     :scalar(scalar) => read_scalar(text, scalar)
@@ -107,6 +128,8 @@ fn read_array(
   element_type: Type,
   edit path: List<Step>,
 ) -> Array fails Fault {
+  claim if fails Fault(found) { not grammar.is_flaw(found.problem) }
+
   outer = dimensions.first()
     else return Array { first_index: array_text.default_first_index, items: [] }
 

@@ -1,6 +1,8 @@
 // What each layer's text means, in slow and obvious terms. Only claims use these definitions, and
 // they share nothing with the code that they check.
 
+import ./fault { Problem }
+
 // ---- A row's fields ----
 
 // The bytes that a field spells, or none if it's invalid.
@@ -64,11 +66,77 @@ pub spec fn escape_of(byte: u8) -> [u8] {
 
 // The number of bytes before the first tab that isn't escaped.
 pub spec fn size_to_tab(text: [u8]) -> Int {
+  claim 0 <= result <= text.size
+
   match text {
     [] | ['\t', ..] => 0
     ['\\', _, ..] => 2 + size_to_tab(text[2..])
     else => 1 + size_to_tab(text[1..])
   }
+}
+
+// ---- Flaws: a row's zero bytes, bad escapes and line breaks ----
+
+pub spec fn is_flaw(problem: Problem) -> Bool { problem is :zero_byte | :bad_escape | :line_break }
+
+// Whether the first flaw in `text` is this problem, and begins at this offset.
+pub spec fn is_first_flaw(text: [u8], problem: Problem, offset: Int) -> Bool {
+  offset == size_to_flaw(text) and leading_flaw(text[offset..]) == some(problem)
+}
+
+// The number of bytes before the first flaw, which is all of them if there's none.
+pub spec fn size_to_flaw(text: [u8]) -> Int {
+  claim 0 <= result <= text.size
+
+  match first_spelling(text) {
+    some((1..=255, size)) => size + size_to_flaw(text[size..])
+    else => 0
+  }
+}
+
+// The flaw that `text` begins with.
+pub spec fn leading_flaw(text: [u8]) -> Problem? {
+  match (text, first_spelling(text)) {
+    ([], _) | (_, some((1..=255, _))) => none
+    (['\n' | '\r', ..], _) => :line_break
+    (_, some((0, _))) => :zero_byte
+    else => :bad_escape
+  }
+}
+
+// A row without its line ending.
+pub spec fn line_of(row: [u8]) -> [u8] {
+  match row {
+    [.., '\r', '\n'] => row[..row.size - 2]
+    [.., '\r' | '\n'] => row[..row.size - 1]
+    else => row
+  }
+}
+
+// A line's first flaw is its first field's, or else it's after that field's tab.
+pub proof fn flaws_by_field(line: [u8]) {
+  spec field = line[..size_to_tab(line)]
+  spec offset = size_to_flaw(field)
+
+  claim if offset < field.size {
+    size_to_flaw(line) == offset and leading_flaw(line[offset..]) == leading_flaw(field[offset..])
+  } else if field.size < line.size {
+    size_to_flaw(line) == field.size + 1 + size_to_flaw(line[field.size + 1..])
+  }
+
+  if not field.is_empty() {
+    spelling_is_in_field(line)
+    if first_spelling(line) is some((1..=255, size)) { flaws_by_field(line[size..]) }
+  }
+}
+
+proof fn spelling_is_in_field(line: [u8]) {
+  require size_to_tab(line) > 0
+  claim if first_spelling(line) is some((_, size)) {
+    size_to_tab(line) == size + size_to_tab(line[size..])
+  }
+
+  claim first_spelling(line[..size_to_tab(line)]) == first_spelling(line)
 }
 
 // ---- Quotes ----

@@ -2,18 +2,19 @@
 // here shares code with the library.
 
 import random { Rng }
-import ../rowlit { Schema }
+import ../rowlit { CompareError, Schema }
 import ../src/decoder { RowError }
+import ../src/fault { Problem }
 import ../src/values { Array, Bound, Range, Value }
 
 type Shape = text | number | array(Shape) | record(List<Shape>) | range(Shape)
 
-// A `damaged` number has a letter in it.
+// A `damaged` node has only its text, in which the fault is marked.
 type Node =
   | null
   | text(Text)
   | number(Int)
-  | damaged
+  | damaged(List<Cell>)
   | array(List<Node>)
   | record(List<Node>)
   | range(List<Node>)
@@ -81,7 +82,7 @@ fn value_of(node: Node) -> Value {
     :null => :null
     :text(text) => :text(copy text.bytes)
     :number(number) => :integer(number)
-    :damaged => panic("it has no value")
+    :damaged(_) => panic("it has no value")
     :array(items) => :array(Array { first_index: 1, items: items.map(value_of) })
     :record(fields) => :record(fields.map(value_of))
     :range(bounds) => :range(Range { lower: bound_of(bounds[0]), upper: bound_of(bounds[1]) })
@@ -99,12 +100,16 @@ fn cells(text: [u8], is_marked: Bool = false) -> List<Cell> {
   List.filled_by(text.size, at => Cell { byte: text[at], is_marked: is_marked and at == 0 })
 }
 
+fn marked_offset(text: [Cell]) -> Size {
+  text.find_where(cell => cell.is_marked) else panic("the mark is kept")
+}
+
 fn spell(edit rng: Rng, node: Node) -> List<Cell>? {
   match node {
     :null => none
     :text(text) => cells(text)
     :number(number) => cells("{number}")
-    :damaged => cells("1") + cells("x2", true)
+    :damaged(text) => text
     :array(items) => enclose(`{`, items.map(item => spell_element(edit rng, item)), "}")
     :record(fields) => enclose("(", fields.map(field => spell_field(edit rng, field)), ")")
     :range(bounds) => enclose("[", bounds.map(bound => spell_field(edit rng, bound)), "]")
@@ -238,8 +243,14 @@ test "one changed value is found at its path, and nothing else is" (seed: u64) {
   }
 }
 
+// The ^ is left out, and marks the byte after it.
+fn damaged_at_mark(text: Str) -> Node {
+  (before, after) = text.cut('^')
+  :damaged(cells(before) + cells(after else panic("it has a mark"), true))
+}
+
 fn damage(node: Node) -> List<Node> {
-  if node is :number(_) { [:damaged] } else { [] }
+  if node is :number(_) { [damaged_at_mark("1^x2")] } else { [] }
 }
 
 test "a bad byte is located in the original row, however it's spelled" (seed: u64) {
@@ -248,9 +259,97 @@ test "a bad byte is located in the original row, however it's spelled" (seed: u6
   for (variation, path) in variations(:record(columns), damage) {
     :record(damaged) = variation else continue
     row = spell_row(edit rng, damaged)
-    offset = row.find_where(cell => cell.is_marked) else panic("the mark is kept")
+    offset = marked_offset(row)
     expected = RowError { problem: :unexpected_byte, offset, path: path.trim_prefix(".") }
     expect schema.decode(row.map(cell => cell.byte)) fails expected
+  }
+}
+
+// Each problem that a value can have, in each kind of text that can have it.
+const bad_values: List<(Text, Text, Problem)> = [
+  ("bool", " ^maybe", :not_a_boolean),
+  ("int2", "\t^32768", :out_of_range),
+  ("float4", " ^1e39", :out_of_range),
+  ("numeric", "1.2^.3", :unexpected_byte),
+  ("bytea", `\\\101\^400`, :unexpected_byte),
+  ("uuid", "a0ee-b^g99", :unexpected_byte),
+  ("date", " ^2027-02-29", :out_of_range),
+  ("timestamp", "2027-01-08 09:^60", :out_of_range),
+  ("text[]", `{"\"",^"b}`, :unclosed_quote),
+  ("text[]", `{"\\"^b}`, :unexpected_byte),
+  ("text[]", `{{"\""},^{b,c}}`, :ragged_array),
+  ("text[]", ` ^[1:3]={a,b}`, :wrong_dimensions),
+  ("text[]", `{{{{{{^{a}}}}}}}`, :too_many_dimensions),
+  ("numeric[]", `{\1,"1e^"}`, :unexpected_end),
+  ("(a text, b text)", `(\,,^"b"")`, :unclosed_quote),
+  ("(a text, b text)", `(""""^)`, :too_few_fields),
+  ("(a text, b text)", `("""",\\^,c)`, :too_many_fields),
+  ("range(text)", `["""",b^,c]`, :unexpected_byte),
+  ("int4range", `["1",-^)`, :unexpected_end),
+  ("int4range", " ^[2,1]", :reversed_range),
+]
+
+// Puts a node of the declared type inside `depth` more layers, and returns their type and value.
+fn bury(edit rng: Rng, declared: Str, node: Node, depth: Int) -> (Text, Node) {
+  if depth == 0 { return (declared, node) }
+
+  (inner_type, inner) = bury(edit rng, declared, node, depth - 1)
+  match rng.below(3) {
+    0 if not inner_type.ends_with("[]") => ("{inner_type}[]", :array([:null, inner, :null]))
+    1 => ("range({inner_type})", :range([:null, inner]))
+    else => {
+      shape = random_shape(edit rng, 1)
+      ("(a {declaration(shape)}, b {inner_type})", :record([random_node(edit rng, shape), inner]))
+    }
+  }
+}
+
+test "every problem with a value is located in the original row, at any depth" (seed: u64) {
+  var rng = random.new(seed)
+  for (declared, text, problem) in bad_values {
+    shape = random_shape(edit rng, 1)
+    (outer_type, outer) = bury(edit rng, declared, damaged_at_mark(text), rng.below(4))
+    schema = Schema.parse("a {declaration(shape)}, b {outer_type}")
+    row = spell_row(edit rng, [random_node(edit rng, shape), outer])
+    expect schema.decode(row.map(cell => cell.byte)) fails RowError(error)
+      and (error.problem, error.offset) == (problem, marked_offset(row))
+  }
+}
+
+const flaws: List<(Text, Problem)> = [
+  ("\u{0}", :zero_byte),
+  ("\\\u{0}", :zero_byte),
+  (`\0z`, :zero_byte),
+  (`\000`, :zero_byte),
+  (`\x0z`, :zero_byte),
+  (`\x00`, :zero_byte),
+  (`\400`, :bad_escape),
+  (`\777`, :bad_escape),
+  (`\.`, :bad_escape),
+  ("\r", :line_break),
+  ("\n", :line_break),
+]
+
+test "a zero byte, a bad escape or a line break is located wherever it's put" (seed: u64) {
+  var rng = random.new(seed)
+  (schema, columns) = random_table(edit rng)
+  healthy = row_of(edit rng, columns)
+  for index, column in columns {
+    var text = spell(edit rng, column) else continue
+    if text.is_empty() { continue }
+    text[rng.below(text.size)].is_marked = true
+
+    var marked_columns = copy columns
+    marked_columns[index] = :damaged(text)
+    marked = spell_row(edit rng, marked_columns)
+    (bytes, offset) = (marked.map(cell => cell.byte), marked_offset(marked))
+    for (flaw, problem) in flaws {
+      row = concat([bytes[..offset], flaw, bytes[offset..]])
+      expected = RowError { problem, offset, path: "f{index}" }
+      expect schema.decode(row) fails expected
+      expect schema.compare(row, healthy) fails CompareError.left(expected)
+      expect schema.compare(healthy, row) fails CompareError.right(expected)
+    }
   }
 }
 
