@@ -65,7 +65,9 @@ fn read_column(field: [u8], value_type: Type, edit path: List<Step>) -> Value fa
     grammar.is_first_flaw(field, found.problem, found.offset)
   }
 
-  read_value(copy_text.unescape(field), value_type, edit path) catch inner {
+  // This stays outside the `catch`, since its faults already have their offsets in `field`.
+  content = copy_text.unescape(field)
+  read_value(content, value_type, edit path) catch inner {
     fail Fault { ..inner, offset: copy_text.locate(field, inner.offset) }
   }
 }
