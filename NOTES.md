@@ -1,26 +1,29 @@
 # Notes
 
-## Open questions
-- **Which database?** SPEC.md names none. Its arrays, records and ranges are PostgreSQL's, so a row
-  is a line of `COPY ... TO` text with the default options, as `pg_dump` writes it.
-- **Is `1.50` a good copy of `1.5`?** Taken as yes, since the database calls them equal. So are `0`
-  and `-0`, and two NaNs. A row that's written keeps the places and the sign that it was read with.
-- **Which encoding?** None is assumed. Text is compared byte for byte, so both exports need the same
-  one, and it can't be one that reuses ASCII bytes inside a character, as Shift JIS does.
-
 ## Rules that must always hold
 1. A null, an empty string and the word NULL are never taken for one another, however deep they are.
 2. Rows that differ only in quoting compare as equal.
 3. No difference between two rows is missed, and each is named by its path.
-4. An error's offset points at the fault in the row that I passed in, with its escapes still there.
+4. Whatever is wrong with a row, and whatever escapes come before it, the offset points at the fault
+   in the row that I passed in.
 5. A row that's written for me reloads as the values that I gave, and as exactly one row.
 6. A damaged row gets an error. It never crashes or hangs my checker.
+7. Every row that decodes today keeps giving the same values.
 
 ## Other rules
+- A row is a line of PostgreSQL's text export, `COPY ... TO`, with the default options.
+- Numbers that the database calls equal are good copies of one another, such as `1.50` and `1.5`, `0`
+  and `-0`, or two NaNs. A row that's written keeps a numeric's places and a float's sign.
+- Text is compared byte for byte, and its encoding isn't checked. So both exports need the same one,
+  and it can't be one that reuses ASCII bytes inside a character, as Shift JIS does.
 - A row with several faults reports one. A layer's own punctuation is checked before what's inside it.
-- An offset is at the start of the escape that spells the bad byte. It's at the start of a number,
-  date or boolean that doesn't exist, and of a reversed range. For a value that ends too soon, it's just
-  after the last byte, and for an unclosed quote, it's at that quote.
+  So a row with a zero byte in place of a tab has too few fields, which is reported at its end.
+- An offset counts from 0, in `decode` and for either side of `compare`. It's at the bad byte, or at
+  the backslash that begins the escape that's bad or that spells the bad byte. A wrong digit in a
+  `bytea` is a bad byte of its own, even after one of that type's backslashes.
+- An offset is at the start of a number, date or boolean that doesn't exist, and of a reversed range.
+  For a value that ends too soon, it's just after the last byte, and for an unclosed quote, it's at
+  that quote.
 - A bad row escape, a line break or a zero byte has its column as its path, however deep it is.
 - Subscripts in a path are the array's own, so they usually start at 1.
 - Arrays whose sizes or first subscripts differ are one difference, at the array. So are ranges whose

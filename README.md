@@ -97,6 +97,9 @@ Declare any other type as `text`, such as an enum, `jsonb`, `interval`, a multir
 - Removing one layer's quotes or escapes gives the bytes that src/grammar.stet defines.
 - Two rows that decode compare as equal exactly when their values are equal, and a row that doesn't
   decode never does. The steps found for a difference lead to its two values, which are unequal.
+- An error that names a zero byte, a bad escape or a line break has the offset at which just that
+  begins in the row that you passed in, and none of the three comes earlier in the row.
+- When `compare` blames a row, its error is the one that `decode` gives for that row.
 - When an offset is carried out through one layer's quotes or escapes, the text from there on spells
   just the rest of the value.
 - Every call ends, and no index or sum in the library's own code goes out of range. Four assumptions
@@ -105,7 +108,7 @@ Declare any other type as `text`, such as an enum, `jsonb`, `interval`, a multir
 **Checked on every call:** `encode` reads its row back, and fails unless it gets equal values.
 
 **Only tested:** taking a whole array, record or range apart and putting the layers together, and so
-an error's exact offset; that every difference is listed when there are several; the names in a path;
-reading and writing scalars; when two numerics are equal; the stored form of a range; and the C side.
-tests/spellings.tests tries random nested values against a speller that shares no code with the
-library. Nothing has been compared with a running PostgreSQL server.
+the exact offset of any other error; that every difference is listed when there are several; the names
+in a path; reading and writing scalars; when two numerics are equal; the stored form of a range; and
+the C side. tests/spellings.tests tries random nested values, healthy and damaged, against a speller
+that shares no code with the library. Nothing has been compared with a running PostgreSQL server.
