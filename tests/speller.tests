@@ -4,56 +4,35 @@
 import random { Rng }
 import ../rowlit { Schema }
 import ../src/values { Array, Bound, Range, Value }
+import ./scalars { Kind, Scalar, pick, random_scalar }
 
-pub type Shape = text | number | array(Shape) | record(List<Shape>) | range(Shape)
+pub type Shape = scalar(Kind) | array(Shape) | record(List<Shape>) | range(Shape)
 
 // A `damaged` node has only its text, in which the fault is marked.
 pub type Node =
   | null
-  | text(Text)
-  | number(Int)
+  | scalar(Scalar)
   | damaged(List<Cell>)
   | array(List<Node>)
   | record(List<Node>)
   | range(List<Node>)
 
-const awkward_texts: List<Text> = [
-  "",
-  "NULL",
-  "null",
-  `\N`,
-  `\.`,
-  "empty",
-  " a ",
-  `"`,
-  `""`,
-  `\`,
-  `a,b`,
-  `{}`,
-  "()",
-  "[",
-  "]",
-  "\t\n\r",
-  "é7",
-]
-
 pub fn random_shape(edit rng: Rng, depth: Int) -> Shape {
   if depth == 0 {
-    return if rng.below(2) == 0 { :text } else { :number }
+    return :scalar(if rng.below(2) == 0 { :text } else { pick(edit rng, Kind.all) })
   }
 
   inner = random_shape(edit rng, depth - 1)
   match rng.below(3) {
     0 if inner is not :array(_) => :array(inner)
-    1 if inner is not :number => :range(inner)  // Numbers would have to be in order.
+    1 if inner is not :scalar(kind) or not kind.is_ordered => :range(inner)
     else => :record([random_shape(edit rng, 0), inner])
   }
 }
 
 pub fn declaration(shape: Shape) -> Text {
   match shape {
-    :text => "text"
-    :number => "int"
+    :scalar(kind) => kind.name
     :array(inner) => "{declaration(inner)}[]"
     :record(fields) => "({field_list(fields)})"
     :range(inner) => "range({declaration(inner)})"
@@ -67,8 +46,7 @@ fn field_list(fields: [Shape]) -> Text {
 pub fn random_node(edit rng: Rng, shape: Shape) -> Node {
   if rng.below(8) == 0 { return :null }
   match shape {
-    :text => :text(awkward_texts[rng.below(awkward_texts.size)])
-    :number => :number(rng.below(200) - 100)
+    :scalar(kind) => :scalar(random_scalar(edit rng, kind))
     :array(inner) => :array(List.filled_by(rng.below(4), _ => random_node(edit rng, inner)))
     :record(fields) => :record(fields.map(field => random_node(edit rng, field)))
     :range(inner) => :range(List.filled_by(2, _ => random_node(edit rng, inner)))
@@ -78,8 +56,7 @@ pub fn random_node(edit rng: Rng, shape: Shape) -> Node {
 pub fn value_of(node: Node) -> Value {
   match node {
     :null => :null
-    :text(text) => :text(copy text.bytes)
-    :number(number) => :integer(number)
+    :scalar(scalar) => scalar.value()
     :damaged(_) => panic("it has no value")
     :array(items) => :array(Array { first_index: 1, items: items.map(value_of) })
     :record(fields) => :record(fields.map(value_of))
@@ -90,6 +67,9 @@ pub fn value_of(node: Node) -> Value {
 fn bound_of(node: Node) -> Bound {
   if node is :null { :unbounded } else { :inclusive(value_of(node)) }
 }
+
+// Returns values as text, for tests to compare, since a NaN isn't `==` to itself.
+pub fn printed(fields: [Value]) -> Text { "{fields}" }
 
 // A byte of a spelling. A mark stays on the first byte of whatever spells the byte that had it.
 pub data Cell { byte: u8, is_marked: Bool = false }
@@ -105,8 +85,7 @@ pub fn marked_offset(text: [Cell]) -> Size {
 pub fn spell(edit rng: Rng, node: Node) -> List<Cell>? {
   match node {
     :null => none
-    :text(text) => cells(text)
-    :number(number) => cells("{number}")
+    :scalar(scalar) => cells(pick(edit rng, scalar.spellings()))
     :damaged(text) => text
     :array(items) => enclose(`{`, items.map(item => spell_element(edit rng, item)), "}")
     :record(fields) => enclose("(", fields.map(field => spell_field(edit rng, field)), ")")
@@ -123,7 +102,7 @@ fn spell_element(edit rng: Rng, node: Node) -> List<Cell> {
     spell(edit rng, node) else return cells(if rng.below(2) == 0 { "NULL" } else { " nUll " })
   is_null_word = content.map(cell => cell.byte).equals_no_case_ascii("null")
   is_quoted = content.is_empty() or rng.below(2) == 0
-  special = if is_quoted { `"\` } else { "\"\\\{}, \t\n\r" }
+  special = if is_quoted { `"\` } else { "\"\\\{}, \t\n\r\u{b}\u{c}" }
 
   var out = cells(if is_quoted { ` "` } else { "" })
   for at, cell in content {

@@ -4,9 +4,10 @@ import random { Rng }
 import ../rowlit { CompareError, Schema }
 import ../src/decoder { RowError }
 import ../src/fault { Problem }
+import ./scalars { Scalar, text_scalar }
 import ./speller {
-  Node, cells, declaration, marked_offset, random_node, random_shape, random_table, row_of, spell,
-  spell_row, value_of,
+  Node, cells, declaration, marked_offset, printed, random_node, random_shape, random_table, row_of,
+  spell, spell_row, value_of,
 }
 
 // Returns each way to replace one node, with that node's path.
@@ -35,18 +36,25 @@ test "every spelling gives the same values, and they're written as one row that 
   var rng = random.new(seed)
   (schema, columns) = random_table(edit rng)
   (row, fields) = (row_of(edit rng, columns), columns.map(value_of))
-  expect schema.decode(row) == fields
+  expect printed(schema.decode(row)) == printed(fields)
   expect schema.compare(row, row_of(edit rng, columns)).is_empty()
 
   written = schema.encode(fields)
-  expect schema.decode(written) == fields
+  expect printed(schema.decode(written)) == printed(fields)
   expect written.find('\n') == written.size - 1 and not written.has('\r')
 }
 
 fn lookalikes(node: Node) -> List<Node> {
   others: List<Node> = match node {
-    :text(_) => [:null, :text(""), :text("NULL")]
-    :number(number) => [:null, :number(number + 1)]
+    :scalar(Scalar { kind: :text, .. }) => [
+      :null,
+      :scalar(text_scalar("")),
+      :scalar(text_scalar("NULL")),
+    ]
+    :scalar(scalar) if scalar.rank is :finite(number) => {
+      next = if number < scalar.kind.high { number + 1 } else { number - 1 }
+      [:null, :scalar(Scalar { ..scalar, rank: :finite(next) })]
+    }
     else => [:null]
   }
 
@@ -70,7 +78,7 @@ fn damaged_at_mark(text: Str) -> Node {
 }
 
 fn damage(node: Node) -> List<Node> {
-  if node is :number(_) { [damaged_at_mark("1^x2")] } else { [] }
+  if node is :scalar(scalar) and scalar.kind.is_ordered { [damaged_at_mark("1^x2")] } else { [] }
 }
 
 test "a bad byte is located in the original row, however it's spelled" (seed: u64) {
@@ -187,6 +195,6 @@ test "a row that's cut or has a byte changed is refused, or else can be written 
       continue
     }
 
-    expect schema.decode(schema.encode(fields)) == fields
+    expect printed(schema.decode(schema.encode(fields))) == printed(fields)
   }
 }
