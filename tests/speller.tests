@@ -8,12 +8,13 @@ import ./scalars { Kind, Scalar, pick, random_scalar }
 
 pub type Shape = scalar(Kind) | array(Shape) | record(List<Shape>) | range(Shape)
 
-// A `damaged` node has only its text, in which the fault is marked.
+// A `damaged` node has only its text, in which the fault is marked. An array has its first
+// subscript, and if it has several dimensions, its items are arrays.
 pub type Node =
   | null
   | scalar(Scalar)
   | damaged(List<Cell>)
-  | array(List<Node>)
+  | array(i32, List<Node>)
   | record(List<Node>)
   | range(List<Node>)
 
@@ -47,10 +48,33 @@ pub fn random_node(edit rng: Rng, shape: Shape) -> Node {
   if rng.below(8) == 0 { return :null }
   match shape {
     :scalar(kind) => :scalar(random_scalar(edit rng, kind))
-    :array(inner) => :array(List.filled_by(rng.below(4), _ => random_node(edit rng, inner)))
+    :array(_) if rng.below(6) == 0 => :array(1, [])
+    :array(inner) => random_array(edit rng, inner, random_dimensions(edit rng))
     :record(fields) => :record(fields.map(field => random_node(edit rng, field)))
     :range(inner) => :range(List.filled_by(2, _ => random_node(edit rng, inner)))
   }
+}
+
+// Returns each dimension's first subscript and size.
+fn random_dimensions(edit rng: Rng) -> List<(i32, Int)> {
+  count = pick(edit rng, [1, 1, 1, 1, 2, 2, 3, 6])
+  var sizes = List.filled_by(count, at => if at < 2 { rng.between(1, 3 - at) } else { 1 })
+  if count == 3 and rng.chance(0.5) { sizes[2] = 2 }
+  rng.shuffle(edit sizes)
+  sizes.map(size => {
+    first = pick(edit rng, [1, 1, 1, 1, 1, 0, -1, 7, -2_147_483_648, 2_147_483_647 - size])
+    (i32(first), size)
+  })
+}
+
+fn random_array(edit rng: Rng, element: Shape, dimensions: [(i32, Int)]) -> Node {
+  (first, size) = dimensions.first() else return random_node(edit rng, element)
+  :array(first, List.filled_by(size, _ => random_array(edit rng, element, dimensions[1..])))
+}
+
+fn dimensions_of(node: Node) -> List<(Int, Int)> {
+  :array(first, items) = node else return []
+  if items.is_empty() { [] } else { [(Int(first), items.size)] + dimensions_of(items[0]) }
 }
 
 pub fn value_of(node: Node) -> Value {
@@ -58,7 +82,7 @@ pub fn value_of(node: Node) -> Value {
     :null => :null
     :scalar(scalar) => scalar.value()
     :damaged(_) => panic("it has no value")
-    :array(items) => :array(Array { first_index: 1, items: items.map(value_of) })
+    :array(first_index, items) => :array(Array { first_index, items: items.map(value_of) })
     :record(fields) => :record(fields.map(value_of))
     :range(bounds) => :range(Range { lower: bound_of(bounds[0]), upper: bound_of(bounds[1]) })
   }
@@ -87,7 +111,7 @@ pub fn spell(edit rng: Rng, node: Node) -> List<Cell>? {
     :null => none
     :scalar(scalar) => cells(pick(edit rng, scalar.spellings()))
     :damaged(text) => text
-    :array(items) => enclose(`{`, items.map(item => spell_element(edit rng, item)), "}")
+    :array(_, items) => spell_subscripts(edit rng, node) + spell_braces(edit rng, items)
     :record(fields) => enclose("(", fields.map(field => spell_field(edit rng, field)), ")")
     :range(bounds) => enclose("[", bounds.map(bound => spell_field(edit rng, bound)), "]")
   }
@@ -97,7 +121,32 @@ fn enclose(open: Str, parts: [List<Cell>], close: Str) -> List<Cell> {
   cells(open) + parts.join(cells(",")) + cells(close)
 }
 
+fn spaces(edit rng: Rng) -> List<Cell> {
+  if rng.below(4) == 0 { cells([pick(edit rng, " \t\n\r\u{b}\u{c}".bytes)]) } else { [] }
+}
+
+fn spell_subscripts(edit rng: Rng, array: Node) -> List<Cell> {
+  dimensions = dimensions_of(array)
+  is_optional = dimensions.all(((first, _)) => first == 1)
+  if dimensions.is_empty() or (is_optional and rng.chance(0.75)) { return [] }
+
+  subscripts = dimensions.flat_map(((first, size)) => {
+    from = if first == 1 and rng.chance(0.5) { "" } else { "{first}:" }
+    spaces(edit rng) + cells("[{from}{first + size - 1}]")
+  })
+
+  subscripts + spaces(edit rng) + cells("=")
+}
+
+fn spell_braces(edit rng: Rng, items: [Node]) -> List<Cell> {
+  var parts = items.map(item => spell_element(edit rng, item))
+  if parts.is_empty() { parts.push(spaces(edit rng)) }
+  spaces(edit rng) + enclose(`{`, parts, "}") + spaces(edit rng)
+}
+
 fn spell_element(edit rng: Rng, node: Node) -> List<Cell> {
+  if node is :array(_, items) { return spell_braces(edit rng, items) }
+
   content =
     spell(edit rng, node) else return cells(if rng.below(2) == 0 { "NULL" } else { " nUll " })
   is_null_word = content.map(cell => cell.byte).equals_no_case_ascii("null")

@@ -13,13 +13,16 @@ import ./speller {
 // Returns each way to replace one node, with that node's path.
 fn variations(node: Node, replacements: fn(Node) -> List<Node>) -> List<(Node, Text)> {
   var found = replacements(node).map(other => (other, Text("")))
-  (:array(parts) | :record(parts) | :range(parts)) = node else return found
+  (:array(_, parts) | :record(parts) | :range(parts)) = node else return found
   for at, part in parts {
     for (other, path) in variations(part, replacements) {
+      // A null in place of a whole row of an array's items would make it ragged.
+      if node is :array(_, _) and part is :array(_, _) and other is :null { continue }
+
       var changed = copy parts
       changed[at] = other
       found.push(match node {
-        :array(_) => (:array(changed), "[{at + 1}]{path}")
+        :array(first, _) => (:array(first, changed), "[{at + first}]{path}")
         :record(_) => (:record(changed), ".f{at}{path}")
         _ if other is :null => (:range(changed), "")  // The range has lost a bound.
         else => (:range(changed), "{[".lower", ".upper"][at]}{path}")
@@ -123,7 +126,7 @@ fn bury(edit rng: Rng, declared: Str, node: Node, depth: Int) -> (Text, Node) {
 
   (inner_type, inner) = bury(edit rng, declared, node, depth - 1)
   match rng.below(3) {
-    0 if not inner_type.ends_with("[]") => ("{inner_type}[]", :array([:null, inner, :null]))
+    0 if not inner_type.ends_with("[]") => ("{inner_type}[]", :array(1, [:null, inner, :null]))
     1 => ("range({inner_type})", :range([:null, inner]))
     else => {
       shape = random_shape(edit rng, 1)
