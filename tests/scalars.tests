@@ -50,7 +50,6 @@ const awkward_texts: List<Text> = [
 
 const awkward_bytes: List<List<u8>> = [[], [0], ['\\', 'x'], ['N', 'U', 'L', 'L'], [' ', 255, '"']]
 
-// These are in the database's order.
 pub type Rank = minus_infinity | finite(Int) | infinity | not_a_number
 
 // Two scalars of a kind are equal just when their ranks are. One that `is_padded` is held another
@@ -79,6 +78,16 @@ pub fn random_scalar(edit rng: Rng, kind: Kind) -> Scalar {
   }
 
   Scalar { kind, rank, is_padded: is_fraction and rng.chance(0.5) }
+}
+
+// A key that puts scalars of an ordered kind in the database's order.
+pub fn Scalar.position(self) -> (Int, Int) {
+  match @rank {
+    :minus_infinity => (0, 0)
+    :finite(number) => (1, number)
+    :infinity => (2, 0)
+    :not_a_number => (3, 0)
+  }
 }
 
 pub fn Scalar.value(self) -> Value {

@@ -1,24 +1,38 @@
 // Builds nested values at random, and spells each layer in any way that its format allows. Nothing
 // here shares code with the library.
 
+import arrays
 import random { Rng }
 import ../rowlit { Schema }
 import ../src/values { Array, Bound, Range, Value }
 import ./scalars { Kind, Scalar, pick, random_scalar }
 
-pub type Shape = scalar(Kind) | array(Shape) | record(List<Shape>) | range(Shape)
+pub type Shape =
+  | scalar(Kind)
+  | array(Shape)
+  | record(List<Shape>)
+  | range(Shape)
+  | discrete_range(Kind)
 
 // A `damaged` node has only its text, in which the fault is marked. An array has its first
-// subscript, and if it has several dimensions, its items are arrays.
+// subscript, and if it has several dimensions, its items are arrays. An empty range has a value
+// at which its bounds can be spelled as meeting.
 pub type Node =
   | null
   | scalar(Scalar)
   | damaged(List<Cell>)
   | array(i32, List<Node>)
   | record(List<Node>)
-  | range(List<Node>)
+  | range(Brackets, List<Node>)
+  | empty_range(Brackets, Node)
+
+pub data Brackets { is_inclusive: [Bool; 2], is_discrete: Bool }
 
 pub fn random_shape(edit rng: Rng, depth: Int) -> Shape {
+  if depth == 1 and rng.below(6) == 0 {
+    return :discrete_range(pick(edit rng, [Kind.int4, :int8, :date]))
+  }
+
   if depth == 0 {
     return :scalar(if rng.below(2) == 0 { :text } else { pick(edit rng, Kind.all) })
   }
@@ -26,7 +40,7 @@ pub fn random_shape(edit rng: Rng, depth: Int) -> Shape {
   inner = random_shape(edit rng, depth - 1)
   match rng.below(3) {
     0 if inner is not :array(_) => :array(inner)
-    1 if inner is not :scalar(kind) or not kind.is_ordered => :range(inner)
+    1 => :range(inner)
     else => :record([random_shape(edit rng, 0), inner])
   }
 }
@@ -36,7 +50,11 @@ pub fn declaration(shape: Shape) -> Text {
     :scalar(kind) => kind.name
     :array(inner) => "{declaration(inner)}[]"
     :record(fields) => "({field_list(fields)})"
+    :range(:scalar(:numeric)) => "numrange"
+    :range(:scalar(:timestamp)) => "tsrange"
+    :range(:scalar(:timestamptz)) => "tstzrange"
     :range(inner) => "range({declaration(inner)})"
+    :discrete_range(kind) => "{kind.name}range"
   }
 }
 
@@ -51,7 +69,61 @@ pub fn random_node(edit rng: Rng, shape: Shape) -> Node {
     :array(_) if rng.below(6) == 0 => :array(1, [])
     :array(inner) => random_array(edit rng, inner, random_dimensions(edit rng))
     :record(fields) => :record(fields.map(field => random_node(edit rng, field)))
-    :range(inner) => :range(List.filled_by(2, _ => random_node(edit rng, inner)))
+    :range(inner) => random_range(edit rng, inner, false)
+    :discrete_range(kind) => random_range(edit rng, :scalar(kind), true)
+  }
+}
+
+fn random_range(edit rng: Rng, bound: Shape, is_discrete: Bool) -> Node {
+  var bounds = List.filled_by(2, _ => random_node(edit rng, bound))
+  if is_above(bounds[0], bounds[1]) { bounds.reverse() }
+
+  var brackets = Brackets { is_inclusive: [rng.chance(0.5), rng.chance(0.5)], is_discrete }
+  for side in 0..2 {
+    if is_discrete and moved(bounds[side], 0) is not none {
+      brackets.is_inclusive[side] = side == 0
+    }
+  }
+
+  if has_members(brackets, bounds) and rng.below(8) > 0 {
+    :range(brackets, bounds)
+  } else {
+    :empty_range(brackets, bounds[0])
+  }
+}
+
+fn is_above(left: Node, right: Node) -> Bool {
+  left is :scalar(a) and right is :scalar(b) and a.kind.is_ordered and a.position() > b.position()
+}
+
+pub fn has_members(brackets: Brackets, bounds: [Node]) -> Bool {
+  is_point = bounds[0] is not :null and plain(bounds[0]) == plain(bounds[1])
+  if is_point { brackets.is_inclusive == [true, true] } else { not is_above(bounds[0], bounds[1]) }
+}
+
+// Returns a finite scalar's neighbor, if its type has one there.
+pub fn moved(node: Node, distance: Int) -> Node? {
+  :scalar(scalar) = node else return none
+  :finite(number) = scalar.rank else return none
+  next = try number.checked_add(distance)
+  if not scalar.kind.low <= next <= scalar.kind.high { return none }
+  :scalar(Scalar { ..scalar, rank: :finite(next) })
+}
+
+// Returns a node without what only affects its spelling, so that equal values have equal nodes.
+pub fn plain(node: Node) -> Node {
+  match node {
+    :null | :damaged(_) => node
+    :scalar(scalar) => :scalar(Scalar { ..scalar, is_padded: false })
+    :array(first, items) => :array(first, items.map(plain))
+    :record(fields) => :record(fields.map(plain))
+    :range(brackets, bounds) => {
+      includes =
+        arrays.map([0, 1], side => brackets.is_inclusive[side] and bounds[side] is not :null)
+      :range(Brackets { ..brackets, is_inclusive: includes }, bounds.map(plain))
+    }
+    :empty_range(brackets, _) =>
+      :empty_range(Brackets { ..brackets, is_inclusive: [false, false] }, :null)
   }
 }
 
@@ -84,12 +156,17 @@ pub fn value_of(node: Node) -> Value {
     :damaged(_) => panic("it has no value")
     :array(first_index, items) => :array(Array { first_index, items: items.map(value_of) })
     :record(fields) => :record(fields.map(value_of))
-    :range(bounds) => :range(Range { lower: bound_of(bounds[0]), upper: bound_of(bounds[1]) })
+    :range(brackets, bounds) => :range(Range {
+      lower: bound_of(bounds[0], brackets.is_inclusive[0]),
+      upper: bound_of(bounds[1], brackets.is_inclusive[1]),
+    })
+    :empty_range(_, _) => :empty_range
   }
 }
 
-fn bound_of(node: Node) -> Bound {
-  if node is :null { :unbounded } else { :inclusive(value_of(node)) }
+fn bound_of(node: Node, is_inclusive: Bool) -> Bound {
+  if node is :null { return :unbounded }
+  if is_inclusive { :inclusive(value_of(node)) } else { :exclusive(value_of(node)) }
 }
 
 // Returns values as text, for tests to compare, since a NaN isn't `==` to itself.
@@ -112,13 +189,42 @@ pub fn spell(edit rng: Rng, node: Node) -> List<Cell>? {
     :scalar(scalar) => cells(pick(edit rng, scalar.spellings()))
     :damaged(text) => text
     :array(_, items) => spell_subscripts(edit rng, node) + spell_braces(edit rng, items)
-    :record(fields) => enclose("(", fields.map(field => spell_field(edit rng, field)), ")")
-    :range(bounds) => enclose("[", bounds.map(bound => spell_field(edit rng, bound)), "]")
+    :record(fields) => spell_fields(edit rng, "(", fields, ")")
+    :range(brackets, bounds) => spell_range(edit rng, brackets, bounds)
+    :empty_range(brackets, point) => spell_empty_range(edit rng, brackets, point)
   }
 }
 
-fn enclose(open: Str, parts: [List<Cell>], close: Str) -> List<Cell> {
-  cells(open) + parts.join(cells(",")) + cells(close)
+fn enclose(edit rng: Rng, open: Str, parts: [List<Cell>], close: Str) -> List<Cell> {
+  spaces(edit rng) + cells(open) + parts.join(cells(",")) + cells(close) + spaces(edit rng)
+}
+
+fn spell_fields(edit rng: Rng, open: Str, fields: [Node], close: Str) -> List<Cell> {
+  parts = fields.map(field => spell_field(edit rng, field))
+  enclose(edit rng, open, parts, close)
+}
+
+// A discrete range's [1,5) can also be spelled (0,5), [1,4] or (0,4].
+fn spell_range(edit rng: Rng, take brackets: Brackets, take bounds: List<Node>) -> List<Cell> {
+  for side in 0..2 {
+    if brackets.is_discrete and rng.chance(0.5) and moved(bounds[side], -1) is some(before) {
+      bounds[side] = before
+      brackets.is_inclusive[side] = not brackets.is_inclusive[side]
+    }
+  }
+
+  open = if brackets.is_inclusive[0] { "[" } else { "(" }
+  spell_fields(edit rng, open, bounds, if brackets.is_inclusive[1] { "]" } else { ")" })
+}
+
+fn spell_empty_range(edit rng: Rng, brackets: Brackets, point: Node) -> List<Cell> {
+  if point is :null or rng.chance(0.5) { return cells(pick(edit rng, ["empty", " EMPTY\t"])) }
+  if brackets.is_discrete and rng.chance(0.5) and moved(point, 1) is some(next) {
+    return spell_fields(edit rng, "(", [point, next], ")")
+  }
+
+  (open, close) = pick(edit rng, [("[", ")"), ("(", "]"), ("(", ")")])
+  spell_fields(edit rng, open, [point, plain(point)], close)
 }
 
 fn spaces(edit rng: Rng) -> List<Cell> {
@@ -141,7 +247,7 @@ fn spell_subscripts(edit rng: Rng, array: Node) -> List<Cell> {
 fn spell_braces(edit rng: Rng, items: [Node]) -> List<Cell> {
   var parts = items.map(item => spell_element(edit rng, item))
   if parts.is_empty() { parts.push(spaces(edit rng)) }
-  spaces(edit rng) + enclose(`{`, parts, "}") + spaces(edit rng)
+  enclose(edit rng, `{`, parts, "}")
 }
 
 fn spell_element(edit rng: Rng, node: Node) -> List<Cell> {

@@ -6,14 +6,14 @@ import ../src/decoder { RowError }
 import ../src/fault { Problem }
 import ./scalars { Scalar, text_scalar }
 import ./speller {
-  Node, cells, declaration, marked_offset, printed, random_node, random_shape, random_table, row_of,
-  spell, spell_row, value_of,
+  Brackets, Node, cells, declaration, has_members, marked_offset, moved, printed, random_node,
+  random_shape, random_table, row_of, spell, spell_row, value_of,
 }
 
 // Returns each way to replace one node, with that node's path.
 fn variations(node: Node, replacements: fn(Node) -> List<Node>) -> List<(Node, Text)> {
   var found = replacements(node).map(other => (other, Text("")))
-  (:array(_, parts) | :record(parts) | :range(parts)) = node else return found
+  (:array(_, parts) | :record(parts) | :range(_, parts)) = node else return found
   for at, part in parts {
     for (other, path) in variations(part, replacements) {
       // A null in place of a whole row of an array's items would make it ragged.
@@ -23,9 +23,11 @@ fn variations(node: Node, replacements: fn(Node) -> List<Node>) -> List<(Node, T
       changed[at] = other
       found.push(match node {
         :array(first, _) => (:array(first, changed), "[{at + first}]{path}")
-        :record(_) => (:record(changed), ".f{at}{path}")
-        _ if other is :null => (:range(changed), "")  // The range has lost a bound.
-        else => (:range(changed), "{[".lower", ".upper"][at]}{path}")
+        // It lost a bound.
+        :range(brackets, _) if other is :null => (:range(brackets, changed), "")
+        :range(brackets, _) if not has_members(brackets, changed) => continue
+        :range(brackets, _) => (:range(brackets, changed), "{[".lower", ".upper"][at]}{path}")
+        else => (:record(changed), ".f{at}{path}")
       })
     }
   }
@@ -54,11 +56,7 @@ fn lookalikes(node: Node) -> List<Node> {
       :scalar(text_scalar("")),
       :scalar(text_scalar("NULL")),
     ]
-    :scalar(scalar) if scalar.rank is :finite(number) => {
-      next = if number < scalar.kind.high { number + 1 } else { number - 1 }
-      [:null, :scalar(Scalar { ..scalar, rank: :finite(next) })]
-    }
-    else => [:null]
+    else => [Node.null] + [-1, 1].filter_map(distance => moved(node, distance))
   }
 
   others.filter(other => other != node)
@@ -127,7 +125,10 @@ fn bury(edit rng: Rng, declared: Str, node: Node, depth: Int) -> (Text, Node) {
   (inner_type, inner) = bury(edit rng, declared, node, depth - 1)
   match rng.below(3) {
     0 if not inner_type.ends_with("[]") => ("{inner_type}[]", :array(1, [:null, inner, :null]))
-    1 => ("range({inner_type})", :range([:null, inner]))
+    1 => {
+      brackets = Brackets { is_inclusive: [false, rng.chance(0.5)], is_discrete: false }
+      ("range({inner_type})", :range(brackets, [:null, inner]))
+    }
     else => {
       shape = random_shape(edit rng, 1)
       ("(a {declaration(shape)}, b {inner_type})", :record([random_node(edit rng, shape), inner]))
