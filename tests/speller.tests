@@ -316,7 +316,12 @@ pub fn row_of(edit rng: Rng, columns: [Node]) -> List<u8> {
   spell_row(edit rng, columns).map(cell => cell.byte)
 }
 
+pub fn random_schema(edit rng: Rng) -> (Schema, List<Shape>) {
+  shapes = List.filled_by(rng.between(1, 3), _ => random_shape(edit rng, rng.below(5)))
+  (Schema.parse(field_list(shapes)), shapes)
+}
+
 pub fn random_table(edit rng: Rng) -> (Schema, List<Node>) {
-  shapes = List.filled_by(2, _ => random_shape(edit rng, rng.below(5)))
-  (Schema.parse(field_list(shapes)), shapes.map(shape => random_node(edit rng, shape)))
+  (schema, shapes) = random_schema(edit rng)
+  (schema, shapes.map(shape => random_node(edit rng, shape)))
 }
