@@ -144,7 +144,7 @@ fn random_array(edit rng: Rng, element: Shape, dimensions: [(i32, Int)]) -> Node
   :array(first, List.filled_by(size, _ => random_array(edit rng, element, dimensions[1..])))
 }
 
-fn dimensions_of(node: Node) -> List<(Int, Int)> {
+pub fn dimensions_of(node: Node) -> List<(Int, Int)> {
   :array(first, items) = node else return []
   if items.is_empty() { [] } else { [(Int(first), items.size)] + dimensions_of(items[0]) }
 }
