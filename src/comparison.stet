@@ -12,9 +12,13 @@ pub fn mismatches(left: [Value], right: [Value]) -> List<Mismatch> {
   require left.size == right.size
   claim result.is_empty() == are_equal_rows(left, right)
   claim every mismatch in result { leads_to(mismatch, 0, :record(left), :record(right)) }
+  claim identical(places(result), differences(:record(left), :record(right), []))
 
   var path = List<Step>(), found = List<Mismatch>()
   for index in 0..left.size {
+    invariant path.is_empty()
+    invariant identical(places(found), differences_in_parts(left, right, none, [], index))
+
     compare(left[index], right[index], :field(index), edit path, edit found)
   }
 
@@ -50,6 +54,60 @@ spec fn are_equal_bounds(left: Bound, right: Bound) -> Bool {
     :unbounded => right is :unbounded
     :inclusive(a) => right is :inclusive(b) and are_equal(a, b)
     :exclusive(a) => right is :exclusive(b) and are_equal(a, b)
+  }
+}
+
+// A Mismatch, for claims.
+pub spec data Place { path: List<Step>, left: Value, right: Value }
+
+pub spec fn places(found: [Mismatch]) -> [Place] {
+  found.map(mismatch => Place { path: mismatch.path, left: mismatch.left, right: mismatch.right })
+}
+
+// Every difference between two values that are at `path`, once each and in the order of their text.
+pub spec fn differences(left: Value, right: Value, path: [Step]) -> [Place] {
+  match (left, right) {
+    (:array(a), :array(b)) if a.first_index == b.first_index and a.items.size == b.items.size =>
+      differences_in_parts(a.items, b.items, a.first_index, path, a.items.size)
+    (:record(a), :record(b)) if a.size == b.size => differences_in_parts(a, b, none, path, a.size)
+    (:range(a), :range(b))
+      if bracket(a.lower) == bracket(b.lower) and bracket(a.upper) == bracket(b.upper) =>
+        differences_in_bounds(a.lower, b.lower, path + [Step.lower])
+          + differences_in_bounds(a.upper, b.upper, path + [Step.upper])
+    else => if are_equal(left, right) { [] } else { [Place { path, left, right }] }
+  }
+}
+
+// The differences in the first `count` parts of two arrays, or of two records if `first_index` is
+// none.
+spec fn differences_in_parts(
+  left: [Value],
+  right: [Value],
+  first_index: i32?,
+  path: [Step],
+  count: Int,
+) -> [Place] {
+  require 0 <= count <= left.size, left.size == right.size, count <= 1 << 48
+
+  if count == 0 { return [] }
+  at = count - 1
+  step = if first_index is some(first) { Step.subscript(first + at) } else { Step.field(at) }
+  differences_in_parts(left, right, first_index, path, at)
+    + differences(left[at], right[at], path + [step])
+}
+
+spec fn differences_in_bounds(left: Bound, right: Bound, path: [Step]) -> [Place] {
+  match (left, right) {
+    (:inclusive(a), :inclusive(b)) | (:exclusive(a), :exclusive(b)) => differences(a, b, path)
+    else => []
+  }
+}
+
+spec fn bracket(bound: Bound) -> u8? {
+  match bound {
+    :unbounded => none
+    :inclusive(_) => '['
+    :exclusive(_) => '('
   }
 }
 
@@ -112,6 +170,7 @@ fn compare(
 
   claim path == old path
   claim adds_only_inside(found, old found, path + [step], left, right)
+  claim identical(places(found), places(old found) + differences(left, right, path + [step]))
 
   path.push(step)
   match (left, right) {
@@ -120,6 +179,10 @@ fn compare(
         invariant path == old path + [step]
         invariant (found.size == old found.size)
           == every done in 0..index { are_equal(a.items[done], b.items[done]) }
+        invariant identical(
+          places(found),
+          places(old found) + differences_in_parts(a.items, b.items, a.first_index, path, index),
+        )
 
         subscript = Step.subscript(Int(a.first_index) + index)
         compare(a.items[index], b.items[index], subscript, edit path, edit found)
@@ -127,6 +190,12 @@ fn compare(
     }
     (:record(a), :record(b)) if a.size == b.size => {
       for index in 0..a.size {
+        invariant path == old path + [step]
+        invariant identical(
+          places(found),
+          places(old found) + differences_in_parts(a, b, none, path, index),
+        )
+
         compare(a[index], b[index], :field(index), edit path, edit found)
       }
     }
