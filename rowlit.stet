@@ -44,6 +44,10 @@ export fn Schema.compare(self, left: [u8], right: [u8]) -> List<Difference> fail
     fails
   }
 
+  claim if @decode(left) returns ours and @decode(right) returns theirs {
+    succeeds and lists(result, comparison.differences(:record(ours), :record(theirs), []), @columns)
+  }
+
   claim if fails CompareError.left(error) { @decode(left) fails RowError(own) and own == error }
   claim if fails CompareError.right(error) { @decode(right) fails RowError(own) and own == error }
 
@@ -51,12 +55,32 @@ export fn Schema.compare(self, left: [u8], right: [u8]) -> List<Difference> fail
   right_values = @decode(right) catch error { fail CompareError.right(error) }
 
   var differences = List<Difference>()
-  for found in take comparison.mismatches(left_values, right_values) {
+  mismatches = comparison.mismatches(left_values, right_values)
+  spec places = comparison.places(mismatches)
+  for _index, found in take mismatches {
+    invariant lists(differences, places[.._index], @columns)
+
+    proof comparison.has_name(
+      found,
+      0,
+      :record(left_values),
+      :record(right_values),
+      :record(@columns),
+    )
     path = paths.text(@columns, found.path)
     differences.push(Difference { path, left: found.left, right: found.right })
   }
 
   differences
+}
+
+// Whether `differences` are just these places, in order, each with its name and its two values.
+spec fn lists(differences: [Difference], places: [comparison.Place], columns: [Field]) -> Bool {
+  differences.size == places.size and every index, difference in differences {
+    paths.name_in(:record(columns), places[index].path) == some(['.'] + difference.path.bytes)
+      and identical(difference.left, places[index].left)
+      and identical(difference.right, places[index].right)
+  }
 }
 
 // Returns the line, with its line feed, that loads as these values. It needs one for each column.

@@ -1,6 +1,7 @@
 // Finds where two rows' values differ.
 
 import ./paths { Step }
+import ./types { Type }
 import ./values { Bound, Range, Value }
 
 // The values that two rows have at one place.
@@ -12,6 +13,7 @@ pub fn mismatches(left: [Value], right: [Value]) -> List<Mismatch> {
   require left.size == right.size
   claim result.is_empty() == are_equal_rows(left, right)
   claim every mismatch in result { leads_to(mismatch, 0, :record(left), :record(right)) }
+  claim every mismatch in result { mismatch.path is [:field(_), ..] }
   claim identical(places(result), differences(:record(left), :record(right), []))
 
   var path = List<Step>(), found = List<Mismatch>()
@@ -234,5 +236,20 @@ fn is_same_leaf(left: Value, right: Value) -> Bool {
     (:date(a), :date(b)) | (:timestamp(a), :timestamp(b)) | (:timestamptz(a), :timestamptz(b)) =>
       a == b
     else => false
+  }
+}
+
+// Every difference inside a declared value has a name.
+pub proof fn has_name(mismatch: Mismatch, skipped: Int, left: Value, right: Value, outer: Type) {
+  require 0 <= skipped <= mismatch.path.size
+  require leads_to(mismatch, skipped, left, right), values.is_declared(left, outer)
+  decreases mismatch.path.size - skipped
+  claim paths.name_in(outer, mismatch.path[skipped..]) is not none
+
+  step = mismatch.path.get(skipped) else return
+  if part_at(left, step) is some(a)
+      and part_at(right, step) is some(b)
+      and paths.follow(outer, step) is some((_, inner)) {
+    has_name(mismatch, skipped + 1, a, b, inner)
   }
 }

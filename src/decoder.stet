@@ -38,6 +38,8 @@ fn read_row(columns: [Field], row: [u8], edit path: List<Step>) -> List<Value> f
     grammar.is_first_flaw(line, found.problem, found.offset)
   }
 
+  claim if succeeds { values.is_declared(:record(result), :record(columns)) }
+
   var fields = List<Value>()
   fields.reserve(columns.size)
   tokens = copy_text.split(row, columns.size)
@@ -45,6 +47,9 @@ fn read_row(columns: [Field], row: [u8], edit path: List<Step>) -> List<Value> f
     invariant if tokens.get(index) is some(next) {
       grammar.size_to_flaw(line) == next.start + grammar.size_to_flaw(line[next.start..])
     }
+
+    invariant fields.size == index
+    invariant every at, value in fields { values.is_declared(value, columns[at].field_type) }
 
     proof grammar.flaws_by_field(line[token.start..])
     path.push(:field(index))
@@ -93,6 +98,7 @@ fn read_value(take content: List<u8>?, value_type: Type, edit path: List<Step>) 
     fails Fault {
   // Only the row's own layer finds flaws.
   claim if fails Fault(found) { not grammar.is_flaw(found.problem) }
+  claim if succeeds { values.is_declared(result, value_type) }
 
   text = take content else return :null
   match value_type {
@@ -131,6 +137,7 @@ fn read_array(
   edit path: List<Step>,
 ) -> Array fails Fault {
   claim if fails Fault(found) { not grammar.is_flaw(found.problem) }
+  claim if succeeds { values.is_declared(:array(result), element_type) }
 
   outer = dimensions.first()
     else return Array { first_index: array_text.default_first_index, items: [] }
@@ -139,6 +146,8 @@ fn read_array(
   items.reserve(outer.size)
   if dimensions.size == 1 {
     for index, token in elements {
+      invariant every item in items { values.is_declared(item, types.element_of(element_type)) }
+
       step = Step.subscript(Int(outer.first_index) + index)
       items.push(
         read_part(token, array_text.read_element(token.text), element_type, step, edit path)
@@ -147,6 +156,8 @@ fn read_array(
   } else {
     if not 0 < outer.size <= elements.size { panic("each item of an array has elements") }
     for inner in elements.chunks(elements.size / outer.size) {
+      invariant every item in items { values.is_declared(item, types.element_of(element_type)) }
+
       path.push(:subscript(Int(outer.first_index) + items.size))
       items.push(:array(read_array(dimensions[1..], inner, element_type, edit path)))
       _ = path.pop()

@@ -63,9 +63,8 @@ pub spec fn name_in(outer: Type, path: [Step]) -> [u8]? {
 // A step's name, and the type that it leads to. An array's type doesn't say how many dimensions it
 // has, so it counts as its element's, and a subscript may come anywhere.
 pub spec fn follow(outer: Type, step: Step) -> ([u8], Type)? {
-  match (outer, step) {
-    (:array(element), _) => follow(element, step)
-    (_, :subscript(index)) => (['['] + signed_decimal(index) + [']'], outer)
+  match (types.element_of(outer), step) {
+    (element, :subscript(index)) => (['['] + signed_decimal(index) + [']'], element)
     (:record(fields), :field(index)) if index < fields.size =>
       (['.'] + fields[index].name.bytes, fields[index].field_type)
     (:range(bound, _), :lower) => (".lower".bytes, bound)

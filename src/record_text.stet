@@ -11,6 +11,7 @@ pub type Closer = parenthesis | parenthesis_or_bracket
 // Splits a record that should have `count` fields into their tokens, which are still quoted.
 pub fn split(text: [u8], count: Size) -> List<Token> fails Fault {
   claim if succeeds { result.size == count }
+  claim if fails Fault(found) { not grammar.is_flaw(found.problem) }
 
   var input = Cursor(text), fields = List<Token>()
   input.skip_spaces()

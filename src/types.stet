@@ -28,6 +28,13 @@ pub type Type = scalar(Scalar) | array(Type) | record(List<Field>) | range(Type,
 // A name is kept as it was declared, with any quotes, so that a path can only be read one way.
 pub data Field { name: Text, field_type: Type }
 
+// The type of an array's elements, or else the type itself.
+pub spec fn element_of(outer: Type) -> Type {
+  claim result is not :array(_)
+
+  if outer is :array(element) { element_of(element) } else { outer }
+}
+
 // Each record or range doubles the quotes inside it, so a row can't hold values even this deep.
 pub const max_nesting = 32
 

@@ -2,6 +2,7 @@
 
 import ./calendar { Time }
 import ./numbers { Numeric }
+import ./types { Type }
 
 // A `timestamptz` is in UTC. A record has a value for each field, in the order they're declared.
 pub type Value =
@@ -34,5 +35,39 @@ pub fn Bound.value(self) -> read Value? {
   match self {
     :unbounded => none
     :inclusive(value) | :exclusive(value) => value
+  }
+}
+
+// Whether each record and range in a value is one that its type declares, so that every part of the
+// value has a name.
+pub spec fn is_declared(value: Value, value_type: Type) -> Bool {
+  decreases weight(value)
+
+  declared = types.element_of(value_type)
+  match value {
+    :array(array) => every item in array.items { is_declared(item, declared) }
+    :record(parts) => declared is :record(fields)
+      and parts.size == fields.size
+      and every index in 0..parts.size { is_declared(parts[index], fields[index].field_type) }
+    :range(range) => declared is :range(inner, _)
+      and (range.lower is not :inclusive(lower) | :exclusive(lower) or is_declared(lower, inner))
+      and (range.upper is not :inclusive(upper) | :exclusive(upper) or is_declared(upper, inner))
+    else => true
+  }
+}
+
+// The number of values in a value, including itself.
+pub spec fn weight(value: Value) -> Int {
+  claim result >= 1
+
+  1 + match value {
+    :array(array) => array.items.sum(item => weight(item))
+    :record(parts) => parts.sum(part => weight(part))
+    :range(range) => (if range.lower is :inclusive(lower) | :exclusive(lower) {
+      weight(lower)
+    } else {
+      0
+    }) + (if range.upper is :inclusive(upper) | :exclusive(upper) { weight(upper) } else { 0 })
+    else => 0
   }
 }
