@@ -23,11 +23,16 @@ pub type CompareError = left(RowError) | right(RowError)
 
 // Reads a declaration in UTF-8, such as "id int8, parts (code text, shelf_life daterange)[]".
 export fn Schema.parse(declaration: [u8]) -> Schema fails Fault {
+  claim never panics except ["deep recursion"]
+
   Schema { columns: types.parse_columns(declaration) }
 }
 
 // Returns a value for each column. `row` is one line of an export, with or without its line ending.
 export fn Schema.decode(self, row: [u8]) -> List<Value> fails RowError {
+  claim never panics except ["deep recursion"]
+  claim if fails RowError(error) { error.offset <= grammar.line_of(row).size }
+
   // A zero byte, a bad escape or a line break is reported where it begins in `row` itself.
   claim if fails RowError(error) and grammar.is_flaw(error.problem) {
     grammar.is_first_flaw(grammar.line_of(row), error.problem, error.offset)
@@ -38,6 +43,7 @@ export fn Schema.decode(self, row: [u8]) -> List<Value> fails RowError {
 
 // Returns every difference between two rows' values, so none if they're only spelled differently.
 export fn Schema.compare(self, left: [u8], right: [u8]) -> List<Difference> fails CompareError {
+  claim never panics except ["deep recursion"]
   claim if @decode(left) returns ours and @decode(right) returns theirs {
     succeeds and result.is_empty() == comparison.are_equal_rows(ours, theirs)
   } else {
@@ -85,6 +91,7 @@ spec fn lists(differences: [Difference], places: [comparison.Place], columns: [F
 
 // Returns the line, with its line feed, that loads as these values. It needs one for each column.
 export fn Schema.encode(self, fields: [Value]) -> List<u8> fails EncodeError {
+  claim never panics except ["deep recursion"]
   claim if succeeds { comparison.are_equal_rows(fields, @decode(result)) }
 
   encoder.encode(@columns, fields, encoder.max_row_size)
@@ -92,6 +99,8 @@ export fn Schema.encode(self, fields: [Value]) -> List<u8> fails EncodeError {
 
 // Returns a value's text as a query would show it, without a row's escapes, or none for a null.
 export fn literal(value: Value) -> List<u8>? fails Problem {
+  claim never panics except ["deep recursion"]
+
   encoder.literal(value, encoder.max_row_size)
 }
 

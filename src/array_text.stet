@@ -19,7 +19,39 @@ pub data Dimension { first_index: i32, size: Size }
 // has no dimensions.
 pub data Layout { dimensions: List<Dimension>, elements: List<Token> }
 
+// Whether there are `count` elements in an array of these dimensions, and that isn't none.
+pub spec fn fills(count: Int, dimensions: [Dimension]) -> Bool {
+  count > 0 and count == product(dimensions.map(dimension => Int(dimension.size)))
+}
+
+pub spec fn product(sizes: [Int]) -> Int {
+  claim result >= 0
+  claim if every size in sizes { size > 0 } { result > 0 }
+
+  if sizes is [first, ..] { max(first, 0) * product(sizes[1..]) } else { 1 }
+}
+
+pub proof fn divides_evenly(count: Int, dimensions: [Dimension]) {
+  require not dimensions.is_empty(), fills(count, dimensions)
+
+  spec size = dimensions[0].size
+  claim size > 0 and count == size * (count / size) and fills(count / size, dimensions[1..])
+
+  inner = dimensions[1..].map(dimension => Int(dimension.size))
+  prove dimensions.map(dimension => Int(dimension.size))[1..] == inner
+  prove count == size * product(inner)
+}
+
 pub fn split(text: [u8]) -> Layout fails Fault {
+  claim if fails Fault(found) { not grammar.is_flaw(found.problem) }
+  claim if succeeds {
+    every token in result.elements { token.end() <= text.size }
+  }
+
+  claim if succeeds {
+    result.dimensions.is_empty() or fills(result.elements.size, result.dimensions)
+  }
+
   var input = Cursor(text), elements = List<Token>()
   input.skip_spaces()
   start = input.at
@@ -45,6 +77,10 @@ pub fn split(text: [u8]) -> Layout fails Fault {
 
 // Reads the [0:1][3]= that an array may begin with.
 fn eat_subscripts(edit input: Cursor) -> List<Dimension> fails Fault {
+  claim if succeeds {
+    every dimension in result { dimension.size > 0 }
+  }
+
   var dimensions = List<Dimension>()
   while input.eat('[') {
     start = input.at
@@ -68,7 +104,10 @@ fn eat_subscripts(edit input: Cursor) -> List<Dimension> fails Fault {
 // dimension.
 fn eat_braces(edit input: Cursor, edit elements: List<Token>) -> List<Size> {
   max_depth max_dimensions
-  claim input.at >= old input.at
+  proved require every token in elements { token.end() <= input.text.size }
+  claim input.at >= old input.at and input.text == old input.text
+  claim every token in elements { token.end() <= input.text.size }
+  claim if succeeds { elements.size == old elements.size + product(result) }
   claim if fails Fault(found) { not grammar.is_flaw(found.problem) }
 
   input.expect_byte('{')
@@ -77,6 +116,9 @@ fn eat_braces(edit input: Cursor, edit elements: List<Token>) -> List<Size> {
 
   var count = 0, item_sizes = List<Size>()
   loop {
+    invariant 0 <= count <= input.at
+    invariant elements.size == old elements.size + count * product(item_sizes)
+
     start = input.at
     var sizes = List<Size>()
     if input.peek() == '{' {

@@ -114,9 +114,15 @@ fn eat_fraction(edit input: Cursor) -> Int fails Fault {
 
   if not input.eat('.') { return 0 }
   start = input.at
-  digits = input.eat_digits().trim_end_chars("0").utf8_lossy()
+  digits = input.eat_digits().trim_end_chars("0")
   if digits.size > 6 { fail Fault { problem: :out_of_range, offset: start } }
-  digits.pad_end(6, '0').parse_digits_max(10, micros_per_second - 1) else panic("it has six digits")
+
+  var micros = 0
+  for place in 0..6 {
+    micros = micros * 10 + Int((digits.get(place) else '0') - '0')
+  }
+
+  micros
 }
 
 // Returns the seconds east of UTC.

@@ -242,7 +242,8 @@ fn is_same_leaf(left: Value, right: Value) -> Bool {
 // Every difference inside a declared value has a name.
 pub proof fn has_name(mismatch: Mismatch, skipped: Int, left: Value, right: Value, outer: Type) {
   require 0 <= skipped <= mismatch.path.size
-  require leads_to(mismatch, skipped, left, right), values.is_declared(left, outer)
+  require leads_to(mismatch, skipped, left, right)
+  require values.is_declared(left, outer) or values.is_declared(right, outer)
   decreases mismatch.path.size - skipped
   claim paths.name_in(outer, mismatch.path[skipped..]) is not none
 

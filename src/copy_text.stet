@@ -17,7 +17,7 @@ pub fn split(row: [u8], count: Size) -> List<Token> fails Fault {
   fields.push(input.eat_token(field_size(input.rest())))
   while fields.size < count and input.eat('\t') {
     invariant are_first_fields(fields, grammar.line_of(row))
-    invariant fields.last() is some(last) and end_of(last) == input.at
+    invariant fields.last() is some(last) and last.end() == input.at
 
     fields.push(input.eat_token(field_size(input.rest())))
   }
@@ -33,14 +33,12 @@ pub fn split(row: [u8], count: Size) -> List<Token> fails Fault {
 // Whether `tokens` are the fields that `line` begins with, each at its own offset.
 pub spec fn are_first_fields(tokens: [Token], line: [u8]) -> Bool {
   every index, token in tokens {
-    token.start == (if index == 0 { 0 } else { end_of(tokens[index - 1]) + 1 })
-      and end_of(token) <= line.size
-      and token.text == line[token.start..end_of(token)]
+    token.start == (if index == 0 { 0 } else { tokens[index - 1].end() + 1 })
+      and token.end() <= line.size
+      and token.text == line[token.start..token.end()]
       and token.text.size == grammar.size_to_tab(line[token.start..])
   }
 }
-
-spec fn end_of(token: Token) -> Int { token.start + token.text.size }
 
 // Returns the size of the field that `text` begins with, which runs up to a tab that isn't escaped.
 pub fn field_size(text: [u8]) -> Size {

@@ -9,7 +9,9 @@ const digits = ascii_set("0123456789")
 // A part of a text, and the offset at which it begins there.
 pub data Token { text: [u8], start: Size }
 
-pub type Cursor { text: [u8], pub readonly at: Size } where at <= text.size
+pub spec fn Token.end(self) -> Int { @start + @text.size }
+
+pub type Cursor { pub readonly text: [u8], pub readonly at: Size } where at <= text.size
 
 pub fn Cursor.new(text: [u8]) -> Cursor { Cursor { text, at: 0 } }
 
@@ -44,6 +46,8 @@ pub fn Cursor.eat_sign(edit self) -> Bool { not @eat('+') and @eat('-') }
 
 // Returns the digits that come next, of which there may be none.
 pub fn Cursor.eat_digits(edit self) -> [u8] {
+  claim every digit in result { digit is '0'..='9' }
+
   start = @at
   @at = @text.skip(start, digits)
   @text[start..@at]

@@ -39,6 +39,13 @@ fn read_row(columns: [Field], row: [u8], edit path: List<Step>) -> List<Value> f
   }
 
   claim if succeeds { values.is_declared(:record(result), :record(columns)) }
+  claim if succeeds {
+    path == old path
+  } else {
+    paths.goes_inside(path, old path, :record(columns))
+  }
+
+  claim if fails Fault(found) { found.offset <= line.size }
 
   var fields = List<Value>()
   fields.reserve(columns.size)
@@ -85,6 +92,16 @@ fn read_part(
   step: Step,
   edit path: List<Step>,
 ) -> Value fails Fault {
+  proved require token.end() <= Size.largest()
+  decreases (types.weight(part_type), 1, 0)
+  claim if fails Fault(found) { not grammar.is_flaw(found.problem) }
+  claim if succeeds { values.is_declared(result, part_type) }
+  claim if succeeds {
+    path == old path
+  } else {
+    paths.goes_inside(path, old path + [step], part_type)
+  }
+
   path.push(step)
   value = read_value(content, part_type, edit path) catch inner {
     fail Fault { ..inner, offset: quoting.locate(token.text, inner.offset) }.after(token.start)
@@ -96,9 +113,12 @@ fn read_part(
 
 fn read_value(take content: List<u8>?, value_type: Type, edit path: List<Step>) -> Value
     fails Fault {
+  decreases (types.weight(value_type), 0, 0)
+
   // Only the row's own layer finds flaws.
   claim if fails Fault(found) { not grammar.is_flaw(found.problem) }
   claim if succeeds { values.is_declared(result, value_type) }
+  claim if succeeds { path == old path } else { paths.goes_inside(path, old path, value_type) }
 
   text = take content else return :null
   match value_type {
@@ -113,6 +133,9 @@ fn read_value(take content: List<u8>?, value_type: Type, edit path: List<Step>) 
 }
 
 fn read_scalar(take text: List<u8>, scalar: Scalar) -> Value fails Fault {
+  claim if fails Fault(found) { not grammar.is_flaw(found.problem) }
+  claim if succeeds { result is not :null | :array(_) | :record(_) | :range(_) }
+
   match scalar {
     :boolean => :boolean(binary.read_boolean(text))
     :int2 => :integer(numbers.read_integer(text, i16.min_value(), i16.max_value()))
@@ -136,8 +159,12 @@ fn read_array(
   element_type: Type,
   edit path: List<Step>,
 ) -> Array fails Fault {
+  proved require dimensions.is_empty() or array_text.fills(elements.size, dimensions)
+  proved require every token in elements { token.end() <= Size.largest() }
+  decreases (types.weight(element_type), 2, dimensions.size)
   claim if fails Fault(found) { not grammar.is_flaw(found.problem) }
   claim if succeeds { values.is_declared(:array(result), element_type) }
+  claim if succeeds { path == old path } else { paths.goes_inside(path, old path, element_type) }
 
   outer = dimensions.first()
     else return Array { first_index: array_text.default_first_index, items: [] }
@@ -154,11 +181,13 @@ fn read_array(
       )
     }
   } else {
-    if not 0 < outer.size <= elements.size { panic("each item of an array has elements") }
-    for inner in elements.chunks(elements.size / outer.size) {
+    proof array_text.divides_evenly(elements.size, dimensions)
+    width = elements.size / outer.size
+    for index in 0..outer.size {
       invariant every item in items { values.is_declared(item, types.element_of(element_type)) }
 
-      path.push(:subscript(Int(outer.first_index) + items.size))
+      inner = elements[index * width..(index + 1) * width]
+      path.push(:subscript(Int(outer.first_index) + index))
       items.push(:array(read_array(dimensions[1..], inner, element_type, edit path)))
       _ = path.pop()
     }
@@ -168,6 +197,11 @@ fn read_array(
 }
 
 fn read_record(text: [u8], fields: [Field], edit path: List<Step>) -> List<Value> fails Fault {
+  decreases (types.weight(:record(fields)) - 1, 3, 0)
+  claim if fails Fault(found) { not grammar.is_flaw(found.problem) }
+  claim if succeeds { values.is_declared(:record(result), :record(fields)) }
+  claim if succeeds { path == old path } else { paths.goes_inside(path, old path, :record(fields)) }
+
   var parts = List<Value>()
   parts.reserve(fields.size)
   for index, token in record_text.split(text, fields.size) {
@@ -180,6 +214,15 @@ fn read_record(text: [u8], fields: [Field], edit path: List<Step>) -> List<Value
 
 fn read_range(text: [u8], bound_type: Type, spacing: Spacing, edit path: List<Step>) -> Value
     fails Fault {
+  decreases (types.weight(bound_type), 3, 0)
+  claim if fails Fault(found) { not grammar.is_flaw(found.problem) }
+  claim if succeeds { values.is_declared(result, :range(bound_type, spacing)) }
+  claim if succeeds {
+    path == old path
+  } else {
+    paths.goes_inside(path, old path, :range(bound_type, spacing))
+  }
+
   (lower, upper) = range_text.split(text) else return :empty_range
   range = Range {
     lower: read_bound(lower, bound_type, :lower, edit path),
@@ -193,6 +236,19 @@ fn read_range(text: [u8], bound_type: Type, spacing: Spacing, edit path: List<St
 
 fn read_bound(side: Side, bound_type: Type, step: Step, edit path: List<Step>) -> Bound
     fails Fault {
+  proved require side.token.end() <= Size.largest()
+  decreases (types.weight(bound_type), 2, 0)
+  claim if fails Fault(found) { not grammar.is_flaw(found.problem) }
+  claim if succeeds and result is :inclusive(value) | :exclusive(value) {
+    values.is_declared(value, bound_type)
+  }
+
+  claim if succeeds {
+    path == old path
+  } else {
+    paths.goes_inside(path, old path + [step], bound_type)
+  }
+
   content = record_text.read_field(side.token.text) else return :unbounded
   value = read_part(side.token, content, bound_type, step, edit path)
   if side.is_inclusive { :inclusive(value) } else { :exclusive(value) }

@@ -33,6 +33,7 @@ pub fn encode(columns: [Field], fields: [Value], limit: u32) -> List<u8> fails E
   }
 
   if comparison.mismatches(fields, reloaded).first() is some(mismatch) {
+    proof comparison.has_name(mismatch, 0, :record(fields), :record(reloaded), :record(columns))
     fail EncodeError { problem: :would_change, path: paths.text(columns, mismatch.path) }
   }
 

@@ -27,5 +27,7 @@ pub data Fault { problem: Problem, offset: Size }
 
 // Returns the same fault, as it's seen in a text that has `size` more bytes in front.
 pub fn Fault.after(self, size: Size) -> Fault {
-  Fault { ..self, offset: Size.of(size + @offset) else panic("a fault is inside its text") }
+  proved require size + @offset <= Size.largest()
+
+  Fault { ..self, offset: size + @offset }
 }

@@ -8,7 +8,9 @@ pub type Step = field(Size) | subscript(Int) | lower | upper
 pub fn text(columns: [Field], path: [Step]) -> Text {
   spec whole = name_in(:record(columns), path)
 
-  claim if whole is some(name) and path is [:field(_), ..] { result == name[1..] }
+  proved require whole is not none
+  claim never panics except ["deep recursion"]
+  claim if path is [:field(_), ..] { whole == some(['.'] + result.bytes) }
 
   var name = "", fields = columns
   spec var outer = Type.record(columns)
@@ -27,7 +29,7 @@ pub fn text(columns: [Field], path: [Step]) -> Text {
     spec outer = if follow(outer, step) is some((_, inner)) { inner } else { outer }
     match step {
       :field(index) => {
-        field = fields.get(index) else panic("a path follows the columns' types")
+        field = fields[index]
         if at > 0 { name.push('.') }
         name.add(field.name)
         fields = next_fields(field.field_type)
@@ -94,4 +96,9 @@ proof fn fields_after(outer: Type, step: Step) {
   }
 
   if outer is :array(element) { fields_after(element, step) }
+}
+
+// Whether `path` is `start`, and then steps that have names inside a value of type `outer`.
+pub spec fn goes_inside(path: [Step], start: [Step], outer: Type) -> Bool {
+  start.is_prefix_of(path) and name_in(outer, path[start.size..]) is not none
 }

@@ -3,12 +3,18 @@
 import ./cursor { Cursor, Token }
 import ./fault { Fault }
 import ./record_text
+import ./grammar
 
 // One side of a range, whose token is still quoted.
 pub data Side { token: Token, is_inclusive: Bool }
 
 // Returns a range's lower and upper sides, or none if it's the word empty.
 pub fn split(text: [u8]) -> (Side, Side)? fails Fault {
+  claim if fails Fault(found) { not grammar.is_flaw(found.problem) }
+  claim if succeeds and result is some((lower, upper)) {
+    lower.token.end() <= text.size and upper.token.end() <= text.size
+  }
+
   var input = Cursor(text)
   input.skip_spaces()
   if input.eat_word("empty") {

@@ -10,7 +10,10 @@ pub type Closer = parenthesis | parenthesis_or_bracket
 
 // Splits a record that should have `count` fields into their tokens, which are still quoted.
 pub fn split(text: [u8], count: Size) -> List<Token> fails Fault {
-  claim if succeeds { result.size == count }
+  claim if succeeds {
+    result.size == count and every token in result { token.end() <= text.size }
+  }
+
   claim if fails Fault(found) { not grammar.is_flaw(found.problem) }
 
   var input = Cursor(text), fields = List<Token>()
@@ -41,6 +44,9 @@ pub fn field_size(text: [u8], closer: Closer) -> Size fails Fault {
   spec size = grammar.size_to_delimiter(text, false, is_bound)
 
   claim if succeeds { result <= text.size and size == some(result) } else { size is none }
+  claim if fails Fault(found) {
+    found.problem is :unclosed_quote and found.offset <= text.size
+  }
 
   var at = 0, is_quoted = false, quote_start = 0
   while at < text.size and (is_quoted or not ends_field(text[at], closer)) {

@@ -35,6 +35,17 @@ pub spec fn element_of(outer: Type) -> Type {
   if outer is :array(element) { element_of(element) } else { outer }
 }
 
+// The number of types in a type, including itself.
+pub spec fn weight(outer: Type) -> Int {
+  claim result >= 1
+
+  1 + match outer {
+    :scalar(_) => 0
+    :array(inner) | :range(inner, _) => weight(inner)
+    :record(fields) => fields.sum(field => weight(field.field_type))
+  }
+}
+
 // Each record or range doubles the quotes inside it, so a row can't hold values even this deep.
 pub const max_nesting = 32
 
