@@ -3,6 +3,7 @@
 import ./paths { Step }
 import ./types { Type }
 import ./values { Bound, Range, Value }
+import ./numbers
 
 // The values that two rows have at one place.
 pub data Mismatch { path: List<Step>, left: Value, right: Value }
@@ -46,7 +47,7 @@ spec fn are_equal(left: Value, right: Value) -> Bool {
       and are_equal_bounds(a.upper, b.upper)
     :float4(a) => right is :float4(b) and if a.is_nan() { b.is_nan() } else { a == b }
     :float8(a) => right is :float8(b) and if a.is_nan() { b.is_nan() } else { a == b }
-    :numeric(a) => right is :numeric(b) and a.equals(b)
+    :numeric(a) => right is :numeric(b) and numbers.are_equal(a, b)
     else => left == right
   }
 }

@@ -154,7 +154,43 @@ pub fn Numeric.is_less(self, other: Numeric) -> Bool {
 }
 
 pub fn Numeric.equals(self, other: Numeric) -> Bool {
+  claim result == are_equal(self, other)
+
+  proof if self is :finite(mine) and other is :finite(theirs) { equal_by_magnitude(mine, theirs) }
   not @is_less(other) and not other.is_less(self)
+}
+
+// Two decimals are equal if they have the same digit in every place, and the same sign unless all
+// of those are zeros. This shares nothing with the code that it checks.
+pub spec fn are_equal(left: Numeric, right: Numeric) -> Bool {
+  (:finite(a), :finite(b)) = (left, right) else return left == right
+  every place: Int {
+    digit_at(a, place) == digit_at(b, place)
+      and (digit_at(a, place) == '0' or a.is_negative == b.is_negative)
+  }
+}
+
+// The units are in place 0, the tens in place 1 and the tenths in place -1.
+spec fn digit_at(number: Decimal, place: Int) -> u8 {
+  number.digits.bytes.get(number.digits.size - 1 - (place - number.exponent)) else '0'
+}
+
+proof fn equal_by_magnitude(a: Decimal, b: Decimal) {
+  claim are_equal(:finite(a), :finite(b))
+    == (a.sign() == b.sign() and (a.sign() == 0 or a.magnitude() == b.magnitude()))
+
+  (a_top, a_digits) = a.magnitude()
+  (b_top, b_digits) = b.magnitude()
+  if are_equal(:finite(a), :finite(b)) {
+    prove digit_at(a, a_top - 1) == digit_at(b, a_top - 1)
+    prove digit_at(a, b_top - 1) == digit_at(b, b_top - 1)
+    prove digit_at(a, a_top - a_digits.size) == digit_at(b, a_top - a_digits.size)
+    prove digit_at(a, b_top - b_digits.size) == digit_at(b, b_top - b_digits.size)
+    prove a_digits.size == b_digits.size and (a_digits.is_empty() or a_top == b_top)
+    prove every at in 0..a_digits.size { a_digits[at] == b_digits[at] } by {
+      prove digit_at(a, a_top - 1 - at) == digit_at(b, a_top - 1 - at)
+    }
+  }
 }
 
 table rank(number: Numeric) -> Int {
@@ -179,5 +215,12 @@ fn Decimal.sign(self) -> Int {
 // Returns the place of the first digit that isn't zero, and the digits from it to the last such
 // one.
 fn Decimal.magnitude(self) -> (Int, Str) {
+  claim every place: Int {
+    digit_at(self, place) == (result.1.bytes.get(result.0 - 1 - place) else '0')
+  }
+
+  claim result.1.bytes is not ['0', ..] | [.., '0']
+  claim result.1 == @digits.trim_chars("0") and -max_places <= result.0 <= 1 << 49
+
   (@digits.trim_start_chars("0").size + @exponent, @digits.trim_chars("0"))
 }
