@@ -8,9 +8,14 @@ import ./grammar
 // Splits a row that should have `count` fields into their tokens, which are still escaped. The row
 // may have its line ending.
 pub fn split(row: [u8], count: Size) -> List<Token> fails Fault {
+  spec all = grammar.line_fields(grammar.line_of(row))
+
   claim if succeeds {
     result.size == count and are_first_fields(result, grammar.line_of(row))
   }
+
+  claim succeeds == (all.size == count)
+  claim if succeeds { cursor.texts(result) == all }
 
   line = row.strip_suffix("\n") else row
   var input = Cursor(line.strip_suffix("\r") else line), fields = List<Token>()
@@ -18,6 +23,10 @@ pub fn split(row: [u8], count: Size) -> List<Token> fails Fault {
   while fields.size < count and input.eat('\t') {
     invariant are_first_fields(fields, grammar.line_of(row))
     invariant fields.last() is some(last) and last.end() == input.at
+    invariant input.text == grammar.line_of(row) and input.rest() is [] | ['\t', ..]
+    invariant all
+      == cursor.texts(fields)
+        + if input.rest().is_empty() { [] } else { grammar.line_fields(input.rest()[1..]) }
 
     fields.push(input.eat_token(field_size(input.rest())))
   }

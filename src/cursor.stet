@@ -1,6 +1,7 @@
 // A position in the text of one value, with the steps that the readers of every type share.
 
 import ./fault { Fault }
+import ./grammar
 
 // What the database counts as whitespace.
 pub const spaces = ascii_set(" \t\n\r\u{b}\u{c}")
@@ -10,6 +11,8 @@ const digits = ascii_set("0123456789")
 pub data Token { text: [u8], start: Size }
 
 pub spec fn Token.end(self) -> Int { @start + @text.size }
+
+pub spec fn texts(tokens: [Token]) -> [[u8]] { tokens.map(token => token.text) }
 
 pub type Cursor { pub readonly text: [u8], pub readonly at: Size } where at <= text.size
 
@@ -73,7 +76,20 @@ pub fn Cursor.expect_integer(edit self, low: Int, high: Int) -> Int fails Fault 
   fail Fault { problem: :out_of_range, offset: start }
 }
 
-pub fn Cursor.skip_spaces(edit self) { @at = @text.skip(@at, spaces) }
+pub fn Cursor.skip_spaces(edit self) {
+  claim @text == old @text and @at >= old @at and @rest() == grammar.after_spaces((old self).rest())
+
+  proof skips_spaces(@text, @at)
+  @at = @text.skip(@at, spaces)
+}
+
+proof fn skips_spaces(text: [u8], from: Int) {
+  require 0 <= from <= text.size
+  decreases text.size - from
+  claim text[text.skip(from, spaces)..] == grammar.after_spaces(text[from..])
+
+  if from < text.size { skips_spaces(text, from + 1) }
+}
 
 pub fn Cursor.expect_byte(edit self, byte: u8) fails Fault {
   if not @eat(byte) { fail @unexpected() }

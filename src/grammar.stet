@@ -75,6 +75,14 @@ pub spec fn size_to_tab(text: [u8]) -> Int {
   }
 }
 
+// A line's fields, still escaped.
+pub spec fn line_fields(line: [u8]) -> [[u8]] {
+  claim not result.is_empty()
+
+  size = size_to_tab(line)
+  if size == line.size { [line] } else { [line[..size]] + line_fields(line[size + 1..]) }
+}
+
 // ---- Flaws: a row's zero bytes, bad escapes and line breaks ----
 
 pub spec fn is_flaw(problem: Problem) -> Bool { problem is :zero_byte | :bad_escape | :line_break }
@@ -162,11 +170,26 @@ pub spec fn quoted_rest(content: [u8], escape: u8) -> [u8] {
   }
 }
 
+// ---- Punctuation ----
+
+pub spec fn after_spaces(text: [u8]) -> [u8] {
+  claim result.size <= text.size
+
+  if text is [' ' | '\t'..='\r', ..] { after_spaces(text[1..]) } else { text }
+}
+
+// The rest of a text that has to begin with `byte`.
+pub spec fn after_byte(text: [u8], byte: u8) -> [u8]? {
+  if text.first() == byte { text[1..] } else { none }
+}
+
 // ---- A record's fields and a range's bounds ----
 
 // The number of bytes before the first delimiter that isn't quoted or escaped, or none if a quote
 // isn't closed.
 pub spec fn size_to_delimiter(text: [u8], is_quoted: Bool, is_bound: Bool) -> Int? {
+  claim if result is some(size) { 0 <= size <= text.size }
+
   match text {
     [] => if is_quoted { none } else { 0 }
     [byte, ..] if is_delimiter(byte, is_bound) and not is_quoted => 0
@@ -178,6 +201,48 @@ pub spec fn size_to_delimiter(text: [u8], is_quoted: Bool, is_bound: Bool) -> In
 
 pub spec fn is_delimiter(byte: u8, is_bound: Bool) -> Bool {
   byte is ',' | ')' or (is_bound and byte == ']')
+}
+
+// A record's fields, still quoted, or none if the text isn't a record.
+pub spec fn record_fields(text: [u8]) -> [[u8]]? {
+  remaining_fields(try after_byte(after_spaces(text), '('))
+}
+
+pub spec fn remaining_fields(text: [u8]) -> [[u8]]? {
+  claim if result is some(fields) { not fields.is_empty() }
+
+  size = try size_to_delimiter(text, false, false)
+  match text[size..] {
+    [',', ..] => [text[..size]] + try remaining_fields(text[size + 1..])
+    [')', ..] if after_spaces(text[size + 1..]).is_empty() => [text[..size]]
+    else => none
+  }
+}
+
+// A range's bound, still quoted.
+pub spec data Side { token: List<u8>, is_inclusive: Bool }
+
+pub spec fn is_empty_word(text: [u8]) -> Bool {
+  word = after_spaces(text)
+  word is ['e' | 'E', 'm' | 'M', 'p' | 'P', 't' | 'T', 'y' | 'Y', ..]
+    and after_spaces(word[5..]).is_empty()
+}
+
+// A range's lower and upper sides, or none if the text isn't a range in brackets.
+pub spec fn range_sides(text: [u8]) -> (Side, Side)? {
+  opening = after_spaces(text)
+  if opening is not ['[' | '(', ..] { return none }
+  lower = opening[1..]
+  lower_size = try size_to_delimiter(lower, false, true)
+  upper = try after_byte(lower[lower_size..], ',')
+  upper_size = try size_to_delimiter(upper, false, true)
+  closing = upper[upper_size..]
+  if closing is not [']' | ')', ..] or not after_spaces(closing[1..]).is_empty() { return none }
+
+  (
+    Side { token: lower[..lower_size], is_inclusive: opening[0] == '[' },
+    Side { token: upper[..upper_size], is_inclusive: closing[0] == ']' },
+  )
 }
 
 // ---- An array's elements ----

@@ -8,8 +8,18 @@ import ./grammar
 // One side of a range, whose token is still quoted.
 pub data Side { token: Token, is_inclusive: Bool }
 
+pub spec fn Side.matches(self, side: grammar.Side) -> Bool {
+  @token.text == side.token and @is_inclusive == side.is_inclusive
+}
+
 // Returns a range's lower and upper sides, or none if it's the word empty.
 pub fn split(text: [u8]) -> (Side, Side)? fails Fault {
+  claim match grammar.range_sides(text) {
+    some((lower, upper)) =>
+      succeeds and result is some(sides) and sides.0.matches(lower) and sides.1.matches(upper)
+    none => if grammar.is_empty_word(text) { succeeds and result is none } else { fails }
+  }
+
   claim if fails Fault(found) { not grammar.is_flaw(found.problem) }
   claim if succeeds and result is some((lower, upper)) {
     lower.token.end() <= text.size and upper.token.end() <= text.size

@@ -10,6 +10,10 @@ pub type Closer = parenthesis | parenthesis_or_bracket
 
 // Splits a record that should have `count` fields into their tokens, which are still quoted.
 pub fn split(text: [u8], count: Size) -> List<Token> fails Fault {
+  spec all = grammar.record_fields(text)
+
+  claim succeeds == (all is some(found) and found.size == count)
+  claim if succeeds { all == some(cursor.texts(result)) }
   claim if succeeds {
     result.size == count and every token in result { token.end() <= text.size }
   }
@@ -20,7 +24,12 @@ pub fn split(text: [u8], count: Size) -> List<Token> fails Fault {
   input.skip_spaces()
   input.expect_byte('(')
   fields.push(eat_field(edit input, :parenthesis))
-  while fields.size < count and input.eat(',') { fields.push(eat_field(edit input, :parenthesis)) }
+  while fields.size < count and input.eat(',') {
+    invariant input.text == text and every token in fields { token.end() <= text.size }
+    invariant all == with_later_fields(cursor.texts(fields), input.rest())
+
+    fields.push(eat_field(edit input, :parenthesis))
+  }
 
   if input.peek() is none { fail input.unexpected() }
   if fields.size < count { fail Fault { problem: :too_few_fields, offset: input.at } }
@@ -30,6 +39,15 @@ pub fn split(text: [u8], count: Size) -> List<Token> fails Fault {
 
   input.expect_end()
   fields
+}
+
+// All of a record's fields, if `rest` is what comes after the first few.
+spec fn with_later_fields(first: [[u8]], rest: [u8]) -> [[u8]]? {
+  match rest {
+    [',', ..] => first + try grammar.remaining_fields(rest[1..])
+    [')', ..] if grammar.after_spaces(rest[1..]).is_empty() => first
+    else => none
+  }
 }
 
 pub fn eat_field(edit input: Cursor, closer: Closer) -> Token fails Fault {
