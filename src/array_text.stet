@@ -42,7 +42,18 @@ pub proof fn divides_evenly(count: Int, dimensions: [Dimension]) {
   prove count == size * product(inner)
 }
 
+pub spec fn extents_of(dimensions: [Dimension]) -> [grammar.Extent] {
+  dimensions.map(each => grammar.Extent { first_index: each.first_index, size: each.size })
+}
+
 pub fn split(text: [u8]) -> Layout fails Fault {
+  claim match grammar.array_parts(text) {
+    some((extents, elements)) => succeeds
+      and extents_of(result.dimensions) == extents
+      and cursor.texts(result.elements) == elements
+    none => fails
+  }
+
   claim if fails Fault(found) { not grammar.is_flaw(found.problem) }
   claim if succeeds {
     every token in result.elements { token.end() <= text.size }
@@ -56,10 +67,9 @@ pub fn split(text: [u8]) -> Layout fails Fault {
   input.skip_spaces()
   start = input.at
   declared = eat_subscripts(edit input)
-  sizes = eat_braces(edit input, edit elements) catch TooDeep(_) {
-    fail Fault { problem: :too_many_dimensions, offset: input.at }
-  }
-
+  if not declared.is_empty() { input.expect_byte('=') }
+  input.skip_spaces()
+  sizes = eat_braces(edit input, edit elements, max_dimensions)
   input.expect_end()
 
   if not declared.is_empty() {
@@ -75,40 +85,74 @@ pub fn split(text: [u8]) -> Layout fails Fault {
   Layout { dimensions, elements }
 }
 
-// Reads the [0:1][3]= that an array may begin with.
+// Reads the [0:1][3] that an array may begin with.
 fn eat_subscripts(edit input: Cursor) -> List<Dimension> fails Fault {
+  spec whole = grammar.extents((old input).rest())
+
+  claim input.text == old input.text
+  claim if fails Fault(found) { not grammar.is_flaw(found.problem) }
+  claim if succeeds { whole == some((extents_of(result), input.rest())) } else { whole is none }
   claim if succeeds {
     every dimension in result { dimension.size > 0 }
   }
 
   var dimensions = List<Dimension>()
   while input.eat('[') {
-    start = input.at
-    var first = default_first_index, last = input.expect_integer(min_subscript, max_subscript)
-    if input.eat(':') {
-      (first, last) = (last, input.expect_integer(min_subscript, max_subscript))
+    invariant input.text == old input.text and every dimension in dimensions { dimension.size > 0 }
+    invariant match grammar.extents(input.rest()) {
+      some((later, rest)) => whole == some((extents_of(dimensions) + later, rest))
+      none => whole is none
     }
 
+    start = input.at
+    var first = default_first_index, last = eat_subscript(edit input)
+    if input.eat(':') { (first, last) = (last, eat_subscript(edit input)) }
     if last < first { fail Fault { problem: :wrong_dimensions, offset: start } }
     input.expect_byte(']')
     input.skip_spaces()
     dimensions.push(Dimension { first_index: i32(first), size: last - first + 1 })
   }
 
-  if not dimensions.is_empty() { input.expect_byte('=') }
-  input.skip_spaces()
   dimensions
 }
 
+fn eat_subscript(edit input: Cursor) -> Int fails Fault {
+  spec whole = grammar.subscript((old input).rest())
+
+  claim input.text == old input.text and input.at >= old input.at
+  claim if fails Fault(found) { not grammar.is_flaw(found.problem) }
+  claim if succeeds { min_subscript <= result <= max_subscript }
+  claim if succeeds { whole == some((result, input.rest())) } else { whole is none }
+
+  input.expect_integer(min_subscript, max_subscript)
+}
+
 // Reads a pair of braces, adds their elements to `elements`, and returns their size in each
-// dimension.
-fn eat_braces(edit input: Cursor, edit elements: List<Token>) -> List<Size> {
-  max_depth max_dimensions
+// dimension. They may nest `depth` deep.
+fn eat_braces(edit input: Cursor, edit elements: List<Token>, depth: Size) -> List<Size>
+    fails Fault {
+  spec text = (old input).rest()
+  spec whole = if text is ['{', ..] { grammar.block(text, depth) } else { none }
+
+  require depth <= max_dimensions
+  decreases depth
   proved require every token in elements { token.end() <= input.text.size }
   claim input.at >= old input.at and input.text == old input.text
+  claim match whole {
+    some(block) => succeeds
+      and result == block.sizes
+      and input.rest() == block.rest
+      and cursor.texts(elements) == cursor.texts(old elements) + block.elements
+    none => fails
+  }
+
   claim every token in elements { token.end() <= input.text.size }
   claim if succeeds { elements.size == old elements.size + product(result) }
   claim if fails Fault(found) { not grammar.is_flaw(found.problem) }
+
+  if depth == 0 {
+    fail Fault { problem: :too_many_dimensions, offset: input.at }
+  }
 
   input.expect_byte('{')
   input.skip_spaces()
@@ -118,11 +162,18 @@ fn eat_braces(edit input: Cursor, edit elements: List<Token>) -> List<Size> {
   loop {
     invariant 0 <= count <= input.at
     invariant elements.size == old elements.size + count * product(item_sizes)
+    invariant match grammar.remaining_blocks(input.rest(), depth - 1) {
+      some(later) if count == 0 or later.sizes[1..] == item_sizes => whole is some(block)
+        and block.sizes == [count + later.sizes[0]] + later.sizes[1..]
+        and block.rest == later.rest
+        and cursor.texts(old elements) + block.elements == cursor.texts(elements) + later.elements
+      else => whole is none
+    }
 
     start = input.at
     var sizes = List<Size>()
     if input.peek() == '{' {
-      sizes = eat_braces(edit input, edit elements)
+      sizes = eat_braces(edit input, edit elements, depth - 1)
     } else {
       elements.push(eat_element(edit input))
     }

@@ -249,6 +249,8 @@ pub spec fn range_sides(text: [u8]) -> (Side, Side)? {
 
 // The number of bytes up to and including the first quote that isn't escaped.
 pub spec fn size_through_quote(text: [u8]) -> Int? {
+  claim if result is some(size) { 1 <= size <= text.size }
+
   match text {
     [] => none
     ['"', ..] => 1
@@ -259,12 +261,108 @@ pub spec fn size_through_quote(text: [u8]) -> Int? {
 
 // The size of an element that has no quotes, without the whitespace after it.
 pub spec fn bare_element_size(text: [u8]) -> Int {
-  claim result >= 0
+  claim 0 <= result <= text.size
 
   match text {
     [] | [',' | '{' | '}' | '"', ..] => 0
     ['\\', _, ..] => 2 + bare_element_size(text[2..])
     [' ' | '\t'..='\r', ..] if bare_element_size(text[1..]) == 0 => 0
     else => 1 + bare_element_size(text[1..])
+  }
+}
+
+// ---- A whole array ----
+
+// An element or a pair of braces that a text begins with. It has its size in each dimension, its
+// elements, still quoted, and the text that comes after it.
+pub spec data Block { sizes: List<Int>, elements: List<List<u8>>, rest: List<u8> }
+
+// `depth` is how deep its braces may nest.
+pub spec fn block(text: [u8], depth: Int) -> Block? {
+  decreases (text.size, 0)
+  claim if result is some(found) { found.rest.size < text.size }
+
+  if text is ['{', ..] {
+    if depth <= 0 { return none }
+    inside = after_spaces(text[1..])
+    if inside is ['}', ..] { return Block { sizes: [0], elements: [], rest: inside[1..] } }
+    return remaining_blocks(inside, depth - 1)
+  }
+
+  size = if text is ['"', ..] {
+    1 + try size_through_quote(text[1..])
+  } else {
+    bare_element_size(text)
+  }
+
+  if size == 0 {
+    none
+  } else {
+    Block { sizes: [], elements: [text[..size]], rest: text[size..] }
+  }
+}
+
+// The blocks up to a closing brace, which all have to have the same sizes.
+pub spec fn remaining_blocks(text: [u8], depth: Int) -> Block? {
+  decreases (text.size, 1)
+  claim if result is some(found) { found.rest.size < text.size and not found.sizes.is_empty() }
+
+  first = try block(text, depth)
+  next = after_spaces(first.rest)
+  if next is ['}', ..] {
+    return Block { ..first, sizes: [1] + first.sizes, rest: next[1..] }
+  }
+
+  later = try remaining_blocks(after_spaces(try after_byte(next, ',')), depth)
+  if later.sizes[1..] != first.sizes { return none }
+  Block {
+    sizes: [1 + later.sizes[0]] + first.sizes,
+    elements: first.elements + later.elements,
+    rest: later.rest,
+  }
+}
+
+pub spec data Extent { first_index: Int, size: Int }
+
+// The subscript that `text` begins with, and the text after it.
+pub spec fn subscript(text: [u8]) -> (Int, [u8])? {
+  claim if result is some((_, rest)) { rest.size <= text.size }
+
+  size = text.skip(if text is ['+' | '-', ..] { 1 } else { 0 }, ascii_set("0123456789"))
+  number = try parsed_int(text[..size])
+  if -(1 << 31) <= number < (1 << 31) - 1 { (number, text[size..]) } else { none }
+}
+
+// Each [0:1] or [3] that `text` begins with, and the text after them.
+pub spec fn extents(text: [u8]) -> ([Extent], [u8])? {
+  decreases text.size
+
+  inside = after_byte(text, '[') else return some(([], text))
+  (number, next) = try subscript(inside)
+  (last, closing) = if next is [':', ..] { try subscript(next[1..]) } else { (number, next) }
+  first_index = if next is [':', ..] { number } else { 1 }
+  if last < first_index { return none }
+
+  (later, rest) = try extents(after_spaces(try after_byte(closing, ']')))
+  ([Extent { first_index, size: last - first_index + 1 }] + later, rest)
+}
+
+// An array's extent in each of up to six dimensions, and its elements, still quoted.
+pub spec fn array_parts(text: [u8]) -> ([Extent], [[u8]])? {
+  (declared, next) = try extents(after_spaces(text))
+  braces = after_spaces(if declared.is_empty() { next } else { try after_byte(next, '=') })
+  found = try block(braces, 6)
+  if braces is not ['{', ..] or not after_spaces(found.rest).is_empty() { return none }
+
+  if not declared.is_empty() {
+    if declared.map(extent => extent.size) == found.sizes {
+      (declared, found.elements)
+    } else {
+      none
+    }
+  } else if found.elements.is_empty() {
+    some(([], []))
+  } else {
+    (found.sizes.map(size => Extent { first_index: 1, size }), found.elements)
   }
 }
