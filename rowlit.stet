@@ -8,6 +8,7 @@ import ./src/decoder { RowError }
 import ./src/encoder { EncodeError }
 import ./src/fault { Fault, Problem }
 import ./src/grammar
+import ./src/meaning
 import ./src/paths
 import ./src/types { Field }
 import ./src/values { Value }
@@ -31,6 +32,9 @@ export fn Schema.parse(declaration: [u8]) -> Schema fails Fault {
 // Returns a value for each column. `row` is one line of an export, with or without its line ending.
 export fn Schema.decode(self, row: [u8]) -> List<Value> fails RowError {
   claim never panics except ["deep recursion"]
+
+  // A valid row gives just the values that it stands for, and any other row is refused.
+  claim identical(meaning.of_row(row, @columns), if succeeds { some(result) } else { none })
   claim if fails RowError(error) { error.offset <= grammar.line_of(row).size }
 
   // A zero byte, a bad escape or a line break is reported where it begins in `row` itself.
@@ -54,11 +58,18 @@ export fn Schema.compare(self, left: [u8], right: [u8]) -> List<Difference> fail
     succeeds and lists(result, comparison.differences(:record(ours), :record(theirs), []), @columns)
   }
 
+  // Rows that stand for the same values never differ, however each of their layers is quoted.
+  claim if meaning.of_row(left, @columns) is some(ours)
+      and identical(meaning.of_row(right, @columns), some(ours)) {
+    succeeds and result.is_empty()
+  }
+
   claim if fails CompareError.left(error) { @decode(left) fails RowError(own) and own == error }
   claim if fails CompareError.right(error) { @decode(right) fails RowError(own) and own == error }
 
   left_values = @decode(left) catch error { fail CompareError.left(error) }
   right_values = @decode(right) catch error { fail CompareError.right(error) }
+  proof comparison.equals_itself(:record(left_values))
 
   var differences = List<Difference>()
   mismatches = comparison.mismatches(left_values, right_values)

@@ -2,7 +2,7 @@
 
 import ./paths { Step }
 import ./types { Type }
-import ./values { Bound, Range, Value }
+import ./values { Array, Bound, Range, Value }
 import ./numbers
 
 // The values that two rows have at one place.
@@ -253,5 +253,19 @@ pub proof fn has_name(mismatch: Mismatch, skipped: Int, left: Value, right: Valu
       and part_at(right, step) is some(b)
       and paths.follow(outer, step) is some((_, inner)) {
     has_name(mismatch, skipped + 1, a, b, inner)
+  }
+}
+
+pub proof fn equals_itself(value: Value) {
+  decreases values.weight(value)
+  claim are_equal(value, value)
+
+  if value is :array(Array { items: parts, .. }) | :record(parts) {
+    prove every part in parts { are_equal(part, part) } by { equals_itself(part) }
+  }
+
+  if value is :range(range) {
+    if range.lower is :inclusive(bound) | :exclusive(bound) { equals_itself(bound) }
+    if range.upper is :inclusive(bound) | :exclusive(bound) { equals_itself(bound) }
   }
 }

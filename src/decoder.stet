@@ -11,6 +11,7 @@ import ./copy_text
 import ./cursor { Token }
 import ./fault { Fault, Problem }
 import ./grammar
+import ./meaning
 import ./numbers
 import ./paths { Step }
 import ./quoting
@@ -34,6 +35,7 @@ pub fn decode(columns: [Field], row: [u8]) -> List<Value> fails RowError {
 fn read_row(columns: [Field], row: [u8], edit path: List<Step>) -> List<Value> fails Fault {
   spec line = grammar.line_of(row)
 
+  claim identical(meaning.of_row(row, columns), if succeeds { some(result) } else { none })
   claim if fails Fault(found) and grammar.is_flaw(found.problem) {
     grammar.is_first_flaw(line, found.problem, found.offset)
   }
@@ -56,11 +58,16 @@ fn read_row(columns: [Field], row: [u8], edit path: List<Step>) -> List<Value> f
     }
 
     invariant fields.size == index
+    invariant every at, value in fields {
+      identical(meaning.of_column(tokens[at].text, columns[at].field_type), some(value))
+    }
+
     invariant every at, value in fields { values.is_declared(value, columns[at].field_type) }
 
     proof grammar.flaws_by_field(line[token.start..])
     path.push(:field(index))
     value = read_column(token.text, columns[index].field_type, edit path) catch inner {
+      prove meaning.each_column(grammar.line_fields(line), columns)[index] is none
       fail inner.after(token.start)
     }
 
@@ -72,6 +79,7 @@ fn read_row(columns: [Field], row: [u8], edit path: List<Step>) -> List<Value> f
 }
 
 fn read_column(field: [u8], value_type: Type, edit path: List<Step>) -> Value fails Fault {
+  claim identical(meaning.of_column(field, value_type), if succeeds { some(result) } else { none })
   claim if succeeds { grammar.size_to_flaw(field) == field.size }
   claim if fails Fault(found) and grammar.is_flaw(found.problem) {
     grammar.is_first_flaw(field, found.problem, found.offset)
@@ -94,6 +102,7 @@ fn read_part(
 ) -> Value fails Fault {
   proved require token.end() <= Size.largest()
   decreases (types.weight(part_type), 1, 0)
+  claim identical(meaning_of(content, part_type), if succeeds { some(result) } else { none })
   claim if fails Fault(found) { not grammar.is_flaw(found.problem) }
   claim if succeeds { values.is_declared(result, part_type) }
   claim if succeeds {
@@ -111,9 +120,15 @@ fn read_part(
   value
 }
 
+spec fn meaning_of(content: [u8]?, value_type: Type) -> Value? {
+  if content is some(text) { meaning.of_text(text, value_type) } else { :null }
+}
+
 fn read_value(take content: List<u8>?, value_type: Type, edit path: List<Step>) -> Value
     fails Fault {
   decreases (types.weight(value_type), 0, 0)
+
+  claim identical(meaning_of(content, value_type), if succeeds { some(result) } else { none })
 
   // Only the row's own layer finds flaws.
   claim if fails Fault(found) { not grammar.is_flaw(found.problem) }
@@ -132,9 +147,10 @@ fn read_value(take content: List<u8>?, value_type: Type, edit path: List<Step>) 
   }
 }
 
-fn read_scalar(take text: List<u8>, scalar: Scalar) -> Value fails Fault {
+pub fn read_scalar(take text: List<u8>, scalar: Scalar) -> Value fails Fault {
   claim if fails Fault(found) { not grammar.is_flaw(found.problem) }
   claim if succeeds { result is not :null | :array(_) | :record(_) | :range(_) }
+  claim if scalar is :text { succeeds and result is :text(bytes) and bytes == text }
 
   match scalar {
     :boolean => :boolean(binary.read_boolean(text))
@@ -159,9 +175,16 @@ fn read_array(
   element_type: Type,
   edit path: List<Step>,
 ) -> Array fails Fault {
+  spec extents = array_text.extents_of(dimensions)
+  spec texts = cursor.texts(elements)
+
   proved require dimensions.is_empty() or array_text.fills(elements.size, dimensions)
   proved require every token in elements { token.end() <= Size.largest() }
   decreases (types.weight(element_type), 2, dimensions.size)
+  claim identical(
+    meaning.of_array(extents, texts, element_type),
+    if succeeds { some(Value.array(result)) } else { none },
+  )
   claim if fails Fault(found) { not grammar.is_flaw(found.problem) }
   claim if succeeds { values.is_declared(:array(result), element_type) }
   claim if succeeds { path == old path } else { paths.goes_inside(path, old path, element_type) }
@@ -173,6 +196,11 @@ fn read_array(
   items.reserve(outer.size)
   if dimensions.size == 1 {
     for index, token in elements {
+      invariant items.size == index
+      invariant every at, item in items {
+        identical(meaning.of_element(texts[at], element_type), some(item))
+      }
+
       invariant every item in items { values.is_declared(item, types.element_of(element_type)) }
 
       step = Step.subscript(Int(outer.first_index) + index)
@@ -184,9 +212,19 @@ fn read_array(
     proof array_text.divides_evenly(elements.size, dimensions)
     width = elements.size / outer.size
     for index in 0..outer.size {
+      invariant items.size == index
+      invariant every at, item in items {
+        identical(
+          meaning.of_array(extents[1..], meaning.share(texts, at, outer.size), element_type),
+          some(item),
+        )
+      }
+
       invariant every item in items { values.is_declared(item, types.element_of(element_type)) }
 
       inner = elements[index * width..(index + 1) * width]
+      prove cursor.texts(inner) == meaning.share(texts, index, outer.size)
+      prove array_text.extents_of(dimensions[1..]) == extents[1..]
       path.push(:subscript(Int(outer.first_index) + index))
       items.push(:array(read_array(dimensions[1..], inner, element_type, edit path)))
       _ = path.pop()
@@ -198,13 +236,24 @@ fn read_array(
 
 fn read_record(text: [u8], fields: [Field], edit path: List<Step>) -> List<Value> fails Fault {
   decreases (types.weight(:record(fields)) - 1, 3, 0)
+  claim identical(
+    meaning.of_text(text, :record(fields)),
+    if succeeds { some(Value.record(result)) } else { none },
+  )
   claim if fails Fault(found) { not grammar.is_flaw(found.problem) }
   claim if succeeds { values.is_declared(:record(result), :record(fields)) }
   claim if succeeds { path == old path } else { paths.goes_inside(path, old path, :record(fields)) }
 
   var parts = List<Value>()
   parts.reserve(fields.size)
-  for index, token in record_text.split(text, fields.size) {
+  tokens = record_text.split(text, fields.size)
+  for index, token in tokens {
+    invariant parts.size == index
+    invariant every at, part in parts {
+      identical(meaning.of_field(tokens[at].text, fields[at].field_type), some(part))
+        and values.is_declared(part, fields[at].field_type)
+    }
+
     content = record_text.read_field(token.text)
     parts.push(read_part(token, content, fields[index].field_type, :field(index), edit path))
   }
@@ -215,6 +264,10 @@ fn read_record(text: [u8], fields: [Field], edit path: List<Step>) -> List<Value
 fn read_range(text: [u8], bound_type: Type, spacing: Spacing, edit path: List<Step>) -> Value
     fails Fault {
   decreases (types.weight(bound_type), 3, 0)
+  claim identical(
+    meaning.of_range(text, bound_type, spacing),
+    if succeeds { some(result) } else { none },
+  )
   claim if fails Fault(found) { not grammar.is_flaw(found.problem) }
   claim if succeeds { values.is_declared(result, :range(bound_type, spacing)) }
   claim if succeeds {
@@ -238,6 +291,10 @@ fn read_bound(side: Side, bound_type: Type, step: Step, edit path: List<Step>) -
     fails Fault {
   proved require side.token.end() <= Size.largest()
   decreases (types.weight(bound_type), 2, 0)
+  claim identical(
+    meaning.of_bound(side.for_claims(), bound_type),
+    if succeeds { some(result) } else { none },
+  )
   claim if fails Fault(found) { not grammar.is_flaw(found.problem) }
   claim if succeeds and result is :inclusive(value) | :exclusive(value) {
     values.is_declared(value, bound_type)

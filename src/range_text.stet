@@ -8,15 +8,17 @@ import ./grammar
 // One side of a range, whose token is still quoted.
 pub data Side { token: Token, is_inclusive: Bool }
 
-pub spec fn Side.matches(self, side: grammar.Side) -> Bool {
-  @token.text == side.token and @is_inclusive == side.is_inclusive
+pub spec fn Side.for_claims(self) -> grammar.Side {
+  grammar.Side { token: @token.text, is_inclusive: @is_inclusive }
 }
 
 // Returns a range's lower and upper sides, or none if it's the word empty.
 pub fn split(text: [u8]) -> (Side, Side)? fails Fault {
   claim match grammar.range_sides(text) {
-    some((lower, upper)) =>
-      succeeds and result is some(sides) and sides.0.matches(lower) and sides.1.matches(upper)
+    some((lower, upper)) => succeeds
+      and result is some(sides)
+      and sides.0.for_claims() == lower
+      and sides.1.for_claims() == upper
     none => if grammar.is_empty_word(text) { succeeds and result is none } else { fails }
   }
 
