@@ -12,6 +12,7 @@ import ./src/meaning
 import ./src/paths
 import ./src/types { Field }
 import ./src/values { Value }
+import ./src/written
 
 // A table's columns. It never changes, so several threads can use one at once.
 pub type Schema { columns: List<Field> }
@@ -104,7 +105,19 @@ spec fn lists(differences: [Difference], places: [comparison.Place], columns: [F
 export fn Schema.encode(self, fields: [Value]) -> List<u8> fails EncodeError {
   claim never panics except ["deep recursion"]
   claim if succeeds { comparison.are_equal_rows(fields, @decode(result)) }
+  claim if succeeds {
+    meaning.of_row(result, @columns) is some(loaded) and comparison.are_equal_rows(fields, loaded)
+  }
 
+  // It's exactly one row: its only line break is the last byte, and its only tabs are between
+  // fields.
+  claim if succeeds {
+    result is [.., '\n']
+      and result[..result.size - 1].all(byte => byte is not '\n' | '\r')
+      and result.count_of('\t') == @columns.size - 1
+  }
+
+  proof written.is_one_line(fields, 0)
   encoder.encode(@columns, fields, encoder.max_row_size)
 }
 

@@ -5,6 +5,7 @@ import ./cursor { Cursor, Token }
 import ./fault { Fault }
 import ./grammar
 import ./quoting
+import ./written
 
 // These three limits are the database's.
 pub const max_dimensions = 6
@@ -250,6 +251,8 @@ fn is_null_word(text: [u8]) -> Bool { text is ['N' | 'n', 'U' | 'u', 'L' | 'l', 
 
 // Appends the element that spells `content`, where none is a null.
 pub fn add_element(edit out: List<u8>, content: [u8]?) {
+  claim out == old out + written.element(content)
+
   bytes = content else return out.extend("NULL")
   if bytes.is_empty() or is_null_word(bytes) or bytes.any(needs_quotes) {
     quoting.add_quoted(edit out, bytes, :backslash)

@@ -13,6 +13,7 @@ import ./paths
 import ./record_text
 import ./types { Field }
 import ./values { Array, Bound, Range, Value }
+import ./written
 
 // The database can't load a line of 1 GiB. Since each layer doubles the quotes inside it, a small
 // value can need far more than that.
@@ -41,11 +42,23 @@ pub fn encode(columns: [Field], fields: [Value], limit: u32) -> List<u8> fails E
 }
 
 fn write_row(fields: [Value], column_count: Size, limit: u32) -> List<u8> fails Problem {
+  spec line = written.line(fields)
+
+  claim if succeeds {
+    fields.size == column_count and result == line + ['\n'] and result.size <= limit
+  }
+
+  claim if fails Problem(problem) and fields.size == column_count {
+    problem is :too_deep or (problem is :too_large and line.size + 1 > limit)
+  }
+
   if fields.size < column_count { fail :too_few_fields }
   if fields.size > column_count { fail :too_many_fields }
 
   var row = List<u8>()
   for index, value in fields {
+    invariant row + written.joined(written.columns(fields), '\t', index) == line
+
     if index > 0 { row.push('\t') }
     copy_text.add_field(edit row, literal(value, room_after(row, limit)))
   }
@@ -62,28 +75,42 @@ pub fn literal(value: Value, limit: u32) -> List<u8>? fails Problem {
 
 fn write_value(value: Value, limit: u32) -> List<u8>? {
   max_depth 2 * types.max_nesting  // Each level of a type may also be an array.
+  claim if succeeds { result == written.text_of(value) }
+  claim if fails Problem(problem) {
+    problem is :too_large and written.text_of(value) is some(whole) and whole.size > limit
+  }
 
   text: List<u8> = match value {
-    :null => return none
-    :boolean(is_true) => [if is_true { 't' } else { 'f' }]
-    :integer(number) => "{number}".into_bytes()
-    :float4(number) => numbers.float4_text(number).into_bytes()
-    :float8(number) => numbers.float8_text(number).into_bytes()
-    :numeric(number) => number.text().into_bytes()
     :text(bytes) => bytes
-    :bytea(bytes) => binary.bytea_text(bytes).into_bytes()
-    :uuid(bytes) => "{uuid.from_bytes(bytes)}".into_bytes()
-    :date(date) => calendar.date_text(date).into_bytes()
-    :timestamp(timestamp) => calendar.timestamp_text(timestamp, :without_zone).into_bytes()
-    :timestamptz(timestamp) => calendar.timestamp_text(timestamp, :with_zone).into_bytes()
     :array(array) => write_array(array, limit)
     :record(fields) => write_record(fields, limit)
     :empty_range => copy "empty".bytes
     :range(range) => write_range(range, limit)
+    else => (try scalar_text(value)).into_bytes()  // A null has no text.
   }
 
   if text.size > limit { fail Problem.too_large }
   text
+}
+
+// Returns the text of a scalar that isn't text already, or none for any other value.
+pub fn scalar_text(value: Value) -> Text? {
+  claim (result is none)
+    == (value is :null | :text(_) | :array(_) | :record(_) | :empty_range | :range(_))
+
+  match value {
+    :boolean(is_true) => if is_true { "t" } else { "f" }
+    :integer(number) => "{number}"
+    :float4(number) => numbers.float4_text(number)
+    :float8(number) => numbers.float8_text(number)
+    :numeric(number) => number.text()
+    :bytea(bytes) => binary.bytea_text(bytes)
+    :uuid(bytes) => "{uuid.from_bytes(bytes)}"
+    :date(date) => calendar.date_text(date)
+    :timestamp(timestamp) => calendar.timestamp_text(timestamp, :without_zone)
+    :timestamptz(timestamp) => calendar.timestamp_text(timestamp, :with_zone)
+    :null | :text(_) | :array(_) | :record(_) | :empty_range | :range(_) => none
+  }
 }
 
 // Each part is given only the room that's left, so memory stays within a few times the limit.
@@ -98,10 +125,16 @@ fn write_array(array: Array, limit: u32) -> List<u8> {
 }
 
 fn add_items(edit out: List<u8>, array: Array, limit: u32) {
+  spec whole = old out + written.item_text(:array(array))
+
   max_depth array_text.max_dimensions * types.max_nesting
+  claim if succeeds { out == whole }
+  claim if fails Problem(problem) { problem is :too_large and whole.size > limit }
 
   out.push('{')
   for index, item in array.items {
+    invariant out + written.joined(written.item_texts(array.items), ',', index) + ['}'] == whole
+
     if index > 0 { out.push(',') }
     room = room_after(out, limit)
     if item is :array(inner) {
@@ -116,14 +149,24 @@ fn add_items(edit out: List<u8>, array: Array, limit: u32) {
 
 // Appends the subscripts of each dimension, and returns whether the array needs them.
 fn add_subscripts(edit out: Text, array: Array) -> Bool {
+  claim out == old out + written.subscripts(array) and result == not written.starts_at_one(array)
+
   out.add("[{array.first_index}:{Int(array.first_index) + array.items.size - 1}]")
   inner_needs_them = array.items.first() is some(:array(inner)) and add_subscripts(edit out, inner)
   inner_needs_them or array.first_index != array_text.default_first_index
 }
 
 fn write_record(fields: [Value], limit: u32) -> List<u8> {
+  spec parts = written.field_texts(fields)
+  spec whole = ['('] + written.joined(parts, ',', 0) + [')']
+
+  claim if succeeds { result == whole }
+  claim if fails Problem(problem) { problem is :too_large and whole.size > limit }
+
   var out: List<u8> = ['(']
   for index, value in fields {
+    invariant out + written.joined(parts, ',', index) + [')'] == whole
+
     if index > 0 { out.push(',') }
     record_text.add_field(edit out, write_value(value, room_after(out, limit)), :parenthesis)
   }

@@ -47,6 +47,8 @@ spec fn digit(byte: u8) -> Int {
 }
 
 pub spec fn escaped(content: [u8]) -> [u8] {
+  claim result.size >= content.size
+
   byte = content.first() else return []
   escape_of(byte) + escaped(content[1..])
 }
@@ -162,6 +164,8 @@ pub spec fn unquoted(token: [u8], is_quoted: Bool) -> [u8] {
 
 // What's written after an opening quote, where `escape` is the byte that goes before a quote.
 pub spec fn quoted_rest(content: [u8], escape: u8) -> [u8] {
+  claim result.size > content.size
+
   match content {
     [] => ['"']
     ['"', ..] => [escape, '"'] + quoted_rest(content[1..], escape)

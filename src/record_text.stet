@@ -4,6 +4,7 @@ import ./cursor { Cursor, Token }
 import ./fault { Fault }
 import ./grammar
 import ./quoting
+import ./written
 
 // What closes a list of fields. A range's bounds are spelled as a record's fields are.
 pub type Closer = parenthesis | parenthesis_or_bracket
@@ -96,6 +97,8 @@ pub fn read_field(token: [u8]) -> List<u8>? {
 
 // Appends the field that spells `content`, where none is a null.
 pub fn add_field(edit out: List<u8>, content: [u8]?, closer: Closer) {
+  claim out == old out + written.field(content, closer is :parenthesis_or_bracket)
+
   bytes = content else return
   if bytes.is_empty() or bytes.any(byte => needs_quotes(byte, closer)) {
     quoting.add_quoted(edit out, bytes, :doubled)
