@@ -1,0 +1,72 @@
+// Which values a column can hold, and so which ones `encode` has to accept. Only claims use these
+// definitions.
+
+import ./grammar { Extent }
+import ./meaning
+import ./types { Field, Type }
+import ./values { Value }
+import ./written
+
+pub spec fn all_fit(parts: [Value], fields: [Field]) -> Bool {
+  decreases (parts.sum(part => values.weight(part)), 2)
+
+  1 <= parts.size
+    and parts.size == fields.size
+    and every at in 0..parts.size { fits(parts[at], fields[at].field_type) }
+}
+
+// Any text fits, unless it has a zero byte. Another scalar fits if its own text, with no layer
+// around it, reads back as just that scalar. A range has to be in its stored form.
+pub spec fn fits(value: Value, value_type: Type) -> Bool {
+  decreases (values.weight(value), if value is :array(_) { 1 } else { 0 })
+
+  match value {
+    :null => true
+    :text(bytes) => value_type is :scalar(:text) and not bytes.has(0)
+    :array(array) => value_type is :array(element_type)
+      and if array.items.is_empty() {
+        array.first_index == 1
+      } else {
+        extents_of(value).size <= 6 and fills(value, extents_of(value), element_type)
+      }
+    :record(parts) => value_type is :record(fields) and all_fit(parts, fields)
+    :empty_range => value_type is :range(_, _)
+    :range(range) => value_type is :range(inner, spacing)
+      and (range.lower is not :inclusive(lower) | :exclusive(lower)
+        or (lower is not :null and fits(lower, inner)))
+      and (range.upper is not :inclusive(upper) | :exclusive(upper)
+        or (upper is not :null and fits(upper, inner)))
+      and identical(meaning.stored_form(range, inner, spacing), some(value))
+    else => {
+      text = written.scalar_text(value)
+      value_type is :scalar(_)
+        and not text.has(0)
+        and identical(meaning.of_text(text, value_type), some(value))
+    }
+  }
+}
+
+// Whether a value is an array of just these extents, or an element if there are none.
+pub spec fn fills(value: Value, extents: [Extent], element_type: Type) -> Bool {
+  decreases (values.weight(value), if value is :array(_) { 0 } else { 1 })
+
+  :array(array) = value else return extents.is_empty() and fits(value, element_type)
+  extents is [outer, ..]
+    and outer.first_index == array.first_index
+    and outer.size == array.items.size
+    and is_valid(outer)
+    and every item in array.items { fills(item, extents[1..], element_type) }
+}
+
+pub spec fn is_valid(extent: Extent) -> Bool {
+  extent.size >= 1
+    and -(1 << 31) <= extent.first_index
+    and extent.first_index + extent.size < 1 << 31
+}
+
+// The extents of an array, of its first item, and so on.
+pub spec fn extents_of(value: Value) -> [Extent] {
+  :array(array) = value else return []
+  [Extent { first_index: array.first_index, size: array.items.size }]
+    + if array.items is [first, ..] { extents_of(first) } else { [] }
+}
