@@ -3,11 +3,13 @@
 must only panic explicitly
 must terminate
 
+import ./proofs/round_trip
 import ./src/comparison
 import ./src/decoder { RowError }
 import ./src/encoder { EncodeError }
 import ./src/fault { Fault, Problem }
 import ./src/grammar
+import ./src/loadable
 import ./src/meaning
 import ./src/paths
 import ./src/types { Field }
@@ -103,6 +105,9 @@ spec fn lists(differences: [Difference], places: [comparison.Place], columns: [F
 
 // Returns the line, with its line feed, that loads as these values. It needs one for each column.
 export fn Schema.encode(self, fields: [Value]) -> List<u8> fails EncodeError {
+  spec is_loadable =
+    loadable.all_fit(fields, @columns) and written.line(fields).size < (1 << 30) - 2
+
   claim never panics except ["deep recursion"]
   claim if succeeds { comparison.are_equal_rows(fields, @decode(result)) }
   claim if succeeds {
@@ -117,7 +122,19 @@ export fn Schema.encode(self, fields: [Value]) -> List<u8> fails EncodeError {
       and result.count_of('\t') == @columns.size - 1
   }
 
+  // Values that their columns can hold are accepted, and load as the very same ones. So a null, an
+  // empty string and the word NULL stay apart. That no type's values are too deep is only tested.
+  claim if is_loadable {
+    if succeeds {
+      identical(meaning.of_row(result, @columns), some(fields))
+    } else {
+      fails EncodeError(error) and error.problem is :too_deep
+    }
+  }
+
   proof written.is_one_line(fields, 0)
+  proof comparison.equals_itself(:record(fields))
+  proof if is_loadable { round_trip.row_reads_back(fields, @columns) }
   encoder.encode(@columns, fields, encoder.max_row_size)
 }
 
