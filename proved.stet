@@ -4,8 +4,11 @@
 import ./proofs/layers
 import ./src/array_text
 import ./src/copy_text
-import ./src/grammar
+import ./src/decoder
+import ./src/encoder
+import ./src/loadable
 import ./src/record_text { Closer }
+import ./src/types { Scalar }
 
 // A row's field ends where it was meant to, and reads back as what was written. It also has no line
 // break.
@@ -57,4 +60,18 @@ pub fn element_reads_back(content: [u8]?, later: [u8]) -> Bool {
 
   array_text.element_size(element + later) == element.size
     and array_text.read_element(element) == content
+}
+
+// A column can hold each integer in its type's range, so `encode` accepts it at any depth.
+pub fn integer_fits(number: Int, scalar: Scalar) -> ProofOnly<Bool> {
+  require (scalar, number) is (:int2, -32_768..=32_767)
+    | (:int4, -2_147_483_648..=2_147_483_647)
+    | (:int8, _)
+  claim succeeds and result
+
+  text = encoder.scalar_text(:integer(number)) else return proof_only(false)
+  proof number_reads_back_at(text.bytes, if number < 0 { 1 } else { 0 }, max(number, -number))
+  prove parsed_int(text.bytes) == some(number)
+  _ = decoder.read_scalar(text.into_bytes(), scalar)
+  proof_only(loadable.fits(:integer(number), :scalar(scalar)))
 }

@@ -1,9 +1,9 @@
 // Finds where two rows' values differ.
 
+import ./numbers
 import ./paths { Step }
 import ./types { Type }
 import ./values { Array, Bound, Range, Value }
-import ./numbers
 
 // The values that two rows have at one place.
 pub data Mismatch { path: List<Step>, left: Value, right: Value }
@@ -33,7 +33,7 @@ pub spec fn are_equal_rows(left: [Value], right: [Value]) -> Bool {
   left.size == right.size and every index in 0..left.size { are_equal(left[index], right[index]) }
 }
 
-spec fn are_equal(left: Value, right: Value) -> Bool {
+pub spec fn are_equal(left: Value, right: Value) -> Bool {
   match left {
     :array(a) => right is :array(b)
       and a.first_index == b.first_index

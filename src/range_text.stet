@@ -2,8 +2,8 @@
 
 import ./cursor { Cursor, Token }
 import ./fault { Fault }
-import ./record_text
 import ./grammar
+import ./record_text
 
 // One side of a range, whose token is still quoted.
 pub data Side { token: Token, is_inclusive: Bool }

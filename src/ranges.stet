@@ -4,10 +4,25 @@ import ./calendar
 import ./comparison
 import ./fault { Problem }
 import ./types { Spacing, Type }
-import ./values { Range, Value }
+import ./values { Bound, Range, Value }
 
 // Returns the value of a range that was written with these bounds.
 pub fn normalize(take range: Range, bound_type: Type, spacing: Spacing) -> Value fails Problem {
+  // Only a range of numbers or times is ever refused or given other bounds.
+  claim if fails { has_order(range.lower) or has_order(range.upper) }
+  claim if succeeds and spacing is :continuous {
+    identical(result, if is_open_point(range) { Value.empty_range } else { Value.range(range) })
+  }
+
+  // A range of integers or days neither gains nor loses a member.
+  claim if succeeds
+      and is_counted(range.lower, bound_type)
+      and is_counted(range.upper, bound_type) {
+    every number: Int {
+      has_member(range, number) == (result is :range(stored) and has_member(stored, number))
+    }
+  }
+
   if is_empty(range) { return :empty_range }
   if spacing is :continuous { return :range(range) }
 
@@ -20,6 +35,45 @@ pub fn normalize(take range: Range, bound_type: Type, spacing: Spacing) -> Value
   }
 
   if is_empty(range) { :empty_range } else { :range(range) }
+}
+
+spec fn has_order(bound: Bound) -> Bool {
+  bound is :inclusive(value) | :exclusive(value)
+    and value is :integer(_)
+      | :float4(_)
+      | :float8(_)
+      | :numeric(_)
+      | :date(_)
+      | :timestamp(_)
+      | :timestamptz(_)
+}
+
+// Whether a range's bounds are equal, and it doesn't include both.
+spec fn is_open_point(range: Range) -> Bool {
+  range.lower is :inclusive(lower) | :exclusive(lower)
+    and range.upper is :inclusive(upper) | :exclusive(upper)
+    and comparison.are_equal(lower, upper)
+    and (range.lower, range.upper) is not (:inclusive(_), :inclusive(_))
+}
+
+// Whether a bound is absent, or is a finite date in a range of dates, or else an integer.
+spec fn is_counted(bound: Bound, bound_type: Type) -> Bool {
+  (:inclusive(value) | :exclusive(value)) = bound else return true
+  if bound_type is :scalar(:date) { value is :date(:finite(_)) } else { value is :integer(_) }
+}
+
+spec fn has_member(range: Range, number: Int) -> Bool {
+  is_above = match range.lower {
+    :inclusive(:integer(low) | :date(:finite(low))) => number >= low
+    :exclusive(:integer(low) | :date(:finite(low))) => number > low
+    else => true
+  }
+
+  is_above and match range.upper {
+    :inclusive(:integer(high) | :date(:finite(high))) => number <= high
+    :exclusive(:integer(high) | :date(:finite(high))) => number < high
+    else => true
+  }
 }
 
 fn is_empty(range: Range) -> Bool fails Problem {
@@ -40,17 +94,13 @@ fn is_empty(range: Range) -> Bool fails Problem {
 fn is_less(left: Value, right: Value) -> Bool? {
   match (left, right) {
     (:integer(a), :integer(b)) => a < b
-    (:float4(a), :float4(b)) => is_less_float(a, b)
-    (:float8(a), :float8(b)) => is_less_float(a, b)
+    (:float4(a), :float4(b)) => a < b or (b.is_nan() and not a.is_nan())
+    (:float8(a), :float8(b)) => a < b or (b.is_nan() and not a.is_nan())
     (:numeric(a), :numeric(b)) => a.is_less(b)
     (:date(a), :date(b)) | (:timestamp(a), :timestamp(b)) | (:timestamptz(a), :timestamptz(b)) =>
       a.is_less(b)
     else => none
   }
-}
-
-fn is_less_float(left: F64, right: F64) -> Bool {
-  left < right or (right.is_nan() and not left.is_nan())
 }
 
 // Returns the next value after a discrete range's bound, or none if the bound is an infinity.
