@@ -1,0 +1,100 @@
+// Tries each scalar just inside and just outside what its type accepts.
+
+import ../rowlit { Schema, literal }
+import ../src/decoder { RowError }
+import ../src/fault { Problem }
+
+fn rewritten(declared: Str, row: Str) -> Text? {
+  literal(Schema.parse("a {declared}").decode(row)[0]).map(text => text.utf8_lossy())
+}
+
+test "odd spellings that decode today keep their values" {
+  (declared, row, usual) = each(
+    ("int4", "-0", "0"),
+    ("float8", "-nan", "NaN"),
+    ("float8", "5.e0", "5"),
+    ("numeric", "+nan", "NaN"),
+    ("numeric", "0e2147483647", "0"),
+    ("date", "0001-01-01", "0001-01-01"),
+    ("date", "000002027-01-08", "2027-01-08"),
+    ("date", "0001-02-29bc", "0001-02-29 BC"),
+    ("timestamp", "2027-01-08t23:59:59.", "2027-01-08 23:59:59"),
+    ("timestamp", "2027-01-08 09:30.5", "2027-01-08 09:30:00.5"),
+    ("timestamp", "2027-01-08 09:30:00.0000010000", "2027-01-08 09:30:00.000001"),
+    ("timestamptz", "2027-01-08 09:30 z", "2027-01-08 09:30:00+00"),
+    ("timestamptz", "2027-01-08 00:00-1559:59", "2027-01-08 15:59:59+00"),
+    ("int4range", "[,]", "(,)"),
+    ("int4range", "[2147483647,2147483647)", "empty"),
+    ("daterange", "[infinity,infinity]", "[infinity,infinity]"),
+  )
+
+  expect rewritten(declared, row) == usual
+}
+
+// Decodes a row from which a ^ is first removed, and expects an error just where that was.
+fn problem_at_mark(declared: Str, marked_row: Str) -> Problem? {
+  _ = Schema.parse("a {declared}").decode(marked_row.replace("^", "")) catch RowError(error) {
+    expect marked_row.find('^') == error.offset
+    return error.problem
+  }
+
+  none
+}
+
+test "a value that's one step beyond its type is refused" {
+  (declared, row) = each(
+    ("int2", " ^-32769"),
+    ("int2", " ^32768"),
+    ("int4", " ^-2147483649"),
+    ("int4", " ^2147483648"),
+    ("int8", " ^-9223372036854775809"),
+    ("int8", " ^9223372036854775808"),
+    ("numeric", "0e^2147483648"),
+    ("numeric", "0e^-2147483649"),
+    ("date", " ^4294967296-01-01"),
+    ("date", "2027-01-^32"),
+    ("timestamp", "2027-01-08 ^24:00:00"),
+    ("timestamp", "2027-01-08 23:59:^60"),
+    ("timestamptz", "2027-01-08 09:30+^16"),
+    ("timestamptz", "2027-01-08 09:30+01:^60"),
+    ("timestamptz", "2027-01-08 09:30+01:00:^60"),
+    ("int4range", " ^(2147483647,)"),
+    ("int8range", " ^(,9223372036854775807]"),
+    ("daterange", " ^(,5874897-12-31]"),
+  )
+
+  expect problem_at_mark(declared, row) == :out_of_range
+}
+
+test "a scalar with a byte missing, wrong or left over is refused" {
+  (declared, row) = each(
+    ("date", "202701-01^ "),
+    ("date", "2027^/01/08"),
+    ("date", "2027-01^08"),
+    ("date", "2027-^a1-08"),
+    ("date", "2027-0^a-08"),
+    ("timestamp", "2027-01-08^09:30"),
+    ("timestamp", "2027-01-08 09^30"),
+    ("timestamptz", "2027-01-08 09:30 ^01"),
+    ("uuid", "^-a0eebc999c0b4ef8bb6d6bb9bd380a11"),
+    ("uuid", "a0eebc999c0b4ef8bb6d6bb9bd380a11^1"),
+    ("uuid", `{a0eebc999c0b4ef8bb6d6bb9bd380a11^ `),
+    ("bytea", `\\00^8`),
+  )
+
+  expect problem_at_mark(declared, row) == :unexpected_byte
+}
+
+test "each ordered type refuses a reversed range" {
+  (declared, row) = each(
+    ("range(int2)", "^[0,-1]"),
+    ("range(float4)", "^[NaN,inf]"),
+    ("range(float8)", "^[0,-1e-300]"),
+    ("numrange", "^[1.01,1.001]"),
+    ("daterange", "^[infinity,2027-01-08]"),
+    ("tsrange", "^[2027-01-08 09:30,-infinity]"),
+    ("tstzrange", "^[2027-01-08 09:30Z,2027-01-08 10:00+01]"),
+  )
+
+  expect problem_at_mark(declared, row) == :reversed_range
+}
