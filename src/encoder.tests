@@ -67,3 +67,37 @@ test "a value that's deeper than any type is refused" {
 
   expect refusal("a text", [value]) == (:too_deep, "")
 }
+
+test "a value that's as deep as any type can be is only refused for its size" {
+  var value = Value.integer(1)
+  for level in 0..32 {
+    if level > 0 { value = :record([value]) }
+    for _ in 0..6 { value = array([value]) }
+  }
+
+  declaration = "a " + "(a ".repeat(31) + "int[]" + ")[]".repeat(31)
+  expect refusal(declaration, [value]) == (:too_large, "")
+}
+
+type Power = Int where -20 <= it <= 20
+
+test "a numeric that a caller built with spare zeros or a large exponent is written" (
+  digits: u16,
+  exponent: Power,
+  is_negative: Bool,
+) {
+  number = numbers.Decimal { is_negative, digits: "00{digits}00", exponent }
+  sign = if is_negative { "-" } else { "" }
+  text = encoded("a numeric", [:numeric(:finite(number))]).trim()
+  expect text.to_float() is some(loaded) and loaded == "{sign}{digits}00e{exponent}".to_float()
+}
+
+test "a numeric whose digits aren't digits is refused" {
+  number = numbers.Decimal {
+    is_negative: false,
+    digits: each("", "1.5", "-1", "1e1", " 1", "NaN"),
+    exponent: 0,
+  }
+
+  expect refusal("a numeric", [:numeric(:finite(number))]) is some((_, "a"))
+}

@@ -106,8 +106,62 @@ static void test_threads_that_share_a_schema(void) {
   rowlit_drop_Schema(&schema);
 }
 
+static void expect_refusal(rowlit_Schema *schema, rowlit_Value *value, rowlit_Problem problem) {
+  rowlit_U8ListOrEncodeError row = rowlit_Schema_encode(schema, (rowlit_ValueSlice){value, 1});
+  assert(row.kind == rowlit_U8ListOrEncodeError_failed && row.failed.problem == problem);
+  rowlit_drop_EncodeError(&row.failed);
+}
+
+// A column of arrays of records, `depth` types deep.
+static rowlit_Schema nested_schema(int depth) {
+  char declaration[400] = "a ";
+  for (int level = 1; level < depth; level++) strcat(declaration, "(a ");
+  strcat(declaration, "int[]");
+  for (int level = 1; level < depth; level++) strcat(declaration, ")[]");
+  return schema_of(declaration);
+}
+
+// Each type quadruples a row's quotes, so a row can't be as deep as the deepest type.
+enum { DEEP_ROW = 10, DEEPEST_TYPE = 32, TOO_DEEP = 300 };
+
+static void *make_the_deepest_calls(void *unused) {
+  // Each value holds the one before it, with six dimensions of array between two records.
+  static rowlit_Value values[TOO_DEEP] = {{.kind = rowlit_Value_integer}};
+  for (int index = 1; index < TOO_DEEP; index++) {
+    rowlit_ValueList inner = {&values[index - 1], 1, 0};
+    values[index] = index % 7 == 0 ? (rowlit_Value){.kind = rowlit_Value_record, .record = inner}
+                                   : (rowlit_Value){.kind = rowlit_Value_array, .array = {1, inner}};
+  }
+
+  rowlit_Schema schema = nested_schema(DEEP_ROW);
+  rowlit_U8ListOrEncodeError row =
+      rowlit_Schema_encode(&schema, (rowlit_ValueSlice){&values[DEEP_ROW * 7 - 1], 1});
+  assert(row.kind == rowlit_U8ListOrEncodeError_ok);  // So it was decoded and compared too.
+  rowlit_drop_U8List(&row.ok);
+  rowlit_drop_Schema(&schema);
+
+  schema = nested_schema(DEEPEST_TYPE);
+  expect_refusal(&schema, &values[DEEPEST_TYPE * 7 - 1], rowlit_Problem_too_large);
+  expect_refusal(&schema, &values[TOO_DEEP - 1], rowlit_Problem_too_deep);
+  rowlit_drop_Schema(&schema);
+  return unused;
+}
+
+// The proofs leave out running out of stack, so this tries the size that README.md asks for.
+static void test_a_small_stack(void) {
+  pthread_attr_t options;
+  pthread_t thread;
+  int error = pthread_attr_init(&options) ||
+              pthread_attr_setstacksize(&options, 256 * 1024) ||
+              pthread_create(&thread, &options, make_the_deepest_calls, NULL);
+  assert(error == 0);
+  pthread_join(thread, NULL);
+  pthread_attr_destroy(&options);
+}
+
 int main(void) {
   test_reading_typed_values();
   test_writing_values_that_c_built();
   test_threads_that_share_a_schema();
+  test_a_small_stack();
 }

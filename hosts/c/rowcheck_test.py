@@ -62,6 +62,23 @@ class RowcheckTest(unittest.TestCase):
             (1, "line 1: a[1000000].b: '999999' <> NULL\n", ""),
         )
 
+    def test_a_long_run_of_damage_is_refused_in_time(self):
+        count = 4_000_000
+        for columns, row, offset in [
+            ("a int[]", "{" * count, 6),
+            ("a int[]", "[1]" * count + "={1}", 0),
+            ("a int[]", "{" + "{}," * count, 1 + 3 * count),
+            ("a text[]", "{a" + " " * count, 2 + count),
+            ("a (b text)", "(" * count, count),
+            ("a range(text)", "[" + '"' * (count + 1), 1),
+            ("a float8", "9" * count, 0),
+            ("a numeric", "." + "0" * count, 0),
+        ]:
+            name = self.export(row)
+            status, output, errors = rowcheck("rewrite", columns, name)
+            self.assertEqual((status, output), (2, ""))
+            self.assertTrue(errors.startswith(f"{name}, line 1, byte {offset}: a: "), errors)
+
     def test_an_error_under_a_million_quotes(self):
         depth = 20
         row = "(1x)"
