@@ -73,7 +73,6 @@ pub proof fn line_splits(fields: [Value], from: Int) {
   claim grammar.line_fields(parts[from] + later) == parts[from..]
 
   if written.text_of(fields[from]) is some(content) { escaped_is_one_field(content, later) }
-  prove grammar.size_to_tab(parts[from] + later) == parts[from].size
   if from + 1 < fields.size { line_splits(fields, from + 1) }
 }
 

@@ -16,7 +16,8 @@ pub proof fn row_reads_back(fields: [Value], columns: [Field]) {
   (line, parts) = (written.line(fields), written.columns(fields))
   written.is_one_line(fields, 0)
   layers.line_splits(fields, 0)
-  prove grammar.line_of(line + ['\n']) == line
+
+  // The row splits into the fields that were written, so what's left is that each one reads back.
   prove grammar.line_fields(line) == parts
   parts_are_inside(parts, '\t', 0)
   prove every at in 0..fields.size {
@@ -58,7 +59,6 @@ proof fn value_reads_back(value: Value, value_type: Type) {
   if value is :array(array) and value_type is :array(element_type) {
     if array.items.is_empty() {
       prove text == ['{', '}']
-      prove grammar.array_parts(text) is some(([], _))
     } else {
       whole_arrays.array_splits(array, loadable.extents_of(value), element_type)
       array_reads_back(array, loadable.extents_of(value), element_type)
@@ -67,7 +67,6 @@ proof fn value_reads_back(value: Value, value_type: Type) {
 
   if value is :record(parts) and value_type is :record(fields) {
     layers.record_splits(parts, 0)
-    prove grammar.record_fields(text) == some(written.field_texts(parts))
     record_reads_back(parts, fields)
   }
 
@@ -101,7 +100,6 @@ proof fn array_reads_back(array: Array, extents: [Extent], element_type: Type) {
     } by {
       prove loadable.fills(items[at], extents[1..], element_type)
       whole_arrays.share_is_item(array, extents, element_type, at)
-      prove elements[at] == written.element(written.text_of(items[at]))
       value_reads_back(items[at], element_type)
       if written.text_of(items[at]) is some(text) { layers.unquotes(text, '\\') }
     }
@@ -139,8 +137,6 @@ proof fn record_reads_back(parts: [Value], fields: [Field]) {
     value_reads_back(parts[at], fields[at].field_type)
     if written.text_of(parts[at]) is some(text) { layers.field_unquotes(text, false) }
   }
-
-  all_read_back(meaning.each_field(tokens, fields), parts)
 }
 
 proof fn range_reads_back(range: Range, bound_type: Type, spacing: Spacing) {
@@ -207,15 +203,9 @@ proof fn has_no_zero(value: Value, value_type: Type) {
   }
 
   if value is :range(range) and value_type is :range(bound_type, _) {
-    if range.lower is :inclusive(bound) | :exclusive(bound) {
-      has_no_zero(bound, bound_type)
-      quotes_add_no_zero(written.text_of(bound) else [], '"')
-    }
+    if range.lower is :inclusive(bound) | :exclusive(bound) { has_no_zero(bound, bound_type) }
 
-    if range.upper is :inclusive(bound) | :exclusive(bound) {
-      has_no_zero(bound, bound_type)
-      quotes_add_no_zero(written.text_of(bound) else [], '"')
-    }
+    if range.upper is :inclusive(bound) | :exclusive(bound) { has_no_zero(bound, bound_type) }
   }
 }
 
@@ -228,8 +218,6 @@ proof fn item_has_no_zero(item: Value, extents: [Extent], element_type: Type) {
     prove every at in 0..array.items.size { not written.item_texts(array.items)[at].has(0) } by {
       item_has_no_zero(array.items[at], extents[1..], element_type)
     }
-
-    parts_are_inside(written.item_texts(array.items), ',', 0)
   } else {
     has_no_zero(item, element_type)
     quotes_add_no_zero(written.text_of(item) else [], '\\')

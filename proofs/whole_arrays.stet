@@ -47,8 +47,6 @@ proof fn subscripts_by_extents(array: Array, extents: [Extent], element_type: Ty
 
   claim every extent in extents { loadable.is_valid(extent) }
 
-  prove loadable.fills(array.items[0], extents[1..], element_type)
-
   if array.items[0] is :array(inner) { subscripts_by_extents(inner, extents[1..], element_type) }
 }
 
@@ -69,9 +67,6 @@ proof fn extents_read_back(extents: [Extent], later: [u8]) {
 proof fn subscript_reads_back(number: Int, later: [u8]) {
   require -(1 << 31) <= number < (1 << 31) - 1, later is [':' | ']', ..]
   claim grammar.subscript(signed_decimal(number) + later) == some((number, later))
-
-  number_reads_back_at(signed_decimal(number) + later, if number < 0 { 1 } else { 0 }, number.abs())
-  prove parsed_int(signed_decimal(number)) == some(number)
 }
 
 // ---- Elements ----
@@ -128,7 +123,8 @@ pub proof fn share_is_item(array: Array, extents: [Extent], element_type: Type, 
 
   equal_widths(items, width)
   equal_widths(items[..index], width)
-  prove all_elements(items).size / items.size == width
+
+  // So the item's own elements come after just `index` whole shares.
   prove all_elements(items)
     == all_elements(items[..index]) + elements(items[index]) + all_elements(items[index + 1..])
 }

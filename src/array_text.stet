@@ -40,7 +40,6 @@ pub proof fn divides_evenly(count: Int, dimensions: [Dimension]) {
 
   inner = dimensions[1..].map(dimension => Int(dimension.size))
   prove dimensions.map(dimension => Int(dimension.size))[1..] == inner
-  prove count == size * product(inner)
 }
 
 pub spec fn extents_of(dimensions: [Dimension]) -> [grammar.Extent] {
@@ -99,7 +98,6 @@ fn eat_subscripts(edit input: Cursor) -> List<Dimension> fails Fault {
 
   var dimensions = List<Dimension>()
   while input.eat('[') {
-    invariant input.text == old input.text and every dimension in dimensions { dimension.size > 0 }
     invariant match grammar.extents(input.rest()) {
       some((later, rest)) => whole == some((extents_of(dimensions) + later, rest))
       none => whole is none

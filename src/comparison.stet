@@ -19,7 +19,6 @@ pub fn mismatches(left: [Value], right: [Value]) -> List<Mismatch> {
 
   var path = List<Step>(), found = List<Mismatch>()
   for index in 0..left.size {
-    invariant path.is_empty()
     invariant identical(places(found), differences_in_parts(left, right, none, [], index))
 
     compare(left[index], right[index], :field(index), edit path, edit found)

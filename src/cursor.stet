@@ -79,16 +79,7 @@ pub fn Cursor.expect_integer(edit self, low: Int, high: Int) -> Int fails Fault 
 pub fn Cursor.skip_spaces(edit self) {
   claim @text == old @text and @at >= old @at and @rest() == grammar.after_spaces((old self).rest())
 
-  proof skips_spaces(@text, @at)
   @at = @text.skip(@at, spaces)
-}
-
-proof fn skips_spaces(text: [u8], from: Int) {
-  require 0 <= from <= text.size
-  decreases text.size - from
-  claim text[text.skip(from, spaces)..] == grammar.after_spaces(text[from..])
-
-  if from < text.size { skips_spaces(text, from + 1) }
 }
 
 pub fn Cursor.expect_byte(edit self, byte: u8) fails Fault {

@@ -178,19 +178,6 @@ spec fn digit_at(number: Decimal, place: Int) -> u8 {
 proof fn equal_by_magnitude(a: Decimal, b: Decimal) {
   claim are_equal(:finite(a), :finite(b))
     == (a.sign() == b.sign() and (a.sign() == 0 or a.magnitude() == b.magnitude()))
-
-  (a_top, a_digits) = a.magnitude()
-  (b_top, b_digits) = b.magnitude()
-  if are_equal(:finite(a), :finite(b)) {
-    prove digit_at(a, a_top - 1) == digit_at(b, a_top - 1)
-    prove digit_at(a, b_top - 1) == digit_at(b, b_top - 1)
-    prove digit_at(a, a_top - a_digits.size) == digit_at(b, a_top - a_digits.size)
-    prove digit_at(a, b_top - b_digits.size) == digit_at(b, b_top - b_digits.size)
-    prove a_digits.size == b_digits.size and (a_digits.is_empty() or a_top == b_top)
-    prove every at in 0..a_digits.size { a_digits[at] == b_digits[at] } by {
-      prove digit_at(a, a_top - 1 - at) == digit_at(b, a_top - 1 - at)
-    }
-  }
 }
 
 table rank(number: Numeric) -> Int {

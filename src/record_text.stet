@@ -26,7 +26,6 @@ pub fn split(text: [u8], count: Size) -> List<Token> fails Fault {
   input.expect_byte('(')
   fields.push(eat_field(edit input, :parenthesis))
   while fields.size < count and input.eat(',') {
-    invariant input.text == text and every token in fields { token.end() <= text.size }
     invariant all == with_later_fields(cursor.texts(fields), input.rest())
 
     fields.push(eat_field(edit input, :parenthesis))

@@ -137,7 +137,6 @@ pub proof fn is_one_line(fields: [Value], from: Int) {
 
   value = fields.get(from) else return
   if text_of(value) is some(content) { has_no_separator(content) }
-  prove column(text_of(value)).count_of('\t') == 0
   is_one_line(fields, from + 1)
 }
 
