@@ -7,8 +7,10 @@ import ./src/copy_text
 import ./src/decoder
 import ./src/encoder
 import ./src/loadable
+import ./src/ranges
 import ./src/record_text { Closer }
-import ./src/types { Scalar }
+import ./src/types { Field, Scalar, Type }
+import ./src/values { Array, Range, Value }
 
 // A row's field ends where it was meant to, and reads back as what was written. It also has no line
 // break.
@@ -74,4 +76,27 @@ pub fn integer_fits(number: Int, scalar: Scalar) -> ProofOnly<Bool> {
   prove parsed_int(text.bytes) == some(number)
   _ = decoder.read_scalar(text.into_bytes(), scalar)
   proof_only(loadable.fits(:integer(number), :scalar(scalar)))
+}
+
+// The next three show that `fits` is wide enough: whatever fits still does inside one more layer.
+pub proof fn fits_in_a_record(value: Value, field: Field) {
+  require loadable.fits(value, field.field_type)
+  claim loadable.fits(:record([:null, value]), :record([field, field]))
+}
+
+pub proof fn fits_in_an_array(value: Value, inner: Type) {
+  require value is not :array(_), loadable.fits(value, inner)
+
+  spec row = Value.array(Array { first_index: 0, items: [:null, value] })
+  claim loadable.fits(row, :array(inner))
+  claim loadable.fits(:array(Array { first_index: 1, items: [row, row] }), :array(inner))
+}
+
+pub proof fn fits_in_a_range(value: Value, inner: Type) {
+  require value is not :null, loadable.fits(value, inner)
+
+  spec range = Range { lower: :inclusive(value), upper: :unbounded }
+  claim if ranges.normalize(range, inner, :continuous) returns _ {
+    loadable.fits(:range(range), :range(inner, :continuous))
+  }
 }
