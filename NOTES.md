@@ -1,5 +1,10 @@
 # Notes
 
+## Open question
+- A time with a fraction and no seconds, such as `09:30.5`, decodes as 09:30:00.5. PostgreSQL may
+  read it as minutes and seconds, though no export has that form. Should it be refused? Rule 7 keeps
+  it as it is for now.
+
 ## Rules that must always hold
 1. A null, an empty string and the word NULL are never taken for one another, however deep they are.
 2. Rows that differ only in quoting compare as equal.

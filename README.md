@@ -68,6 +68,9 @@ bad row or declaration is an ordinary failure, but the process aborts if it runs
 you build a struct that the header rules out, such as one with an unknown `kind`. To carry on even
 then, make the call in `rowlit_TRY`.
 
+Running out of stack aborts too, so give each thread that calls the library at least 256 KiB. A value
+that you build thousands of levels deep, which no row decodes to, can need far more.
+
 Comparing two files of a million rows like the demo's takes about 5 s on one core. A row is decoded
 whole, and each value in it takes 56 bytes besides its text.
 
@@ -90,25 +93,48 @@ Declare any other type as `text`, such as an enum, `jsonb`, `interval`, a multir
 
 ## What's proved, checked and tested
 
+The rules are numbered as in NOTES.md, and their main claims are in rowlit.stet.
+
 **Proved for every input:**
-- In each layer (a row's field, an array's element, a record's field, a range's bound), a null or a
-  text that's written ends where it should and reads back the same. So no layer confuses a null, an
-  empty string and the word NULL. A row's field, which can't hold a zero byte, gets no line break.
-- Removing one layer's quotes or escapes gives the bytes that src/grammar.stet defines.
-- Two rows that decode compare as equal exactly when their values are equal, and a row that doesn't
-  decode never does. The steps found for a difference lead to its two values, which are unequal.
-- An error that names a zero byte, a bad escape or a line break has the offset at which just that
-  begins in the row that you passed in, and none of the three comes earlier in the row.
-- When `compare` blames a row, its error is the one that `decode` gives for that row.
-- When an offset is carried out through one layer's quotes or escapes, the text from there on spells
-  just the rest of the value.
-- Every call ends, and no index or sum in the library's own code goes out of range. Four assumptions
-  are left as calls of `panic`.
+- **Reading (rules 1, 2, 6 and 7).** `decode` accepts just the rows that src/grammar.stet and
+  src/meaning.stet call valid, and gives just the values that they define, through any nesting of
+  arrays, records and ranges. Rows that stand for the same values compare as equal. Those
+  definitions leave two jobs to the library's own code: reading a scalar other than text once its
+  quoting is off, and putting a range in its stored form.
+- **Ranges.** Only a range of numbers or times is refused for the order or size of its bounds. A
+  range of integers or finite dates keeps its members. One that isn't an `int4range`, `int8range` or
+  `daterange` keeps its bounds, unless they're equal and not both included, which makes it `empty`.
+- **Comparing (rule 3).** For two rows that decode, `compare` lists every difference once and in
+  order, with its path and both values, and nothing else. The list is empty exactly when their values
+  are equal, and two finite numerics are equal when they have the same digit in every place and,
+  unless they're zero, the same sign. If a row doesn't decode, `compare` fails with `decode`'s error.
+- **Offsets (rule 4).** A zero byte, a bad escape or a line break is reported just where it begins
+  in the row that you passed in, and none of the three comes earlier. No offset is beyond the row's
+  end. When an offset is carried out through one layer's quotes or escapes, the text from there on
+  spells just the rest of the value.
+- **Writing (rules 1 and 5).** What `encode` returns is exactly one row: its only line break is the
+  last byte, and its only tabs are between the columns. Values that their columns can hold, in a row
+  within the size limit, are refused for no reason but `too_deep`, and load as the very same values
+  by the definitions above. src/loadable.stet says which those are: a null, an integer in range, any
+  text without a zero byte, any other scalar whose own text reads back as it, and any record,
+  rectangular array or range in its stored form that's made of those. So a null, an empty string and
+  the word NULL stay apart at every depth.
+- **Crashes (rule 6).** Every call ends, and none panics, unless it runs out of stack or memory.
 
-**Checked on every call:** `encode` reads its row back, and fails unless it gets equal values.
+**Checked on every call:** `encode` reads its row back, and fails unless it gets equal values. That's
+what covers any other values, such as ones of the wrong type, or a numeric with spare leading zeros.
 
-**Only tested:** taking a whole array, record or range apart and putting the layers together, and so
-the exact offset of any other error; that every difference is listed when there are several; the names
-in a path; reading and writing scalars; when two numerics are equal; the stored form of a range; and
-the C side. tests/spellings.tests tries random nested values, healthy and damaged, against a speller
-that shares no code with the library. Nothing has been compared with a running PostgreSQL server.
+**Only tested:**
+- Reading and writing scalars other than text, apart from an integer's round trip.
+- Reading a declaration, and that no value of a declared type is `too_deep`.
+- Which ranges of numbers or times are refused, and a discrete range's `[low,high)` form or its
+  infinite bounds.
+- Which problem any other error names, its exact offset, and every error's path.
+- `literal`, the stack that a call needs, its time on long damaged rows, and the C side.
+
+tests/ draws random rows of every kind of type, with arrays of up to six dimensions and ranges of
+every form. A speller that shares no code with the library spells them in many ways, changes them in
+several places at once and damages them, and a separate loader checks what `encode` writes.
+
+Nothing has been compared with a running PostgreSQL server, so a misreading of its format that the
+code, the definitions and the tests all share would go unnoticed.

@@ -1,5 +1,6 @@
-// Laws that involve both a layer's writer and its reader. Each calls the real functions. In each,
-// `content` is none for a null, so no text is ever mistaken for one.
+// Laws that involve both a layer's writer and its reader. Each calls the real functions. A
+// `content` is none for a null, so no text is ever mistaken for one. The laws about whole rows are
+// claims in rowlit.stet.
 
 import ./proofs/layers
 import ./src/array_text

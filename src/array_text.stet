@@ -20,7 +20,7 @@ pub data Dimension { first_index: i32, size: Size }
 // has no dimensions.
 pub data Layout { dimensions: List<Dimension>, elements: List<Token> }
 
-// Whether there are `count` elements in an array of these dimensions, and that isn't none.
+// Whether an array of these dimensions has just `count` elements, and at least one.
 pub spec fn fills(count: Int, dimensions: [Dimension]) -> Bool {
   count > 0 and count == product(dimensions.map(dimension => Int(dimension.size)))
 }

@@ -3,6 +3,9 @@
 // Each layer reports a fault by its offset in the text that it was given. On the way out, each
 // enclosing layer turns that into an offset in its own text, so a good row pays nothing for it. In
 // the same way, `path` is left at the value that failed.
+//
+// Each reader claims that it gives what meaning.stet says, and fails where that says nothing. The
+// claims about `is_declared` and `goes_inside` show that every path can be given a name.
 
 import ./array_text { Dimension }
 import ./binary

@@ -1,8 +1,8 @@
 // The values that a whole row stands for, by putting together the layers in grammar.stet. Only
 // claims use these definitions. Each is none for a text that isn't valid.
 //
-// Two jobs are left to the real code, and so are only tested: reading a scalar other than text once
-// all of its quoting is off, and putting a range in its stored form.
+// Two jobs are left to the real code, so nothing here checks them: reading a scalar other than text
+// once all of its quoting is off, and putting a range in its stored form.
 
 import ./decoder
 import ./grammar { Extent, Side }
