@@ -108,17 +108,17 @@ The rules are numbered as in NOTES.md, and their main claims are in rowlit.stet.
   order, with its path and both values, and nothing else. The list is empty exactly when their values
   are equal, and two finite numerics are equal when they have the same digit in every place and,
   unless they're zero, the same sign. If a row doesn't decode, `compare` fails with `decode`'s error.
-- **Offsets (rule 4).** A zero byte, a bad escape or a line break is reported just where it begins
-  in the row that you passed in, and none of the three comes earlier. No offset is beyond the row's
-  end. When an offset is carried out through one layer's quotes or escapes, the text from there on
-  spells just the rest of the value.
+- **Offsets (rule 4).** An error that names a zero byte, a bad escape or a line break has the offset
+  at which just that begins in the row that you passed in, and none of the three comes earlier. No
+  offset is beyond the row's end. When an offset is carried out through one layer's quotes or
+  escapes, the text from there on spells just the rest of the value.
 - **Writing (rules 1 and 5).** What `encode` returns is exactly one row: its only line break is the
   last byte, and its only tabs are between the columns. Values that their columns can hold, in a row
   within the size limit, are refused for no reason but `too_deep`, and load as the very same values
   by the definitions above. src/loadable.stet says which those are: a null, an integer in range, any
   text without a zero byte, any other scalar whose own text reads back as it, and any record,
-  rectangular array or range in its stored form that's made of those. So a null, an empty string and
-  the word NULL stay apart at every depth.
+  range in its stored form or rectangular array within the database's limits that's made of those.
+  So a null, an empty string and the word NULL stay apart at every depth.
 - **Crashes (rule 6).** Every call ends, and none panics, unless it runs out of stack or memory.
 
 **Checked on every call:** `encode` reads its row back, and fails unless it gets equal values. That's
