@@ -1,7 +1,6 @@
 // Builds nested values at random, and spells each layer in any way that its format allows. Nothing
 // here shares code with the library.
 
-import arrays
 import random { Rng }
 import ../rowlit { Schema }
 import ../src/values { Array, Bound, Range, Value }
@@ -118,9 +117,12 @@ pub fn plain(node: Node) -> Node {
     :array(first, items) => :array(first, items.map(plain))
     :record(fields) => :record(fields.map(plain))
     :range(brackets, bounds) => {
-      includes =
-        arrays.map([0, 1], side => brackets.is_inclusive[side] and bounds[side] is not :null)
-      :range(Brackets { ..brackets, is_inclusive: includes }, bounds.map(plain))
+      var stored = brackets
+      for side, bound in bounds {
+        if bound is :null { stored.is_inclusive[side] = false }
+      }
+
+      :range(stored, bounds.map(plain))
     }
     :empty_range(brackets, _) =>
       :empty_range(Brackets { ..brackets, is_inclusive: [false, false] }, :null)
