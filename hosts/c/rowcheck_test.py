@@ -1,4 +1,6 @@
 """Runs the built checker. test/hosts.sh builds it, and starts this in the package's folder."""
+import contextlib
+import os
 import subprocess
 import tempfile
 import unittest
@@ -10,6 +12,25 @@ DEMO_COLUMNS = Path("demo/columns.txt").read_text()
 def rowcheck(*arguments):
     done = subprocess.run(["dist/rowcheck", *arguments], capture_output=True, text=True, timeout=60)
     return done.returncode, done.stdout, done.stderr
+
+
+def rowcheck_with_stalled_output(rows, *arguments):
+    """Feeds `rows` to /dev/stdin. Writes fail once a pipe is full, and halfway it's emptied."""
+    reader, writer = os.pipe()
+    os.set_blocking(writer, False)
+    with open(reader, "rb") as pipe, tempfile.TemporaryFile("w+") as errors:
+        child = subprocess.Popen(
+            ["dist/rowcheck", *arguments], stdin=subprocess.PIPE, stdout=writer, stderr=errors
+        )
+        os.close(writer)
+        half = len(rows) // 2
+        with contextlib.suppress(BrokenPipeError):
+            child.stdin.write(rows[:half].encode())
+
+        output = pipe.read1(1 << 20)
+        child.communicate(rows[half:].encode(), timeout=60)
+        errors.seek(0)
+        return child.returncode, (output + pipe.read()).decode(), errors.read()
 
 
 class RowcheckTest(unittest.TestCase):
@@ -51,6 +72,14 @@ class RowcheckTest(unittest.TestCase):
             rowcheck("rewrite", b"gr\xf6sse int", "demo/main.tsv"),
             (2, "", "columns, byte 2: a byte that doesn't belong here\n"),
         )
+
+    def test_a_failed_write_leaves_no_gap_in_the_rewritten_rows(self):
+        rows = "".join(f"{n}\tlot {n}\n" for n in range(200_000))
+        status, output, _ = rowcheck_with_stalled_output(
+            rows, "rewrite", "a int, b text", "/dev/stdin"
+        )
+        self.assertEqual(status, 2)
+        self.assertTrue(rows.startswith(output))
 
     def test_a_row_with_a_million_records(self):
         columns = "a (b int, c text[])[]"
