@@ -1,6 +1,7 @@
 """Runs the built checker. test/hosts.sh builds it, and starts this in the package's folder."""
 import contextlib
 import os
+import select
 import subprocess
 import tempfile
 import unittest
@@ -9,8 +10,10 @@ from pathlib import Path
 DEMO_COLUMNS = Path("demo/columns.txt").read_text()
 
 
-def rowcheck(*arguments):
-    done = subprocess.run(["dist/rowcheck", *arguments], capture_output=True, text=True, timeout=60)
+def rowcheck(*arguments, rows=""):
+    done = subprocess.run(
+        ["dist/rowcheck", *arguments], input=rows, capture_output=True, text=True, timeout=60
+    )
     return done.returncode, done.stdout, done.stderr
 
 
@@ -20,13 +23,18 @@ def rowcheck_with_stalled_output(rows, *arguments):
     os.set_blocking(writer, False)
     with open(reader, "rb") as pipe, tempfile.TemporaryFile("w+") as errors:
         child = subprocess.Popen(
-            ["dist/rowcheck", *arguments], stdin=subprocess.PIPE, stdout=writer, stderr=errors
+            ["dist/rowcheck", *arguments],
+            bufsize=0,
+            stdin=subprocess.PIPE,
+            stdout=writer,
+            stderr=errors,
         )
         os.close(writer)
         half = len(rows) // 2
         with contextlib.suppress(BrokenPipeError):
             child.stdin.write(rows[:half].encode())
 
+        assert select.select([pipe], [], [], 60)[0], "nothing was written"
         output = pipe.read1(1 << 20)
         child.communicate(rows[half:].encode(), timeout=60)
         errors.seek(0)
@@ -73,13 +81,23 @@ class RowcheckTest(unittest.TestCase):
             (2, "", "columns, byte 2: a byte that doesn't belong here\n"),
         )
 
-    def test_a_failed_write_leaves_no_gap_in_the_rewritten_rows(self):
-        rows = "".join(f"{n}\tlot {n}\n" for n in range(200_000))
-        status, output, _ = rowcheck_with_stalled_output(
-            rows, "rewrite", "a int, b text", "/dev/stdin"
-        )
-        self.assertEqual(status, 2)
-        self.assertTrue(rows.startswith(output))
+    def test_a_failed_write_leaves_no_gap_in_any_kind_of_output(self):
+        count = 50_000
+        for width in [1, 100, 100_000]:  # The widest row doesn't fit in the pipe.
+            rows = "".join(f"{n}\t{'lot' * (width if n == 7 else 5)}\n" for n in range(count))
+            for kind, command, others in [
+                ("rewritten rows", "rewrite", []),
+                ("differences", "compare", ["-1\t\\N\n" * count]),
+                ("differences between bad rows", "compare", ["-1\t'\nbad\n" * (count // 2)]),
+                ("missing rows", "compare", [""]),
+            ]:
+                with self.subTest(kind, width=width):
+                    arguments = [command, "a int, b text", *map(self.export, others), "/dev/stdin"]
+                    _, whole, _ = rowcheck(*arguments, rows=rows)
+                    status, output, errors = rowcheck_with_stalled_output(rows, *arguments)
+                    self.assertTrue(whole.startswith(output))
+                    self.assertEqual(status, 2)
+                    self.assertRegex(errors.splitlines()[-1], "^standard output: ")
 
     def test_a_row_with_a_million_records(self):
         columns = "a (b int, c text[])[]"
