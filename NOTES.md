@@ -46,3 +46,5 @@
 - Types nest up to 32 deep, not counting arrays. `encode` refuses a row of 1 GiB, as the database would.
 - rowcheck pairs rows by line number, so both exports need the same order. It exits with 0 if all is
   well, 1 if rows differ and 2 on any error, and `rewrite` stops at the first bad row.
+- rowcheck stops at the first write that fails. So its output has no gap, though its last line may
+  then be cut short.

@@ -3,6 +3,7 @@
 #include "rowlit.h"
 
 #include <inttypes.h>
+#include <stdarg.h>
 #include <stdio.h>
 #include <stdlib.h>
 #include <string.h>
@@ -23,6 +24,30 @@ static Status worse(Status a, Status b) { return a > b ? a : b; }
 static _Noreturn void give_up(const char *name) {
   perror(name);
   exit(TROUBLE);
+}
+
+// Stdio drops what it fails to write, so carrying on would join parts of two different lines. All
+// output goes through the three functions after this one.
+static void check_output(void) {
+  if (ferror(stdout)) give_up("standard output");
+}
+
+static void put(const uint8_t *data, size_t size) {
+  fwrite(data, 1, size, stdout);
+  check_output();
+}
+
+__attribute__((format(printf, 1, 2))) static void print(const char *format, ...) {
+  va_list arguments;
+  va_start(arguments, format);
+  vprintf(format, arguments);
+  va_end(arguments);
+  check_output();
+}
+
+static void flush_output(void) {
+  fflush(stdout);
+  check_output();
 }
 
 static Export open_export(const char *name) {
@@ -53,7 +78,7 @@ static void report_problem(rowlit_Text path, rowlit_Problem problem) {
 }
 
 static void report_bad_row(const Export *export, const rowlit_RowError *error) {
-  fflush(stdout);
+  flush_output();
   fprintf(stderr, "%s, line %zu, byte %" PRId64 ": ", export->name, export->line, error->offset);
   report_problem(error->path, error->problem);
 }
@@ -62,16 +87,16 @@ static void report_bad_row(const Export *export, const rowlit_RowError *error) {
 static void print_value(const rowlit_Value *value) {
   rowlit_U8ListOrNoneOrProblem text = rowlit_literal(value);
   if (text.kind == rowlit_U8ListOrNoneOrProblem_failed) {
-    fputs("(too large to show)", stdout);
+    print("(too large to show)");
   } else if (!text.ok.is_some) {
-    fputs("NULL", stdout);
+    print("NULL");
   } else {
-    putchar('\'');
+    print("'");
     for (size_t at = 0; at < text.ok.value.size; at++) {
-      if (text.ok.value.data[at] == '\'') putchar('\'');
-      putchar(text.ok.value.data[at]);
+      if (text.ok.value.data[at] == '\'') print("'");
+      put(&text.ok.value.data[at], 1);
     }
-    putchar('\'');
+    print("'");
     rowlit_drop_U8ListOrNone(&text.ok);
   }
 }
@@ -90,11 +115,11 @@ static Status compare_rows(const rowlit_Schema *schema, const Export *left, cons
 
   for (size_t index = 0; index < result.ok.size; index++) {
     const rowlit_Difference *difference = &result.ok.data[index];
-    printf("line %zu: %.*s: ", left->line, (int)difference->path.size, difference->path.data);
+    print("line %zu: %.*s: ", left->line, (int)difference->path.size, difference->path.data);
     print_value(&difference->left);
-    fputs(" <> ", stdout);
+    print(" <> ");
     print_value(&difference->right);
-    putchar('\n');
+    print("\n");
   }
 
   Status status = result.ok.size > 0 ? DIFFERENT : ALL_WELL;
@@ -113,7 +138,7 @@ static Status compare_files(const rowlit_Schema *schema, const char *first, cons
       status = worse(status, compare_rows(schema, &left, &right));
     } else {
       const Export *longer = has_left ? &left : &right;
-      printf("line %zu: only in %s\n", longer->line, longer->name);
+      print("line %zu: only in %s\n", longer->line, longer->name);
       status = worse(status, DIFFERENT);
     }
   }
@@ -141,7 +166,7 @@ static Status rewrite_row(const rowlit_Schema *schema, const Export *export) {
     return TROUBLE;
   }
 
-  fwrite(row.ok.data, 1, row.ok.size, stdout);
+  put(row.ok.data, row.ok.size);
   rowlit_drop_U8List(&row.ok);
   return ALL_WELL;
 }
@@ -174,6 +199,6 @@ int main(int argc, char **argv) {
   Status status = is_compare ? compare_files(&schema.ok, argv[3], argv[4])
                              : rewrite_file(&schema.ok, argv[3]);
   rowlit_drop_Schema(&schema.ok);
-  if (fflush(stdout) != 0 || ferror(stdout)) give_up("standard output");
+  flush_output();
   return status;
 }
