@@ -79,6 +79,14 @@ test "a value that's as deep as any type can be is only refused for its size" {
   expect refusal(declaration, [value]) == (:too_large, "")
 }
 
+test "the deepest type's value isn't too deep when it ends in a built-in range" {
+  var value = array([:range(Range { lower: :inclusive(:integer(1)), upper: :unbounded })])
+  for _ in 0..31 { value = array([:record([value])]) }
+
+  declaration = "a " + "(a ".repeat(31) + "int4range[]" + ")[]".repeat(31)
+  expect refusal(declaration, [value]) == (:too_large, "")
+}
+
 type Power = Int where -20 <= it <= 20
 
 test "a numeric that a caller built with spare zeros or a large exponent is written" (
