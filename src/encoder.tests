@@ -79,12 +79,34 @@ test "a value that's as deep as any type can be is only refused for its size" {
   expect refusal(declaration, [value]) == (:too_large, "")
 }
 
-test "the deepest type's value isn't too deep when it ends in a built-in range" {
-  var value = array([:range(Range { lower: :inclusive(:integer(1)), upper: :unbounded })])
-  for _ in 0..31 { value = array([:record([value])]) }
+// A value that has every level that its type allows.
+fn deepest_value(value_type: types.Type) -> Value {
+  match value_type {
+    :scalar(_) => :integer(1)
+    :array(element) => {
+      var value = deepest_value(element)
+      for _ in 0..6 { value = array([value]) }
+      value
+    }
+    :record(fields) => :record(fields.map(field => deepest_value(field.field_type)))
+    :range(bound, _) => :range(Range { lower: :inclusive(deepest_value(bound)), upper: :unbounded })
+  }
+}
 
-  declaration = "a " + "(a ".repeat(31) + "int4range[]" + ")[]".repeat(31)
-  expect refusal(declaration, [value]) == (:too_large, "")
+test "no type that can be declared has a value that's too deep" {
+  (open, close) = each(("(a ", ")"), ("range(", ")"), ("(a ", ")[]"), ("range(", ")[]"))
+  innermost = each("int", "int4range", "int8range", "daterange", "numrange", "tsrange", "tstzrange")
+  var declared = innermost + each("", "[]")
+  loop {
+    columns = types.parse_columns("a {declared}") catch found {
+      expect found.problem == :too_deep
+      return
+    }
+
+    value = deepest_value(columns[0].field_type)
+    expect refusal("a {declared}", [value]) is not some((:too_deep, _))
+    declared = "{open}{declared}{close}"
+  }
 }
 
 type Power = Int where -20 <= it <= 20
