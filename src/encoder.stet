@@ -74,7 +74,8 @@ pub fn literal(value: Value, limit: u32) -> List<u8>? fails Problem {
 }
 
 fn write_value(value: Value, limit: u32) -> List<u8>? {
-  max_depth 2 * types.max_nesting  // Each level of a type may also be an array.
+  // Each level of a type may also be an array, and the last may be a built-in range with its bound.
+  max_depth 2 * types.max_nesting + 1
   claim if succeeds { result == written.text_of(value) }
   claim if fails Problem(problem) {
     problem is :too_large and written.text_of(value) is some(whole) and whole.size > limit
