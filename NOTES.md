@@ -1,9 +1,20 @@
 # Notes
 
-## Open question
-- A time with a fraction and no seconds, such as `09:30.5`, decodes as 09:30:00.5. PostgreSQL may
-  read it as minutes and seconds, though no export has that form. Should it be refused? Rule 7 keeps
-  it as it is for now.
+## Open questions
+- Should `encode` refuse a value that its column's modifier would change? It writes 1.234 for a
+  `numeric(5,2)` and 09:30:00.7 for a `timestamp(0)`, which the database would round as it loads them,
+  against rule 5. A value that came from an export of the same column is safe.
+- Should `rowcheck rewrite` refuse a last line that has no line feed? An export always has one, so
+  the file was probably cut short. Today `Insulin 100` that's cut to `Insulin 10` is written as a
+  whole row, with exit code 0.
+- A time with a fraction and no seconds, such as `09:30.5`, decodes as 09:30:00.5, and so compares as
+  equal to that. PostgreSQL may read it as minutes and seconds, though no export has that form.
+  Should it be refused? Rule 7 keeps it as it is for now.
+- A zero byte in place of a tab is reported as too few fields, at the row's end, which doesn't point
+  at the fault as rule 4 asks. Should it be reported as a zero byte, where it is? That would change
+  the error's problem and path, which were to stay as they are.
+- Should a reversed range of `bool`, `uuid` or `bytea` be refused? Today `[t,f]` is read and written,
+  and the database would refuse to load it.
 
 ## Rules that must always hold
 1. A null, an empty string and the word NULL are never taken for one another, however deep they are.
@@ -27,15 +38,16 @@
   the backslash that begins the escape that's bad or that spells the bad byte. A wrong digit in a
   `bytea` is a bad byte of its own, even after one of that type's backslashes.
 - An offset is at the start of a number, date or boolean that doesn't exist, and of a reversed range.
-  For a value that ends too soon, it's just after the last byte, and for an unclosed quote, it's at
-  that quote.
+  But it's at a part that's always too large, such as month 13 or hour 24. For a value that ends too
+  soon, it's just after the last byte, and for an unclosed quote, it's at that quote.
 - A bad row escape, a line break or a zero byte has its column as its path, however deep it is.
 - Subscripts in a path are the array's own, so they usually start at 1.
 - Arrays whose sizes or first subscripts differ are one difference, at the array. So are ranges whose
   brackets differ, or of which just one is empty or lacks a bound.
 - A record whose fields are all null differs from a null, and a missing bound from an infinite one.
-- An `int4range`, `int8range` or `daterange` is read as `[low,high)`. A range whose bounds meet is
-  `empty` unless it includes both. `encode` refuses a range in any other form, with `would_change`.
+- An `int4range`, `int8range` or `daterange` is read as `[low,high)`, though an infinite date keeps
+  its bracket. A range whose bounds meet is `empty` unless it includes both. `encode` refuses a range
+  in any other form, with `would_change`.
 - Only a range of numbers or times is refused for being reversed.
 - A modifier such as the 20 in `varchar(20)` is accepted and not applied. Nothing is padded, cut or
   rounded to it, and trailing spaces count, even in a `char`.

@@ -68,11 +68,13 @@ bad row or declaration is an ordinary failure, but the process aborts if it runs
 you build a struct that the header rules out, such as one with an unknown `kind`. To carry on even
 then, make the call in `rowlit_TRY`.
 
-Running out of stack aborts too, so give each thread that calls the library at least 256 KiB. A value
-that you build thousands of levels deep, which no row decodes to, can need far more.
+Running out of stack aborts too, outside `rowlit_TRY`, so give each thread that calls the library at
+least 256 KiB. A value that you build thousands of levels deep, which no row decodes to, can need far
+more.
 
 Comparing two files of a million rows like the demo's takes about 5 s on one core. A row is decoded
-whole, and each value in it takes 56 bytes besides its text.
+whole, and each value in it takes 56 bytes besides its text. So comparing two 20 MB rows of ten
+million integers takes about 1.4 GB, or 3 GB if they all differ.
 
 ## Column types
 
@@ -90,6 +92,9 @@ double quotes.
 
 Declare any other type as `text`, such as an enum, `jsonb`, `interval`, a multirange or a whole
 `box[]`. It's then unquoted like the rest, and compared byte for byte.
+
+A modifier is accepted and not applied. So `encode` writes 1.234 for a `numeric(5,2)`, though the
+database would round it.
 
 ## What's proved, checked and tested
 
@@ -118,7 +123,9 @@ The rules are numbered as in NOTES.md, and their main claims are in rowlit.stet.
   by the definitions above. src/loadable.stet says which those are: a null, an integer in range, any
   text without a zero byte, any other scalar whose own text reads back as it, and any record,
   range in its stored form or rectangular array within the database's limits that's made of those.
-  So a null, an empty string and the word NULL stay apart at every depth.
+  So a null, an empty string and the word NULL stay apart at every depth. Neither this proof nor the
+  check below knows of a column's modifier, the database's encoding, or the order of a range's bounds
+  that aren't numbers or times, so the database may still round or refuse a value for those.
 - **Crashes (rule 6).** Every call ends, and none panics, unless it runs out of stack or memory.
 
 **Checked on every call:** `encode` reads its row back, and fails unless it gets equal values. That's
