@@ -41,6 +41,10 @@ def rowcheck_with_stalled_output(rows, *arguments):
         return child.returncode, (output + pipe.read()).decode(), errors.read()
 
 
+def cut_short(name, line, byte):
+    return f"{name}, line {line}, byte {byte}: the export is cut short\n"
+
+
 class RowcheckTest(unittest.TestCase):
     def export(self, text):
         file = tempfile.NamedTemporaryFile("w")
@@ -74,6 +78,22 @@ class RowcheckTest(unittest.TestCase):
         self.assertEqual(
             rowcheck("compare", "a int", shorter, longer), (1, f"line 2: only in {longer}\n", "")
         )
+
+    def test_a_cut_row_is_not_rewritten(self):
+        cut = self.export("1\tSaline\n2\tInsulin 10")
+        self.assertEqual(
+            rowcheck("rewrite", "id int, name text", cut), (2, "1\tSaline\n", cut_short(cut, 2, 12))
+        )
+        self.assertEqual(rowcheck("rewrite", "id int, name text", self.export("")), (0, "", ""))
+
+    def test_a_cut_row_is_not_compared(self):
+        cut = self.export("1\tSaline\n2\tInsulin 10")
+        for other in [self.export("1\tSaline\n2\tInsulin 100\n"), self.export("1\tSaline\n"), cut]:
+            for files in [(cut, other), (other, cut)]:
+                self.assertEqual(
+                    rowcheck("compare", "id int, name text", *files),
+                    (2, "", cut_short(cut, 2, 12) * files.count(cut)),
+                )
 
     def test_bad_columns_are_reported(self):
         self.assertEqual(
