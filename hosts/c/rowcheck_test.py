@@ -95,6 +95,31 @@ class RowcheckTest(unittest.TestCase):
                     (2, "", cut_short(cut, 2, 12) * files.count(cut)),
                 )
 
+    def test_only_whole_rows_are_used_wherever_an_export_is_cut(self):
+        for columns, rows in [
+            ("a int, b text", ["1\tSaline\n", "22\t\\N\r\n", "3\t\n", "4\ta\\nb\\\\\n"]),
+            ("a text", ["\n", "x\r\n", "\n"]),
+            ("a int[]", ["{1,20}\n", "{}\n"]),
+        ]:
+            whole = self.export("".join(rows))
+            for index, row in enumerate(rows):
+                for size in range(len(row)):
+                    before = "".join(rows[:index])
+                    cut = self.export(before + row[:size])
+                    errors = cut_short(cut, index + 1, size) if size else ""
+                    lost = range(index + (2 if size else 1), len(rows) + 1)
+                    missing = "".join(f"line {line}: only in {whole}\n" for line in lost)
+                    with self.subTest(before + row[:size]):
+                        self.assertEqual(
+                            rowcheck("rewrite", columns, cut),
+                            (2 if size else 0, before.replace("\r", ""), errors),
+                        )
+                        for files in [(cut, whole), (whole, cut)]:
+                            self.assertEqual(
+                                rowcheck("compare", columns, *files),
+                                (2 if size else 1, missing, errors),
+                            )
+
     def test_bad_columns_are_reported(self):
         self.assertEqual(
             rowcheck("rewrite", b"gr\xf6sse int", "demo/main.tsv"),
