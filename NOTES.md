@@ -4,9 +4,6 @@
 - Should `encode` refuse a value that its column's modifier would change? It writes 1.234 for a
   `numeric(5,2)` and 09:30:00.7 for a `timestamp(0)`, which the database would round as it loads them,
   against rule 5. A value that came from an export of the same column is safe.
-- Should `rowcheck rewrite` refuse a last line that has no line feed? An export always has one, so
-  the file was probably cut short. Today `Insulin 100` that's cut to `Insulin 10` is written as a
-  whole row, with exit code 0.
 - A time with a fraction and no seconds, such as `09:30.5`, decodes as 09:30:00.5, and so compares as
   equal to that. PostgreSQL may read it as minutes and seconds, though no export has that form.
   Should it be refused? Rule 7 keeps it as it is for now.
@@ -25,6 +22,7 @@
 5. A row that's written for me reloads as the values that I gave, and as exactly one row.
 6. A damaged row gets an error. It never crashes or hangs my checker.
 7. Every row that decodes today keeps giving the same values.
+8. An export that's cut inside a row is never called a good copy, and that row is never written.
 
 ## Other rules
 - A row is a line of PostgreSQL's text export, `COPY ... TO`, with the default options.
@@ -58,5 +56,7 @@
 - Types nest up to 32 deep, not counting arrays. `encode` refuses a row of 1 GiB, as the database would.
 - rowcheck pairs rows by line number, so both exports need the same order. It exits with 0 if all is
   well, 1 if rows differ and 2 on any error, and `rewrite` stops at the first bad row.
+- rowcheck reports each file that's cut short. The cut line isn't written, compared or listed as only
+  in one file, and nor is the other file's line of that number. Its later lines are still listed.
 - rowcheck stops at the first write that fails. So its output has no gap, though its last line may
   then be cut short.

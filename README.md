@@ -24,6 +24,10 @@ demo/recovery.tsv, line 3, byte 39: supplies[1].doses[2]: a byte that doesn't be
 
 `dist/rowcheck rewrite "$(cat demo/columns.txt)" demo/main.tsv` prints rows for `COPY ... FROM`.
 
+In both commands, a last line without a line feed is a bad row. rowcheck says that the export is cut
+short, at the byte just after that line's end, and exits with 2. An empty file has no rows. The
+library's own calls take a row with or without its ending, so your checker needs the same test.
+
 ## Call it
 
 ```c

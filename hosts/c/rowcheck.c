@@ -10,6 +10,8 @@
 
 typedef enum { ALL_WELL, DIFFERENT, TROUBLE } Status;
 
+typedef enum { END_OF_FILE, WHOLE_ROW, CUT_ROW } Reading;
+
 typedef struct {
   const char *name;
   FILE *file;
@@ -61,14 +63,28 @@ static void close_export(Export *export) {
   free(export->buffer);
 }
 
-static bool next_row(Export *export) {
+// Begins the report of a bad row, after the output that came before it.
+static void report_position(const Export *export, int64_t offset) {
+  flush_output();
+  fprintf(stderr, "%s, line %zu, byte %" PRId64 ": ", export->name, export->line, offset);
+}
+
+// Only a whole row is left in `export->row`. A cut one is reported here, since the library takes a
+// row without its line feed, and what's left of it may well decode.
+static Reading next_row(Export *export) {
   ssize_t size = getline(&export->buffer, &export->capacity, export->file);
   if (ferror(export->file) || (size < 0 && !feof(export->file))) give_up(export->name);
-  if (size < 0) return false;
+  if (size < 0) return END_OF_FILE;
 
   export->line++;
+  if (export->buffer[size - 1] != '\n') {
+    report_position(export, size);
+    fputs("the export is cut short\n", stderr);
+    return CUT_ROW;
+  }
+
   export->row = (rowlit_Bytes){(const uint8_t *)export->buffer, (size_t)size};
-  return true;
+  return WHOLE_ROW;
 }
 
 static void report_problem(rowlit_Text path, rowlit_Problem problem) {
@@ -78,8 +94,7 @@ static void report_problem(rowlit_Text path, rowlit_Problem problem) {
 }
 
 static void report_bad_row(const Export *export, const rowlit_RowError *error) {
-  flush_output();
-  fprintf(stderr, "%s, line %zu, byte %" PRId64 ": ", export->name, export->line, error->offset);
+  report_position(export, error->offset);
   report_problem(error->path, error->problem);
 }
 
@@ -131,13 +146,15 @@ static Status compare_files(const rowlit_Schema *schema, const char *first, cons
   Export left = open_export(first), right = open_export(second);
   Status status = ALL_WELL;
   for (;;) {
-    bool has_left = next_row(&left), has_right = next_row(&right);
-    if (!has_left && !has_right) break;
+    Reading on_left = next_row(&left), on_right = next_row(&right);
+    if (on_left == END_OF_FILE && on_right == END_OF_FILE) break;
 
-    if (has_left && has_right) {
+    if (on_left == CUT_ROW || on_right == CUT_ROW) {
+      status = TROUBLE;
+    } else if (on_left == WHOLE_ROW && on_right == WHOLE_ROW) {
       status = worse(status, compare_rows(schema, &left, &right));
     } else {
-      const Export *longer = has_left ? &left : &right;
+      const Export *longer = on_left == WHOLE_ROW ? &left : &right;
       print("line %zu: only in %s\n", longer->line, longer->name);
       status = worse(status, DIFFERENT);
     }
@@ -175,7 +192,12 @@ static Status rewrite_row(const rowlit_Schema *schema, const Export *export) {
 static Status rewrite_file(const rowlit_Schema *schema, const char *name) {
   Export export = open_export(name);
   Status status = ALL_WELL;
-  while (status == ALL_WELL && next_row(&export)) status = rewrite_row(schema, &export);
+  while (status == ALL_WELL) {
+    Reading next = next_row(&export);
+    if (next == END_OF_FILE) break;
+    status = next == WHOLE_ROW ? rewrite_row(schema, &export) : TROUBLE;
+  }
+
   close_export(&export);
   return status;
 }

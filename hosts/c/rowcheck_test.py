@@ -74,7 +74,7 @@ class RowcheckTest(unittest.TestCase):
         )
 
     def test_a_missing_row_is_a_difference(self):
-        shorter, longer = self.export("1\n"), self.export("01\r\n2")
+        shorter, longer = self.export("1\n"), self.export("01\r\n2\n")
         self.assertEqual(
             rowcheck("compare", "a int", shorter, longer), (1, f"line 2: only in {longer}\n", "")
         )
@@ -166,7 +166,7 @@ class RowcheckTest(unittest.TestCase):
             ("a float8", "9" * count, 0),
             ("a numeric", "." + "0" * count, 0),
         ]:
-            name = self.export(row)
+            name = self.export(row + "\n")
             status, output, errors = rowcheck("rewrite", columns, name)
             self.assertEqual((status, output), (2, ""))
             self.assertTrue(errors.startswith(f"{name}, line 1, byte {offset}: a: "), errors)
@@ -176,7 +176,7 @@ class RowcheckTest(unittest.TestCase):
         row = "(1x)"
         for _ in range(depth - 1):
             row = '("' + row.replace('"', '""') + '")'
-        name = self.export(row)
+        name = self.export(row + "\n")
         path = "a" + ".a" * depth
         self.assertEqual(
             rowcheck("rewrite", "a " + "(a " * depth + "int" + ")" * depth, name),
