@@ -49,6 +49,8 @@
 - Only a range of numbers or times is refused for being reversed.
 - A modifier such as the 20 in `varchar(20)` is accepted and not applied. Nothing is padded, cut or
   rounded to it, and trailing spaces count, even in a `char`.
+- A numeric's or a timestamp's modifier may follow any word of the type's name, but there's only one.
+  A number in it that's outside its limits, or 64 bits, is `out_of_range` at that number's start.
 - A `timestamptz` needs a numeric zone or Z, and is written in UTC. A `timestamp` can't have a zone.
   Neither can be finer than a microsecond.
 - `\.` is an error, so the caller leaves out the line that ends a dump's data. So is a row that ends

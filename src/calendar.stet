@@ -11,6 +11,11 @@ pub type Time = minus_infinity | finite(Int) | infinity
 // Whether a timestamp's text says how far it is from UTC.
 pub type Zone = without_zone | with_zone
 
+// The p of timestamp(p), which is how many places of a second its column keeps.
+pub type Precision = Int where 0 <= it <= max_precision
+
+pub const max_precision = 6
+
 // The database's dates run from 4714-11-24 BC to 5874897-12-31, and its timestamps from the same
 // day to 294276-12-31.
 const first_day = -2_451_545

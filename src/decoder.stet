@@ -162,13 +162,13 @@ pub fn read_scalar(take text: List<u8>, scalar: Scalar) -> Value fails Fault {
     :int8 => :integer(numbers.read_integer(text, Int.min_value(), Int.max_value()))
     :float4 => :float4(numbers.read_float4(text))
     :float8 => :float8(numbers.read_float8(text))
-    :numeric => :numeric(numbers.read_numeric(text))
+    :numeric(_) => :numeric(numbers.read_numeric(text))
     :text => :text(text)
     :bytea => :bytea(binary.read_bytea(text))
     :uuid => :uuid(binary.read_uuid(text))
     :date => :date(calendar.read_date(text))
-    :timestamp(:without_zone) => :timestamp(calendar.read_timestamp(text, :without_zone))
-    :timestamp(:with_zone) => :timestamptz(calendar.read_timestamp(text, :with_zone))
+    :timestamp(:without_zone, _) => :timestamp(calendar.read_timestamp(text, :without_zone))
+    :timestamp(:with_zone, _) => :timestamptz(calendar.read_timestamp(text, :with_zone))
   }
 }
 

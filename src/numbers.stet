@@ -15,6 +15,16 @@ pub data Decimal { is_negative: Bool, digits: Text, exponent: Exponent }
 
 pub type Numeric = minus_infinity | finite(Decimal) | infinity | not_a_number
 
+// The p and s of numeric(p,s), within the database's limits. Such a column rounds a number to s
+// places, and then has room for p digits.
+pub data Modifier { precision: Precision, scale: Scale }
+
+pub const max_precision = 1000
+pub const max_scale = 1000
+
+pub type Precision = Int where 1 <= it <= max_precision
+pub type Scale = Int where -max_scale <= it <= max_scale
+
 pub fn read_integer(text: [u8], low: Int, high: Int) -> Int fails Fault {
   var input = Cursor(text)
   input.skip_spaces()

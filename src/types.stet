@@ -4,6 +4,7 @@
 import ./calendar { Zone }
 import ./cursor { Cursor }
 import ./fault { Fault }
+import ./numbers { Modifier }
 
 pub type Scalar =
   | boolean
@@ -12,12 +13,12 @@ pub type Scalar =
   | int8
   | float4
   | float8
-  | numeric
+  | numeric(Modifier?)
   | text
   | bytea
   | uuid
   | date
-  | timestamp(Zone)
+  | timestamp(Zone, calendar.Precision)
 
 // The database stores a discrete range as [low, high), however it was written.
 pub type Spacing = discrete | continuous
@@ -121,31 +122,83 @@ fn eat_type(edit input: Cursor) -> Type {
     input.expect_byte(')')
     :range(bound, :continuous)
   } else {
-    start = input.at
-    named_type(eat_type_name(edit input)) else fail Fault { problem: :unknown_type, offset: start }
+    eat_named_type(edit input)
   }
 
   if eat_brackets(edit input) { :array(base) } else { base }
 }
 
-// Reads a name such as "timestamp(3) with time zone", and returns its words without the modifier.
-fn eat_type_name(edit input: Cursor) -> Text fails Fault {
-  var words = List<Text>()
+// Reads a type such as "timestamp(3) with time zone". Only a numeric or a timestamp keeps its
+// modifier.
+fn eat_named_type(edit input: Cursor) -> Type fails Fault {
+  start = input.at
+  var words = List<Text>(), modifiers = List<Cursor>()
   while eat_identifier(edit input) is some(word) {
     words.push(word.lower_ascii())
     input.skip_spaces()
-    if input.eat('(') {
-      _ = input.eat_token(input.rest().skip(0, modifier_bytes))
-      input.expect_byte(')')
-      input.skip_spaces()
+    if input.peek() == '(' {
+      modifiers.push(input)  // It can't be read until the whole name is known.
+      skip_modifier(edit input)
     }
   }
 
   if words.is_empty() { fail input.unexpected() }
-  words.join(" ")
+  named = named_type(words.join(" ")) else fail Fault { problem: :unknown_type, offset: start }
+  first = modifiers.first() else return named
+  scalar: Scalar = match named {
+    :scalar(:numeric(_)) => :numeric(read_numeric_modifier(first))
+    :scalar(:timestamp(zone, _)) => :timestamp(zone, read_timestamp_modifier(first))
+    else => return named
+  }
+
+  if modifiers.get(1) is some(second) { fail second.unexpected() }
+  :scalar(scalar)
 }
 
 const modifier_bytes = ascii_set("0123456789,- ")
+
+fn skip_modifier(edit input: Cursor) fails Fault {
+  input.expect_byte('(')
+  _ = input.eat_token(input.rest().skip(0, modifier_bytes))
+  input.expect_byte(')')
+  input.skip_spaces()
+}
+
+fn read_numeric_modifier(take input: Cursor) -> Modifier fails Fault {
+  input.expect_byte('(')
+  precision = eat_number(edit input, 1, numbers.max_precision)
+  scale = if input.eat(',') {
+    eat_number(edit input, -numbers.max_scale, numbers.max_scale)
+  } else {
+    0
+  }
+
+  input.expect_byte(')')
+  Modifier { precision, scale }
+}
+
+fn read_timestamp_modifier(take input: Cursor) -> calendar.Precision fails Fault {
+  input.expect_byte('(')
+  precision = eat_number(edit input, 0, Int.max_value())
+  input.expect_byte(')')
+  min(precision, calendar.max_precision)  // The database lowers a larger one too.
+}
+
+// Reads a modifier's number and the spaces around it. In SQL, spaces may also follow a minus.
+fn eat_number(edit input: Cursor, low: Int, high: Int) -> Int fails Fault {
+  claim if succeeds { low <= result <= high }
+
+  input.skip_spaces()
+  start = input.at
+  sign = if input.eat('-') { "-" } else { "" }
+  input.skip_spaces()
+  digits = input.eat_digits()
+  if digits.is_empty() { fail input.unexpected() }
+  input.skip_spaces()
+
+  if concat([sign, digits]).to_int() is some(number) and low <= number <= high { return number }
+  fail Fault { problem: :out_of_range, offset: start }
+}
 
 // Steps over any [] or [3][4], and returns whether there were some.
 fn eat_brackets(edit input: Cursor) -> Bool fails Fault {
@@ -166,9 +219,9 @@ fn named_type(name: Str) -> Type? {
     "int4range" => :range(:scalar(:int4), :discrete)
     "int8range" => :range(:scalar(:int8), :discrete)
     "daterange" => :range(:scalar(:date), :discrete)
-    "numrange" => :range(:scalar(:numeric), :continuous)
-    "tsrange" => :range(:scalar(:timestamp(:without_zone)), :continuous)
-    "tstzrange" => :range(:scalar(:timestamp(:with_zone)), :continuous)
+    "numrange" => :range(:scalar(:numeric(none)), :continuous)
+    "tsrange" => :range(:scalar(:timestamp(:without_zone, calendar.max_precision)), :continuous)
+    "tstzrange" => :range(:scalar(:timestamp(:with_zone, calendar.max_precision)), :continuous)
     else => :scalar(try named_scalar(name))
   }
 }
@@ -181,13 +234,13 @@ fn named_scalar(name: Str) -> Scalar? {
     "int8" | "bigint" => :int8
     "float4" | "real" => :float4
     "float8" | "double precision" => :float8
-    "numeric" | "decimal" => :numeric
+    "numeric" | "decimal" => :numeric(none)
     "text" | "varchar" | "character varying" | "char" | "character" | "bpchar" => :text
     "bytea" => :bytea
     "uuid" => :uuid
     "date" => :date
-    "timestamp" | "timestamp without time zone" => :timestamp(:without_zone)
-    "timestamptz" | "timestamp with time zone" => :timestamp(:with_zone)
+    "timestamp" | "timestamp without time zone" => :timestamp(:without_zone, calendar.max_precision)
+    "timestamptz" | "timestamp with time zone" => :timestamp(:with_zone, calendar.max_precision)
     else => none
   }
 }
