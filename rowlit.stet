@@ -114,6 +114,11 @@ export fn Schema.encode(self, fields: [Value]) -> List<u8> fails EncodeError {
     meaning.of_row(result, @columns) is some(loaded) and comparison.are_equal_rows(fields, loaded)
   }
 
+  // No modifier makes the database round or refuse a number or a time in it, however deep that is.
+  claim if succeeds {
+    loadable.survives_modifiers(:record(fields), :record(@columns))
+  }
+
   // It's exactly one row: its only line break is the last byte, and its only tabs are between
   // fields.
   claim if succeeds {

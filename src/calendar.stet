@@ -194,3 +194,9 @@ pub fn Time.is_less(self, other: Time) -> Bool {
     else => true
   }
 }
+
+// Whether rounding to this many places of a second leaves a timestamp as it is.
+pub spec fn survives_rounding(timestamp: Time, places: Precision) -> Bool {
+  :finite(micros) = timestamp else return true
+  micros % [1_000_000, 100_000, 10_000, 1000, 100, 10, 1][places] == 0
+}

@@ -1,8 +1,10 @@
 // Which values a column can hold, and so which ones `encode` has to accept. Only claims use these
 // definitions.
 
+import ./calendar
 import ./grammar { Extent }
 import ./meaning
+import ./numbers
 import ./types { Field, Type }
 import ./values { Value }
 import ./written
@@ -43,6 +45,30 @@ pub spec fn fits(value: Value, value_type: Type) -> Bool {
         and not text.has(0)
         and identical(meaning.of_text(text, value_type), some(value))
     }
+  }
+}
+
+// Whether no modifier makes the database round or refuse a number or a time, anywhere in a value.
+pub spec fn survives_modifiers(value: Value, value_type: Type) -> Bool {
+  decreases values.weight(value)
+
+  match (value, types.element_of(value_type)) {
+    (:numeric(number), :scalar(:numeric(some(modifier)))) => numbers.survives_rounding(
+      number, modifier.scale,
+    ) and numbers.is_below_power(number, modifier.precision - modifier.scale)
+    (:timestamp(time) | :timestamptz(time), :scalar(:timestamp(_, precision))) =>
+      calendar.survives_rounding(time, precision)
+    (:array(array), element_type) => every item in array.items {
+      survives_modifiers(item, element_type)
+    }
+    (:record(parts), :record(fields)) if parts.size == fields.size => every at in 0..parts.size {
+      survives_modifiers(parts[at], fields[at].field_type)
+    }
+    (:range(range), :range(inner, _)) => (range.lower is not :inclusive(lower) | :exclusive(lower)
+        or survives_modifiers(lower, inner))
+      and (range.upper is not :inclusive(upper) | :exclusive(upper)
+        or survives_modifiers(upper, inner))
+    else => true
   }
 }
 

@@ -180,6 +180,18 @@ pub spec fn are_equal(left: Numeric, right: Numeric) -> Bool {
   }
 }
 
+// Whether rounding to `scale` places leaves a number as it is.
+pub spec fn survives_rounding(number: Numeric, scale: Int) -> Bool {
+  :finite(decimal) = number else return true
+  every place: Int { place >= -scale or digit_at(decimal, place) == '0' }
+}
+
+// Whether a number is NaN, or else less than ten to this power in magnitude.
+pub spec fn is_below_power(number: Numeric, power: Int) -> Bool {
+  :finite(decimal) = number else return number is :not_a_number
+  every place: Int { place < power or digit_at(decimal, place) == '0' }
+}
+
 // The units are in place 0, the tens in place 1 and the tenths in place -1.
 spec fn digit_at(number: Decimal, place: Int) -> u8 {
   number.digits.bytes.get(number.digits.size - 1 - (place - number.exponent)) else '0'

@@ -1,8 +1,13 @@
 // Tries `encode` under the modifiers of numerics and timestamps.
 
+import random
 import ../rowlit { Schema }
 import ../src/encoder { EncodeError }
 import ../src/fault { Problem }
+import ../src/numbers { Decimal }
+import ../src/values { Value }
+import ./scalars { Scalar, pick }
+import ./speller { Node, field_list, printed, random_node, random_schema, row_of, value_of }
 
 // Encodes a row's values. If they're written, it has to be just as `row` has them.
 fn refusal(declaration: Str, row: Str) -> (Problem, Text)? {
@@ -48,4 +53,101 @@ test "a time whose spare places are zeros is written" {
 test "a comparison ignores modifiers" {
   expect Schema.parse("dose numeric(5,2)").compare("1.234", "1.23").map(found => found.path)
     == ["dose"]
+}
+
+// What the database does to `units` times ten to the `power` in a numeric(precision,scale). It
+// rounds first, and then counts digits.
+fn numeric_harm(units: Int, power: Int, precision: Int, scale: Int) -> Problem? {
+  exact = i128(units.abs()) * ten_to(max(power + scale, 0))
+  step = ten_to(max(-power - scale, 0))
+  stored = (exact + step / 2) / step
+  if stored * step != exact { return :would_change }
+  if stored >= ten_to(precision) { :out_of_range } else { none }
+}
+
+fn ten_to(power: Int) -> i128 {
+  if power == 0 { 1 } else { 10 * ten_to(power - 1) }
+}
+
+// A row that's written has to be the one that's written without modifiers.
+fn expect_outcome(schema: Schema, plain: Schema, fields: [Value], expected: EncodeError?) {
+  if expected is some(error) {
+    expect schema.encode(fields) fails error
+  } else {
+    expect schema.encode(fields) == plain.encode(fields)
+  }
+}
+
+test "a numeric is written just if the database would keep it, however a caller built it" {
+  plain = Schema.parse("a numeric")
+  (precision, scale) = (each(1..=4), each(-3..=5))
+  schema = Schema.parse("a numeric({precision},{scale})")
+  for units in [0, 1, -5, 10, 99, -100, 101, 995, -9990, 9999] {
+    for exponent in -7..=6 {
+      number = Decimal { is_negative: units <= 0, digits: "00{units.abs()}", exponent }
+      expected = numeric_harm(units, exponent, precision, scale)
+        .map(problem => EncodeError { problem, path: "a" })
+      expect_outcome(schema, plain, [:numeric(:finite(number))], expected)
+    }
+  }
+}
+
+// The modifiers that all of a table's numerics and timestamps have.
+data Modifiers { precision: Int, scale: Int, time_places: Int }
+
+fn Modifiers.added_to(self, declaration: Str) -> Text {
+  declaration
+    .replace("numrange", "range(numeric)")
+    .replace("tsrange", "range(timestamp)")
+    .replace("tstzrange", "range(timestamptz)")
+    .replace("timestamptz", "timestamp with time zone")
+    .replace("timestamp", "timestamp({@time_places})")
+    .replace("numeric", "numeric({@precision},{@scale})")
+}
+
+fn Modifiers.harm_to(self, scalar: Scalar) -> Problem? {
+  match (scalar.kind, scalar.rank) {
+    (:numeric, :finite(hundredths)) => numeric_harm(hundredths, -2, @precision, @scale)
+    (:numeric, :minus_infinity | :infinity) => :out_of_range
+    // Every timestamp's seconds fit in 30 digits.
+    (:timestamp | :timestamptz, :finite(micros)) => numeric_harm(micros, -6, 30, @time_places)
+    else => none
+  }
+}
+
+// Returns an error for each harmed scalar in the node at `path`, in the order of their text.
+fn Modifiers.errors_in(self, node: Node, path: Str) -> List<EncodeError> {
+  if node is :scalar(scalar) and @harm_to(scalar) is some(problem) {
+    return [EncodeError { problem, path: path.trim_prefix(".") }]
+  }
+
+  (:array(_, parts) | :record(parts) | :range(_, parts)) = node else return []
+  var errors = List<EncodeError>()
+  for at, part in parts {
+    errors += @errors_in(part, match node {
+      :array(first, _) => "{path}[{at + first}]"
+      :range(_, _) => "{path}{[".lower", ".upper"][at]}"
+      else => "{path}.f{at}"
+    })
+  }
+
+  errors
+}
+
+test "a row is refused at the first value that a modifier would harm, at any depth" (seed: u64) {
+  var rng = random.new(seed)
+  for _ in 0..40 {
+    (plain, shapes) = random_schema(edit rng)
+    modifiers = Modifiers {
+      precision: pick(edit rng, [1, 2, 15, 19, 22]),
+      scale: rng.between(-1, 4),
+      time_places: rng.between(0, 7),
+    }
+
+    schema = Schema.parse(modifiers.added_to(field_list(shapes)))
+    columns = shapes.map(shape => random_node(edit rng, shape))
+    fields = columns.map(value_of)
+    expect_outcome(schema, plain, fields, modifiers.errors_in(:record(columns), "").first())
+    expect printed(schema.decode(row_of(edit rng, columns))) == printed(fields)
+  }
 }

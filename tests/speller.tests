@@ -57,7 +57,7 @@ pub fn declaration(shape: Shape) -> Text {
   }
 }
 
-fn field_list(fields: [Shape]) -> Text {
+pub fn field_list(fields: [Shape]) -> Text {
   List.filled_by(fields.size, index => "f{index} {declaration(fields[index])}").join(", ")
 }
 
