@@ -1,9 +1,6 @@
 # Notes
 
 ## Open questions
-- Should `encode` refuse a value that its column's modifier would change? It writes 1.234 for a
-  `numeric(5,2)` and 09:30:00.7 for a `timestamp(0)`, which the database would round as it loads them,
-  against rule 5. A value that came from an export of the same column is safe.
 - A time with a fraction and no seconds, such as `09:30.5`, decodes as 09:30:00.5, and so compares as
   equal to that. PostgreSQL may read it as minutes and seconds, though no export has that form.
   Should it be refused? Rule 7 keeps it as it is for now.
@@ -23,6 +20,8 @@
 6. A damaged row gets an error. It never crashes or hangs my checker.
 7. Every row that decodes today keeps giving the same values.
 8. An export that's cut inside a row is never called a good copy, and that row is never written.
+9. A number or time that's written for me reloads as the value that I gave, under the modifier that I
+   declared, however deep it is.
 
 ## Other rules
 - A row is a line of PostgreSQL's text export, `COPY ... TO`, with the default options.
@@ -47,8 +46,8 @@
   its bracket. A range whose bounds meet is `empty` unless it includes both. `encode` refuses a range
   in any other form, with `would_change`.
 - Only a range of numbers or times is refused for being reversed.
-- A modifier such as the 20 in `varchar(20)` is accepted and not applied. Nothing is padded, cut or
-  rounded to it, and trailing spaces count, even in a `char`.
+- `encode` applies modifiers last, so a row that also has another kind of fault is refused for that.
+- Text isn't padded or cut to its length, and trailing spaces count, even in a `char`.
 - A numeric's or a timestamp's modifier may follow any word of the type's name, but there's only one.
   A number in it that's outside its limits, or 64 bits, is `out_of_range` at that number's start.
 - A `timestamptz` needs a numeric zone or Z, and is written in UTC. A `timestamp` can't have a zone.

@@ -97,8 +97,19 @@ double quotes.
 Declare any other type as `text`, such as an enum, `jsonb`, `interval`, a multirange or a whole
 `box[]`. It's then unquoted like the rest, and compared byte for byte.
 
-A modifier is accepted and not applied. So `encode` writes 1.234 for a `numeric(5,2)`, though the
-database would round it.
+### Modifiers
+
+`encode` refuses a number or time that its modifier wouldn't let reload as it is, at any depth, with
+the path of the first one. A value that fits is written as you gave it, so 1.230 keeps its zero in a
+`numeric(5,2)`. `decode` and `compare` ignore modifiers.
+
+| Type | What can be declared | What `encode` refuses |
+|-|-|-|
+| `numeric(p,s)`, `decimal(p,s)` | p from 1 to 1000, and s from -1000 to 1000, or 0 if it's left out | A value that rounding to s places would change, with `would_change`. Any other that's infinite, or at least 10^(p-s) in magnitude, with `out_of_range`. NaN fits |
+| `timestamp(p)`, `timestamptz(p)` | A p that isn't negative, where above 6 means 6 | A value that rounding to p places of a second would change, with `would_change` |
+
+Any other type's modifier is accepted and ignored. To give a range's bounds one, write
+`range(numeric(5,2))`.
 
 ## What's proved, checked and tested
 
@@ -125,11 +136,15 @@ The rules are numbered as in NOTES.md, and their main claims are in rowlit.stet.
   last byte, and its only tabs are between the columns. Values that their columns can hold, in a row
   within the size limit, are refused for no reason but `too_deep`, and load as the very same values
   by the definitions above. src/loadable.stet says which those are: a null, an integer in range, any
-  text without a zero byte, any other scalar whose own text reads back as it, and any record,
-  range in its stored form or rectangular array within the database's limits that's made of those.
-  So a null, an empty string and the word NULL stay apart at every depth. Neither this proof nor the
-  check below knows of a column's modifier, the database's encoding, or the order of a range's bounds
-  that aren't numbers or times, so the database may still round or refuse a value for those.
+  text without a zero byte, any other scalar whose own text reads back as it and that its modifier
+  allows, and any record, range in its stored form or rectangular array within the database's limits
+  that's made of those. So a null, an empty string and the word NULL stay apart at every depth.
+  Neither this proof nor the check below knows of a text's declared length, the database's encoding,
+  or the order of a range's bounds that aren't numbers or times, so the database may still change or
+  refuse a value for those.
+- **Modifiers (rule 9).** In a row that `encode` accepts, no numeric or timestamp at any depth has a
+  digit that its type's modifier would round away, and no numeric is too large for its modifier.
+  Reading the modifiers from your declaration is only tested.
 - **Crashes (rule 6).** Every call ends, and none panics, unless it runs out of stack or memory.
 
 **Checked on every call:** `encode` reads its row back, and fails unless it gets equal values. That's
@@ -141,7 +156,8 @@ what covers any other values, such as ones of the wrong type, or a numeric with 
 - Which ranges of numbers or times are refused, and a discrete range's `[low,high)` form or its
   infinite bounds.
 - Which problem any other error names, its exact offset, and every error's path.
-- `literal`, the stack that a call needs, its time on long damaged rows, and the C side.
+- `literal`, the stack that a call needs, its time on long damaged rows, and the C side, which
+  includes rowcheck's refusal of a cut export (rule 8).
 
 tests/ draws random rows of every kind of type, with arrays of up to six dimensions and ranges of
 every form. A speller that shares no code with the library spells them in many ways, changes them in

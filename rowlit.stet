@@ -139,7 +139,11 @@ export fn Schema.encode(self, fields: [Value]) -> List<u8> fails EncodeError {
 
   proof written.is_one_line(fields, 0)
   proof comparison.equals_itself(:record(fields))
-  proof if is_loadable { round_trip.row_reads_back(fields, @columns) }
+  proof if is_loadable {
+    round_trip.row_reads_back(fields, @columns)
+    loadable.what_fits_survives(:record(fields), :record(@columns))
+  }
+
   encoder.encode(@columns, fields, encoder.max_row_size)
 }
 

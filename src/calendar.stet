@@ -2,7 +2,7 @@
 
 import time
 import ./cursor { Cursor }
-import ./fault { Fault }
+import ./fault { Fault, Problem }
 
 // A date counts days and a timestamp counts microseconds, both from the start of the year 2000 as
 // the database does. Its last timestamps wouldn't fit in 64 bits if they were counted from 1970.
@@ -192,6 +192,15 @@ pub fn Time.is_less(self, other: Time) -> Bool {
     (:finite(mine), :finite(theirs)) => mine < theirs
     (:infinity, _) | (_, :minus_infinity) => false
     else => true
+  }
+}
+
+// Fails unless a column of this precision would hold just this timestamp.
+pub fn Time.check_precision(self, precision: Precision) fails Problem {
+  claim if survives_rounding(self, precision) { succeeds } else { fails Problem.would_change }
+
+  if self is :finite(micros) and micros % 10.pow(max_precision - precision) != 0 {
+    fail :would_change
   }
 }
 

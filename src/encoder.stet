@@ -8,8 +8,9 @@ import ./comparison
 import ./copy_text
 import ./decoder
 import ./fault { Problem }
+import ./modifiers
 import ./numbers
-import ./paths
+import ./paths { Step }
 import ./record_text
 import ./types { Field }
 import ./values { Array, Bound, Range, Value }
@@ -36,6 +37,12 @@ pub fn encode(columns: [Field], fields: [Value], limit: u32) -> List<u8> fails E
   if comparison.mismatches(fields, reloaded).first() is some(mismatch) {
     proof comparison.has_name(mismatch, 0, :record(fields), :record(reloaded), :record(columns))
     fail EncodeError { problem: :would_change, path: paths.text(columns, mismatch.path) }
+  }
+
+  // The decoder ignores modifiers, but the database doesn't.
+  var path = List<Step>()
+  modifiers.check_fields(fields, columns, edit path) catch problem {
+    fail EncodeError { problem, path: paths.text(columns, path) }
   }
 
   row

@@ -18,7 +18,8 @@ pub spec fn all_fit(parts: [Value], fields: [Field]) -> Bool {
 }
 
 // Any text fits, unless it has a zero byte. Another scalar fits if its own text, with no layer
-// around it, reads back as just that scalar. A range has to be in its stored form.
+// around it, reads back as just that scalar, and it survives its type's modifier. A range has to be
+// in its stored form.
 pub spec fn fits(value: Value, value_type: Type) -> Bool {
   decreases (values.weight(value), if value is :array(_) { 1 } else { 0 })
 
@@ -44,6 +45,7 @@ pub spec fn fits(value: Value, value_type: Type) -> Bool {
       value_type is :scalar(_)
         and not text.has(0)
         and identical(meaning.of_text(text, value_type), some(value))
+        and survives_modifiers(value, value_type)
     }
   }
 }
@@ -95,4 +97,43 @@ pub spec fn extents_of(value: Value) -> [Extent] {
   :array(array) = value else return []
   [Extent { first_index: array.first_index, size: array.items.size }]
     + if array.items is [first, ..] { extents_of(first) } else { [] }
+}
+
+// ---- Lemmas ----
+
+pub proof fn what_fits_survives(value: Value, value_type: Type) {
+  require fits(value, value_type)
+  decreases (types.weight(value_type), 0)
+  claim survives_modifiers(value, value_type)
+
+  if value is :array(array) and value_type is :array(element_type) and not array.items.is_empty() {
+    what_fills_survives(value, extents_of(value), element_type)
+  }
+
+  if value is :record(parts) and value_type is :record(fields) {
+    prove every at in 0..parts.size { survives_modifiers(parts[at], fields[at].field_type) } by {
+      what_fits_survives(parts[at], fields[at].field_type)
+    }
+  }
+
+  if value is :range(range) and value_type is :range(inner, _) {
+    if range.lower is :inclusive(bound) | :exclusive(bound) { what_fits_survives(bound, inner) }
+    if range.upper is :inclusive(bound) | :exclusive(bound) { what_fits_survives(bound, inner) }
+  }
+}
+
+proof fn what_fills_survives(value: Value, extents: [Extent], element_type: Type) {
+  require fills(value, extents, element_type)
+  decreases (types.weight(element_type), extents.size + 1)
+  claim survives_modifiers(value, element_type)
+
+  if value is :array(array) {
+    prove every item in array.items {
+      survives_modifiers(item, types.element_of(element_type))
+    } by {
+      what_fills_survives(item, extents[1..], element_type)
+    }
+  } else {
+    what_fits_survives(value, element_type)
+  }
 }

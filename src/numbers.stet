@@ -1,7 +1,7 @@
 // Reads and writes integers, floats and exact decimals.
 
 import ./cursor { Cursor }
-import ./fault { Fault }
+import ./fault { Fault, Problem }
 
 // These two limits on a numeric are the database's.
 const max_whole_digits = 131_072
@@ -178,6 +178,26 @@ pub spec fn are_equal(left: Numeric, right: Numeric) -> Bool {
     digit_at(a, place) == digit_at(b, place)
       and (digit_at(a, place) == '0' or a.is_negative == b.is_negative)
   }
+}
+
+// Fails unless a column with this modifier would hold just this number.
+pub fn Numeric.check_modifier(self, modifier: Modifier) fails Problem {
+  claim (fails Problem.would_change) == not survives_rounding(self, modifier.scale)
+  claim if survives_rounding(self, modifier.scale) {
+    if is_below_power(self, modifier.precision - modifier.scale) {
+      succeeds
+    } else {
+      fails Problem.out_of_range
+    }
+  }
+
+  if self is :minus_infinity | :infinity { fail :out_of_range }
+  :finite(decimal) = self else return
+  if decimal.sign() == 0 { return }
+
+  (whole_digits, digits) = decimal.magnitude()
+  if digits.size - whole_digits > modifier.scale { fail :would_change }
+  if whole_digits > modifier.precision - modifier.scale { fail :out_of_range }
 }
 
 // Whether rounding to `scale` places leaves a number as it is.

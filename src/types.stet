@@ -134,6 +134,8 @@ fn eat_named_type(edit input: Cursor) -> Type fails Fault {
   start = input.at
   var words = List<Text>(), modifiers = List<Cursor>()
   while eat_identifier(edit input) is some(word) {
+    decreases input.rest().size
+
     words.push(word.lower_ascii())
     input.skip_spaces()
     if input.peek() == '(' {
@@ -158,6 +160,8 @@ fn eat_named_type(edit input: Cursor) -> Type fails Fault {
 const modifier_bytes = ascii_set("0123456789,- ")
 
 fn skip_modifier(edit input: Cursor) fails Fault {
+  claim input.rest().size <= (old input).rest().size
+
   input.expect_byte('(')
   _ = input.eat_token(input.rest().skip(0, modifier_bytes))
   input.expect_byte(')')

@@ -44,6 +44,22 @@ test refusal {
   kits, `{"({1.234},2027-01-08 09:30:00.7)"}`   => some((:would_change, "kits[1].doses[1]"))
 }
 
+test "the largest modifiers are applied to the last digit" {
+  (nines, zeros) = ("9".repeat(1000), "0".repeat(1000))
+  expect refusal("a numeric(1000,1000)", "-0.{nines}{zeros}") == none
+  expect refusal("a numeric(1000,1000)", "0.{zeros}1") == (:would_change, "a")
+  expect refusal("a numeric(1000,1000)", "1") == (:out_of_range, "a")
+  expect refusal("a numeric(1000,-1000)", "{nines}{zeros}") == none
+  expect refusal("a numeric(1000,-1000)", nines) == (:would_change, "a")
+  expect refusal("a numeric(1000,-1000)", "1{zeros}{zeros}") == (:out_of_range, "a")
+}
+
+test "a timestamp may have as many places as its precision, before the year 2000 too" {
+  (precision, places, year) = (each(0..=7), each(1..=6), each(1999, 2027))
+  found = refusal("a timestamptz({precision})", "{year}-01-08 09:30:00.{"5".repeat(places)}+00")
+  expect if places > precision { found == (:would_change, "a") } else { found is none }
+}
+
 test "a time whose spare places are zeros is written" {
   schema = Schema.parse(kits)
   expect schema.encode(schema.decode(`{"({1.5},2027-01-08 09:30:00.000)"}`)).utf8_lossy()

@@ -120,6 +120,13 @@ class RowcheckTest(unittest.TestCase):
                                 (2 if size else 1, missing, errors),
                             )
 
+    def test_rewriting_stops_at_a_value_that_would_be_rounded(self):
+        name = self.export("1.230\n1.234\n1.5\n")
+        self.assertEqual(
+            rowcheck("rewrite", "dose numeric(5,2)", name),
+            (2, "1.230\n", f"{name}, line 2: dose: a value that would reload as a different one\n"),
+        )
+
     def test_bad_columns_are_reported(self):
         self.assertEqual(
             rowcheck("rewrite", b"gr\xf6sse int", "demo/main.tsv"),
