@@ -72,6 +72,13 @@ test error_in {
   "a int[]", `{\061,\062x}`           => some((:unexpected_byte, 10, "a[2]"))
 }
 
+test "a dot straight after a time's minutes doesn't belong" {
+  expect error_in("id int, at timestamp", "7\t2027-01-08 09:30.5") == (:unexpected_byte, 18, "at")
+  expect error_in("id int, at timestamp", "7\t2027-01-08 " + each("09:30", "09:30:00.5")) == none
+  expect error_in("id int, at timestamptz[]", "7\t" + `{"2027-01-08 09:30.+00"}`)
+    == (:unexpected_byte, 20, "at[1]")
+}
+
 test "a comparison locates a zero byte in either row" {
   schema = Schema.parse(kits_columns)
   error = RowError { problem: :zero_byte, offset: 22, path: "kits" }
