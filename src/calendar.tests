@@ -59,6 +59,36 @@ test "a timestamp is never guessed at or rounded" {
   ) fails Fault { problem: :out_of_range, offset: 0 }
 }
 
+// The microseconds since midnight that the database takes a clock's numbers for. Two of them are
+// hours and minutes, unless a dot follows, which makes them minutes and seconds.
+fn database_clock(numbers: [Int], fraction: Str) -> Int {
+  units: List<Int> = if numbers.size == 2 and not fraction.is_empty() {
+    [60, 1]
+  } else {
+    [3600, 60, 1]
+  }
+
+  var micros = fraction.trim_prefix(".").pad_end(6, '0').to_int() else panic("it has only digits")
+  for at, number in numbers { micros += number * units[at] * 1_000_000 }
+  micros
+}
+
+test "a clock of any form is read as the database reads it, or else refused at its dot" {
+  numbers = each([0, 0, 0], [9, 30, 0], [23, 59, 59]).first_items(each(2, 3))
+  fraction = each("", ".", ".0", ".5", ".000001")
+  (date, era) = each(("2027-01-08", ""), ("0001-02-29", " BC"))
+  (suffix, zone) = each(("", Zone.without_zone), ("Z", :with_zone), (" +00", :with_zone))
+  start = date + each(" ", "T") + numbers.map(number => number.zero_pad(2)).join(":")
+  found = read_timestamp("{start}{fraction}{suffix}{era}", zone) catch refusal {
+    expect numbers.size == 2 and not fraction.is_empty()
+    expect refusal == Fault { problem: :unexpected_byte, offset: start.size }
+    return
+  }
+
+  expect read_date(date + era) is :finite(days)
+    and found == :finite(days * 86_400_000_000 + database_clock(numbers, fraction))
+}
+
 test "a date that's written reads back, if the database could hold it" (days: Int) {
   text = date_text(:finite(days))
   if first_day <= days <= last_day {
