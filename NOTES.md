@@ -1,9 +1,6 @@
 # Notes
 
 ## Open questions
-- A time with a fraction and no seconds, such as `09:30.5`, decodes as 09:30:00.5, and so compares as
-  equal to that. PostgreSQL may read it as minutes and seconds, though no export has that form.
-  Should it be refused? Rule 7 keeps it as it is for now.
 - A zero byte in place of a tab is reported as too few fields, at the row's end, which doesn't point
   at the fault as rule 4 asks. Should it be reported as a zero byte, where it is? That would change
   the error's problem and path, which were to stay as they are.
@@ -18,7 +15,8 @@
    in the row that I passed in.
 5. A row that's written for me reloads as the values that I gave, and as exactly one row.
 6. A damaged row gets an error. It never crashes or hangs my checker.
-7. Every row that decodes today keeps giving the same values.
+7. Every row that decodes today keeps giving the same values, unless they're a misreading. A row that
+   the database loads as other values may be refused instead.
 8. An export that's cut inside a row is never called a good copy, and that row is never written.
 9. A number or time that's written for me reloads as the value that I gave, under the modifier that I
    declared, however deep it is.
@@ -51,7 +49,8 @@
 - A numeric's or a timestamp's modifier may follow any word of the type's name, but there's only one.
   A number in it that's outside its limits, or 64 bits, is `out_of_range` at that number's start.
 - A `timestamptz` needs a numeric zone or Z, and is written in UTC. A `timestamp` can't have a zone.
-  Neither can be finer than a microsecond.
+  Neither can be finer than a microsecond. Seconds may be left out, but a dot straight after the
+  minutes, as in `09:30.5`, is a byte that doesn't belong.
 - `\.` is an error, so the caller leaves out the line that ends a dump's data. So is a row that ends
   in a lone backslash.
 - Types nest up to 32 deep, not counting arrays. `encode` refuses a row of 1 GiB, as the database would.

@@ -109,6 +109,9 @@ fn eat_clock(edit input: Cursor) -> Int fails Fault {
   hour = eat_two_digits(edit input, 23)
   input.expect_byte(':')
   minute = eat_two_digits(edit input, 59)
+
+  // The database would take 09:30.5 for minutes and seconds.
+  if input.peek() == '.' { fail input.unexpected() }
   second = if input.eat(':') { eat_two_digits(edit input, 59) } else { 0 }
   hour * 3600 + minute * 60 + second
 }

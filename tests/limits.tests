@@ -19,7 +19,6 @@ test "odd spellings that decode today keep their values" {
     ("date", "000002027-01-08", "2027-01-08"),
     ("date", "0001-02-29bc", "0001-02-29 BC"),
     ("timestamp", "2027-01-08t23:59:59.", "2027-01-08 23:59:59"),
-    ("timestamp", "2027-01-08 09:30.5", "2027-01-08 09:30:00.5"),
     ("timestamp", "2027-01-08 09:30:00.0000010000", "2027-01-08 09:30:00.000001"),
     ("timestamptz", "2027-01-08 09:30 z", "2027-01-08 09:30:00+00"),
     ("timestamptz", "2027-01-08 00:00-1559:59", "2027-01-08 15:59:59+00"),
@@ -75,6 +74,7 @@ test "a scalar with a byte missing, wrong or left over is refused" {
     ("date", "2027-0^a-08"),
     ("timestamp", "2027-01-08^09:30"),
     ("timestamp", "2027-01-08 09^30"),
+    ("timestamp", "2027-01-08 09:30^.5"),
     ("timestamptz", "2027-01-08 09:30 ^01"),
     ("uuid", "^-a0eebc999c0b4ef8bb6d6bb9bd380a11"),
     ("uuid", "a0eebc999c0b4ef8bb6d6bb9bd380a11^1"),
