@@ -74,6 +74,18 @@ test error_at_mark {
   "a range((b int))", `["(1)","(^x)")`          => some((:unexpected_byte, "a.upper.b"))
 }
 
+test "a zero byte is reported before a wrong number of fields, if it's in a column" {
+  (row, problem, path) = each(
+    ("1^\u{0}Saline\t3", Problem.zero_byte, "id"),
+    ("1\tSa^\u{0}\u{0}\u{0}", :zero_byte, "name"),
+    ("1\tSaline^", :too_few_fields, ""),
+    ("1\tSaline\t3^\tx\u{0}", :too_many_fields, ""),
+    ("1\tS^\u{0}line\t3\tx", :zero_byte, "name"),
+  )
+
+  expect error_at_mark("id int, name text, n int", row) == (problem, path)
+}
+
 test "an error five layers down is located in the original row" {
   before = `{NULL,"(\\"a\tb\\",\\"{\\"\\"(\\\\\\\\\\"\\"{1,`
   after = `}\\\\\\\\\\"\\",)\\"\\"}\\")"}`
