@@ -34,15 +34,23 @@ export fn Schema.parse(declaration: [u8]) -> Schema fails Fault {
 
 // Returns a value for each column. `row` is one line of an export, with or without its line ending.
 export fn Schema.decode(self, row: [u8]) -> List<Value> fails RowError {
+  spec line = grammar.line_of(row)
+
   claim never panics except ["deep recursion"]
 
   // A valid row gives just the values that it stands for, and any other row is refused.
   claim identical(meaning.of_row(row, @columns), if succeeds { some(result) } else { none })
-  claim if fails RowError(error) { error.offset <= grammar.line_of(row).size }
+  claim if fails RowError(error) { error.offset <= line.size }
 
   // A zero byte, a bad escape or a line break is reported where it begins in `row` itself.
   claim if fails RowError(error) and grammar.is_flaw(error.problem) {
-    grammar.is_first_flaw(grammar.line_of(row), error.problem, error.offset)
+    grammar.is_first_flaw(line, error.problem, error.offset)
+  }
+
+  // A wrong number of fields never hides one that's in a column.
+  claim if grammar.line_fields(line).size != @columns.size {
+    fails RowError(error)
+      and grammar.is_flaw(error.problem) == grammar.has_flaw_in_fields(line, @columns.size)
   }
 
   decoder.decode(@columns, row)

@@ -85,6 +85,16 @@ pub spec fn line_fields(line: [u8]) -> [[u8]] {
   if size == line.size { [line] } else { [line[..size]] + line_fields(line[size + 1..]) }
 }
 
+// The size of a line's first `count` fields and the tabs between them, or of all that it has.
+pub spec fn size_of_fields(line: [u8], count: Int) -> Int {
+  claim 0 <= result <= line.size
+
+  if count <= 0 { return 0 }
+  size = size_to_tab(line)
+  if count == 1 or size == line.size { return size }
+  size + 1 + size_of_fields(line[size + 1..], count - 1)
+}
+
 // ---- Flaws: a row's zero bytes, bad escapes and line breaks ----
 
 pub spec fn is_flaw(problem: Problem) -> Bool { problem is :zero_byte | :bad_escape | :line_break }
@@ -92,6 +102,11 @@ pub spec fn is_flaw(problem: Problem) -> Bool { problem is :zero_byte | :bad_esc
 // Whether the first flaw in `text` is this problem, and begins at this offset.
 pub spec fn is_first_flaw(text: [u8], problem: Problem, offset: Int) -> Bool {
   offset == size_to_flaw(text) and leading_flaw(text[offset..]) == some(problem)
+}
+
+// Whether a flaw begins in any of a line's first `count` fields.
+pub spec fn has_flaw_in_fields(line: [u8], count: Int) -> Bool {
+  size_to_flaw(line) < size_of_fields(line, count)
 }
 
 // The number of bytes before the first flaw, which is all of them if there's none.

@@ -4,7 +4,7 @@ import random { Rng }
 import ../rowlit { CompareError, Schema }
 import ../src/decoder { RowError }
 import ../src/fault { Problem }
-import ./scalars { Scalar, text_scalar }
+import ./scalars { Scalar, pick, text_scalar }
 import ./speller {
   Brackets, Node, cells, declaration, has_members, marked_offset, moved, printed, random_node,
   random_shape, random_table, row_of, spell, spell_row, value_of,
@@ -182,6 +182,39 @@ test "a zero byte, a bad escape or a line break is located wherever it's put" (s
       expect schema.decode(row) fails expected
       expect schema.compare(row, healthy) fails CompareError.left(expected)
       expect schema.compare(healthy, row) fails CompareError.right(expected)
+    }
+  }
+}
+
+test "a wrong number of fields hides no flaw that's in a column" (seed: u64) {
+  var rng = random.new(seed)
+  (schema, columns) = random_table(edit rng)
+  for count in 1..=columns.size + 2 {
+    if count == columns.size { continue }
+
+    // Once a tab is lost or gained, a field needn't have its column's type.
+    fields = List.filled_by(count, _ => row_of(edit rng, [pick(edit rng, columns)]))
+    miscount = RowError {
+      problem: if count < columns.size { :too_few_fields } else { :too_many_fields },
+      offset: fields.first_items(columns.size).join(['\t']).size,
+      path: "",
+    }
+
+    whole = fields.join(['\t'])
+    expect schema.decode(concat([whole, pick(edit rng, ["", "\n", "\r\n"])])) fails miscount
+    for index in 0..count {
+      offset = fields[..index + 1].join(['\t']).size
+      for (flaw, problem) in flaws {
+        later = pick(edit rng, ["x", "\u{0}", `\`])
+        row = concat([whole[..offset], flaw, whole[offset..], later])
+        expected = if index < columns.size {
+          RowError { problem, offset, path: "f{index}" }
+        } else {
+          miscount
+        }
+
+        expect schema.decode(row) fails expected
+      }
     }
   }
 }
