@@ -1,9 +1,6 @@
 # Notes
 
 ## Open questions
-- A zero byte in place of a tab is reported as too few fields, at the row's end, which doesn't point
-  at the fault as rule 4 asks. Should it be reported as a zero byte, where it is? That would change
-  the error's problem and path, which were to stay as they are.
 - Should a reversed range of `bool`, `uuid` or `bytea` be refused? Today `[t,f]` is read and written,
   and the database would refuse to load it.
 
@@ -28,7 +25,8 @@
 - Text is compared byte for byte, and its encoding isn't checked. So both exports need the same one,
   and it can't be one that reuses ASCII bytes inside a character, as Shift JIS does.
 - A row with several faults reports one. A layer's own punctuation is checked before what's inside it.
-  So a row with a zero byte in place of a tab has too few fields, which is reported at its end.
+  But a row with the wrong number of fields reports its first zero byte, bad row escape or line break,
+  in the column that's counted from the row's start. If that's beyond the last, it has too many fields.
 - An offset counts from 0, in `decode` and for either side of `compare`. It's at the bad byte, or at
   the backslash that begins the escape that's bad or that spells the bad byte. A wrong digit in a
   `bytea` is a bad byte of its own, even after one of that type's backslashes.

@@ -129,7 +129,8 @@ The rules are numbered as in NOTES.md, and their main claims are in rowlit.stet.
   are equal, and two finite numerics are equal when they have the same digit in every place and,
   unless they're zero, the same sign. If a row doesn't decode, `compare` fails with `decode`'s error.
 - **Offsets (rule 4).** An error that names a zero byte, a bad escape or a line break has the offset
-  at which just that begins in the row that you passed in, and none of the three comes earlier. No
+  at which just that begins in the row that you passed in, and none of the three comes earlier. A row
+  with the wrong number of fields gets such an error just when one of the three lies in a column. No
   offset is beyond the row's end. When an offset is carried out through one layer's quotes or
   escapes, the text from there on spells just the rest of the value.
 - **Writing (rules 1 and 5).** What `encode` returns is exactly one row: its only line break is the

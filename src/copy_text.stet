@@ -17,8 +17,7 @@ pub fn split(row: [u8], count: Size) -> List<Token> fails Fault {
   claim succeeds == (all.size == count)
   claim if succeeds { cursor.texts(result) == all }
 
-  line = row.strip_suffix("\n") else row
-  var input = Cursor(line.strip_suffix("\r") else line), fields = List<Token>()
+  var input = Cursor(without_ending(row)), fields = List<Token>()
   fields.push(input.eat_token(field_size(input.rest())))
   while fields.size < count and input.eat('\t') {
     invariant are_first_fields(fields, grammar.line_of(row))
@@ -37,6 +36,39 @@ pub fn split(row: [u8], count: Size) -> List<Token> fails Fault {
   }
 
   fields
+}
+
+fn without_ending(row: [u8]) -> [u8] {
+  claim result == grammar.line_of(row)
+
+  line = row.strip_suffix("\n") else row
+  line.strip_suffix("\r") else line
+}
+
+// Returns the first zero byte, bad escape or line break in a row's first `count` fields, with the
+// index of its field. The row may have any number of fields.
+pub fn first_flaw(row: [u8], count: Size) -> (Fault, Size)? {
+  spec line = grammar.line_of(row)
+
+  claim (result is not none) == grammar.has_flaw_in_fields(line, count)
+  claim if result is some((flaw, index)) {
+    index < count and grammar.is_first_flaw(line, flaw.problem, flaw.offset)
+  }
+
+  var input = Cursor(without_ending(row))
+  for index in 0..count {
+    invariant input.text == line
+    invariant grammar.size_to_flaw(line) == input.at + grammar.size_to_flaw(input.rest())
+    invariant grammar.has_flaw_in_fields(line, count)
+      == grammar.has_flaw_in_fields(input.rest(), count - index)
+
+    proof grammar.flaws_by_field(input.rest())
+    field = input.eat_token(field_size(input.rest()))
+    _ = unescape(field.text) catch flaw { return (flaw.after(field.start), index) }
+    if not input.eat('\t') { return none }
+  }
+
+  none
 }
 
 // Whether `tokens` are the fields that `line` begins with, each at its own offset.

@@ -25,7 +25,7 @@ import ./types { Field, Scalar, Spacing, Type }
 import ./values { Array, Bound, Range, Value }
 
 // `offset` counts bytes from 0, in the row as it was passed in. `path` names the value that's at
-// fault, and is empty if the row has the wrong number of fields.
+// fault, and is empty if the problem is the row's number of fields.
 pub data RowError { problem: Problem, offset: Size, path: Text }
 
 pub fn decode(columns: [Field], row: [u8]) -> List<Value> fails RowError {
@@ -54,7 +54,13 @@ fn read_row(columns: [Field], row: [u8], edit path: List<Step>) -> List<Value> f
 
   var fields = List<Value>()
   fields.reserve(columns.size)
-  tokens = copy_text.split(row, columns.size)
+  tokens = copy_text.split(row, columns.size) catch miscount {
+    // A flaw may have taken a tab's place, so it says more about where the damage is.
+    (flaw, column) = copy_text.first_flaw(row, columns.size) else fail miscount
+    path.push(:field(column))
+    fail flaw
+  }
+
   for index, token in tokens {
     invariant if tokens.get(index) is some(next) {
       grammar.size_to_flaw(line) == next.start + grammar.size_to_flaw(line[next.start..])
