@@ -57,7 +57,6 @@ pub fn first_flaw(row: [u8], count: Size) -> (Fault, Size)? {
 
   var input = Cursor(without_ending(row))
   for index in 0..count {
-    invariant input.text == line
     invariant grammar.size_to_flaw(line) == input.at + grammar.size_to_flaw(input.rest())
     invariant grammar.has_flaw_in_fields(line, count)
       == grammar.has_flaw_in_fields(input.rest(), count - index)
