@@ -10,7 +10,7 @@ import ./decoder
 import ./fault { Problem }
 import ./modifiers
 import ./numbers
-import ./paths { Step }
+import ./paths
 import ./record_text
 import ./types { Field }
 import ./values { Array, Bound, Range, Value }
@@ -40,9 +40,8 @@ pub fn encode(columns: [Field], fields: [Value], limit: u32) -> List<u8> fails E
   }
 
   // The decoder ignores modifiers, but the database doesn't.
-  var path = List<Step>()
-  modifiers.check_fields(fields, columns, edit path) catch problem {
-    fail EncodeError { problem, path: paths.text(columns, path) }
+  modifiers.check_fields(fields, columns) catch misfit {
+    fail EncodeError { problem: misfit.problem, path: paths.text(columns, misfit.path) }
   }
 
   row
