@@ -1,8 +1,9 @@
 # Notes
 
 ## Open questions
-- Should a reversed range of `bool`, `uuid` or `bytea` be refused? Today `[t,f]` is read and written,
-  and the database would refuse to load it.
+- Should a zone with four digits and then a colon be refused? `09:30+0005:30` is read as 5 minutes and
+  30 seconds east of UTC, but PostgreSQL may take it for 5 hours and 30 minutes. No export has that
+  form, and it hasn't been tried on a database, so it decodes as it did.
 
 ## Rules that must always hold
 1. A null, an empty string and the word NULL are never taken for one another, however deep they are.
@@ -54,7 +55,7 @@
 - Types nest up to 32 deep, not counting arrays. `encode` refuses a row of 1 GiB, as the database would.
 - rowcheck pairs rows by line number, so both exports need the same order. It exits with 0 if all is
   well, 1 if rows differ and 2 on any error, and `rewrite` stops at the first bad row.
-- rowcheck reports each file that's cut short. The cut line isn't written, compared or listed as only
-  in one file, and nor is the other file's line of that number. Its later lines are still listed.
+- rowcheck reports each file that's cut short. Neither the cut line nor the other file's line of that
+  number is compared, or listed as only in one file. The other file's later lines are still listed.
 - rowcheck stops at the first write that fails. So its output has no gap, though its last line may
   then be cut short.

@@ -73,8 +73,7 @@ you build a struct that the header rules out, such as one with an unknown `kind`
 then, make the call in `rowlit_TRY`.
 
 Running out of stack aborts too, outside `rowlit_TRY`, so give each thread that calls the library at
-least 256 KiB. A value that you build thousands of levels deep, which no row decodes to, can need far
-more.
+least 256 KiB.
 
 Comparing two files of a million rows like the demo's takes about 5 s on one core. A row is decoded
 whole, and each value in it takes 56 bytes besides its text. So comparing two 20 MB rows of ten
@@ -110,6 +109,14 @@ the path of the first one. A value that fits is written as you gave it, so 1.230
 
 Any other type's modifier is accepted and ignored. To give a range's bounds one, write
 `range(numeric(5,2))`.
+
+## Limits
+
+- A `varchar` or `char` length isn't applied, since counting characters needs the encoding. The
+  database may pad, trim or refuse such text.
+- A reversed range of `bool`, `uuid` or `bytea` is accepted. No export has one, and the database
+  refuses it openly.
+- A value that you build thousands of levels deep, which no row decodes to, may run out of stack.
 
 ## What's proved, checked and tested
 
@@ -153,7 +160,7 @@ what covers any other values, such as ones of the wrong type, or a numeric with 
 
 **Only tested:**
 - Reading and writing scalars other than text, apart from an integer's round trip.
-- Reading a declaration, and that no value of a declared type is `too_deep`.
+- Reading a declaration and its modifiers, and that no value of a declared type is `too_deep`.
 - Which ranges of numbers or times are refused, and a discrete range's `[low,high)` form or its
   infinite bounds.
 - Which problem any other error names, its exact offset, and every error's path.
@@ -164,5 +171,5 @@ tests/ draws random rows of every kind of type, with arrays of up to six dimensi
 every form. A speller that shares no code with the library spells them in many ways, changes them in
 several places at once and damages them, and a separate loader checks what `encode` writes.
 
-Nothing has been compared with a running PostgreSQL server, so a misreading of its format that the
-code, the definitions and the tests all share would go unnoticed.
+No test runs against a PostgreSQL server, so a misreading of its format that the code, the
+definitions and the tests all share would go unnoticed.
