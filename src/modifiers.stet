@@ -4,7 +4,7 @@
 import ./fault { Problem }
 import ./loadable
 import ./paths { Step }
-import ./types { Field, Type }
+import ./types { Field, Scalar, Type }
 import ./values { Value }
 
 // `path` leads to the misfit from the value that was checked.
@@ -37,25 +37,25 @@ fn check_value(value: Value, value_type: Type) fails Misfit {
 
   match (value, value_type) {
     (_, :array(element_type)) => check_value(value, element_type)
-    (:numeric(number), :scalar(:numeric(some(modifier)))) => number.check_modifier(
-      modifier
-    ) catch problem {
-      fail Misfit { problem }
-    }
-    (
-      :timestamp(time) | :timestamptz(time),
-      :scalar(:timestamp(_, precision)),
-    ) => time.check_precision(precision) catch problem { fail Misfit { problem } }
     (:array(array), _) => {
       for index, item in array.items {
         check_part(item, value_type, :subscript(Int(array.first_index) + index))
       }
     }
+    (_, :scalar(scalar)) => check_scalar(value, scalar) catch problem { fail Misfit { problem } }
     (:record(parts), :record(fields)) if parts.size == fields.size => check_fields(parts, fields)
     (:range(range), :range(bound_type, _)) => {
       if range.lower.value() is some(lower) { check_part(lower, bound_type, :lower) }
       if range.upper.value() is some(upper) { check_part(upper, bound_type, :upper) }
     }
+    else => {}
+  }
+}
+
+fn check_scalar(value: Value, scalar: Scalar) fails Problem {
+  match (value, scalar) {
+    (:numeric(number), :numeric(some(modifier))) => number.check_modifier(modifier)
+    (:timestamp(time) | :timestamptz(time), :timestamp(_, places)) => time.check_precision(places)
     else => {}
   }
 }
