@@ -1,9 +1,7 @@
 # Notes
 
 ## Open questions
-- Should a zone with four digits and then a colon be refused? `09:30+0005:30` is read as 5 minutes and
-  30 seconds east of UTC, but PostgreSQL may take it for 5 hours and 30 minutes. No export has that
-  form, and it hasn't been tried on a database, so it decodes as it did.
+None.
 
 ## Rules that must always hold
 1. A null, an empty string and the word NULL are never taken for one another, however deep they are.
@@ -14,10 +12,16 @@
 5. A row that's written for me reloads as the values that I gave, and as exactly one row.
 6. A damaged row gets an error. It never crashes or hangs my checker.
 7. Every row that decodes today keeps giving the same values, unless they're a misreading. A row that
-   the database loads as other values may be refused instead.
+   the database loads as other values may be refused instead, and so is any with a colon after a
+   zone's four digits, even `+0000:00`.
 8. An export that's cut inside a row is never called a good copy, and that row is never written.
 9. A number or time that's written for me reloads as the value that I gave, under the modifier that I
    declared, however deep it is.
+10. Two rows have the same key exactly when their key columns hold equal values, however those are
+    spelled or nested.
+11. If I delete the `surplus` keys from the copy, and put in the `reload` rows in place of any with
+    their keys, the copy equals the main table. No row that was already right is touched.
+12. Given a bad row, `reload` and `surplus` print nothing.
 
 ## Other rules
 - A row is a line of PostgreSQL's text export, `COPY ... TO`, with the default options.
@@ -49,13 +53,23 @@
   A number in it that's outside its limits, or 64 bits, is `out_of_range` at that number's start.
 - A `timestamptz` needs a numeric zone or Z, and is written in UTC. A `timestamp` can't have a zone.
   Neither can be finer than a microsecond. Seconds may be left out, but a dot straight after the
-  minutes, as in `09:30.5`, is a byte that doesn't belong.
+  minutes, as in `09:30.5`, is a byte that doesn't belong. So is a colon after a zone's four digits,
+  as in `+0530:15`.
 - `\.` is an error, so the caller leaves out the line that ends a dump's data. So is a row that ends
   in a lone backslash.
 - Types nest up to 32 deep, not counting arrays. `encode` refuses a row of 1 GiB, as the database would.
-- rowcheck pairs rows by line number, so both exports need the same order. It exits with 0 if all is
-  well, 1 if rows differ and 2 on any error, and `rewrite` stops at the first bad row.
-- rowcheck reports each file that's cut short. Neither the cut line nor the other file's line of that
-  number is compared, or listed as only in one file. The other file's later lines are still listed.
+- A key's names match the declaration's byte for byte, so `id`, `ID` and `"id"` are three names. An
+  unknown or repeated one is refused at its start, and a missing one where it should have begun.
+- A row that doesn't decode has no key, wherever the damage is. Nor has one with a null key column,
+  which fails at the start of the row's first such field. A null deeper inside is an ordinary value.
+- Without a key, rowcheck pairs rows by line number, so both exports need the same order. It exits with
+  0 if all is well, 1 if rows differ and 2 on any error, and `rewrite` stops at the first bad row.
+- rowcheck reports each file that's cut short. Without a key, neither the cut line nor the other file's
+  line of that number is compared, or listed as only in one file. The other file's later lines are
+  still listed.
+- With a key, a row is bad if it has no key, is cut short, or repeats the key of an earlier row of its
+  file. The first row with that key still counts. Each bad row is otherwise treated as absent.
+- With a key, rowcheck reports MAIN's bad rows, then COPY's, and then any rows that it would print but
+  can't write. `surplus` writes only a row's key, so the other columns needn't fit their modifiers.
 - rowcheck stops at the first write that fails. So its output has no gap, though its last line may
   then be cut short.
