@@ -79,6 +79,14 @@ test "a dot straight after a time's minutes doesn't belong" {
     == (:unexpected_byte, 20, "at[1]")
 }
 
+test "a colon after a zone's four digits doesn't belong" {
+  zone = each("+0005:30", "+0530:15", "-1559:59", "+0000:00", "+0530:99", "+0530:")
+
+  // The second day only exists in its era, which comes after the colon.
+  row = each("2027-01-08 09:30{zone}", "0001-02-29 09:30{zone} BC")
+  expect error_in("at timestamptz", row) == (:unexpected_byte, 21, "at")
+}
+
 test "a comparison locates a zero byte in either row" {
   schema = Schema.parse(kits_columns)
   error = RowError { problem: :zero_byte, offset: 22, path: "kits" }

@@ -141,11 +141,16 @@ fn eat_zone(edit input: Cursor) -> Int fails Fault {
   if not is_west { input.expect_byte('+') }
 
   var seconds: Int = eat_two_digits(edit input, 15) * 3600
-  if input.eat(':') or input.peek() is some('0'..='9') {
+  if input.eat(':') {
     seconds += eat_two_digits(edit input, 59) * 60
+    if input.eat(':') { seconds += eat_two_digits(edit input, 59) }
+  } else if input.peek() is some('0'..='9') {
+    seconds += eat_two_digits(edit input, 59) * 60
+
+    // The database would take +0005:30 for five and a half hours.
+    if input.peek() == ':' { fail input.unexpected() }
   }
 
-  if input.eat(':') { seconds += eat_two_digits(edit input, 59) }
   if is_west { -seconds } else { seconds }
 }
 

@@ -29,6 +29,9 @@ fn in_utc(text: Str) -> Text { timestamp_text(read_timestamp(text, :with_zone), 
 test in_utc {
   "2027-01-08 09:30:00+01"              => "2027-01-08 08:30:00+00"
   "2027-01-08T09:30Z"                   => "2027-01-08 09:30:00+00"
+  "2027-01-08 09:30+0530"               => "2027-01-08 04:00:00+00"
+  "2027-01-08 09:30+05:30"              => "2027-01-08 04:00:00+00"
+  "2027-01-08 09:30+05:30:15"           => "2027-01-08 03:59:45+00"
   "2026-12-31 23:00:00.2500000 -0530"   => "2027-01-01 04:30:00.25+00"
   "1880-01-01 00:00:00.000001+00:53:28" => "1879-12-31 23:06:32.000001+00"
   "0001-01-01 00:00:00+01"              => "0001-12-31 23:00:00+00 BC"

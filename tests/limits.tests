@@ -21,7 +21,7 @@ test "odd spellings that decode today keep their values" {
     ("timestamp", "2027-01-08t23:59:59.", "2027-01-08 23:59:59"),
     ("timestamp", "2027-01-08 09:30:00.0000010000", "2027-01-08 09:30:00.000001"),
     ("timestamptz", "2027-01-08 09:30 z", "2027-01-08 09:30:00+00"),
-    ("timestamptz", "2027-01-08 00:00-1559:59", "2027-01-08 15:59:59+00"),
+    ("timestamptz", "2027-01-08 00:00-15:59:59", "2027-01-08 15:59:59+00"),
     ("int4range", "[,]", "(,)"),
     ("int4range", "[2147483647,2147483647)", "empty"),
     ("daterange", "[infinity,infinity]", "[infinity,infinity]"),
@@ -76,6 +76,7 @@ test "a scalar with a byte missing, wrong or left over is refused" {
     ("timestamp", "2027-01-08 09^30"),
     ("timestamp", "2027-01-08 09:30^.5"),
     ("timestamptz", "2027-01-08 09:30 ^01"),
+    ("timestamptz", "2027-01-08 00:00-1559^:59"),
     ("uuid", "^-a0eebc999c0b4ef8bb6d6bb9bd380a11"),
     ("uuid", "a0eebc999c0b4ef8bb6d6bb9bd380a11^1"),
     ("uuid", `{a0eebc999c0b4ef8bb6d6bb9bd380a11^ `),

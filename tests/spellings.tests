@@ -105,6 +105,7 @@ const bad_values: List<(Text, Text, Problem)> = [
   ("date", " ^2027-02-29", :out_of_range),
   ("timestamp", "2027-01-08 09:^60", :out_of_range),
   ("timestamptz", "2027-01-08 09:30^.5+01", :unexpected_byte),
+  ("timestamptz", "2027-01-08 09:30+0005^:30", :unexpected_byte),
   ("text[]", `{"\"",^"b}`, :unclosed_quote),
   ("text[]", `{"\\"^b}`, :unexpected_byte),
   ("text[]", `{{"\""},^{b,c}}`, :ragged_array),
