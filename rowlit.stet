@@ -19,6 +19,11 @@ import ./src/written
 // A table's columns. It never changes, so several threads can use one at once.
 pub type Schema { columns: List<Field> }
 
+// The columns that identify a table's rows. It keeps its own copy of the table's columns, and never
+// changes, so several threads can use one at once.
+pub type Key { whole: Schema, indexes: List<Size> }
+  claim every index in @indexes { index < @whole.columns.size }
+
 // The values that two rows have at a path, such as parts[2].shelf_life.upper.
 pub data Difference { path: Text, left: Value, right: Value }
 
@@ -153,6 +158,20 @@ export fn Schema.encode(self, fields: [Value]) -> List<u8> fails EncodeError {
   }
 
   encoder.encode(@columns, fields, encoder.max_row_size)
+}
+
+// Reads the names of a key's columns in UTF-8, such as "site, id".
+export fn Key.parse(schema: Schema, declaration: [u8]) -> Key fails Fault {
+  claim never panics
+
+  Key { whole: schema, indexes: types.parse_key(declaration, schema.columns) }
+}
+
+// Returns the names of the key's columns, in the key's order and as a path has them.
+export fn Key.names(self) -> List<Text> {
+  claim never panics
+
+  @indexes.map(index => @whole.columns[index].name)
 }
 
 // Returns a value's text as a query would show it, without a row's escapes, or none for a null.

@@ -20,6 +20,7 @@ pub table Problem     | message: Str {
   reversed_range      | "a range whose lower bound is above its upper bound"
   too_large           | "a row that's too large for the database to load"
   would_change        | "a value that would reload as a different one"
+  unknown_column      | "a name that isn't one of the columns"
 }
 
 // A problem at an offset in the text that was being read.

@@ -50,19 +50,45 @@ pub spec fn weight(outer: Type) -> Int {
 // Each record or range doubles the quotes inside it, so a row can't hold values even this deep.
 pub const max_nesting = 32
 
-// This takes bytes, since a Str that isn't UTF-8 would abort the C program that passed it.
 pub fn parse_columns(declaration: [u8]) -> List<Field> fails Fault {
-  if declaration.find_invalid_utf8() is some(offset) {
-    fail Fault { problem: :unexpected_byte, offset }
-  }
-
-  var input = Cursor(declaration)
+  var input = start_reading(declaration)
   columns = eat_fields(edit input) catch TooDeep(_) {
     fail Fault { problem: :too_deep, offset: input.at }
   }
 
   input.expect_end()
   columns
+}
+
+// Reads a key's declaration, such as "site, id", and returns the index of each column that it
+// names.
+pub fn parse_key(declaration: [u8], columns: [Field]) -> List<Size> fails Fault {
+  var input = start_reading(declaration), indexes = List<Size>()
+  loop {
+    decreases input.rest().size
+
+    input.skip_spaces()
+    offset = input.at
+    name = eat_name(edit input)
+    index = columns.find_where(column => column.name == name)
+      else fail Fault { problem: :unknown_column, offset }
+    if indexes.has(index) { fail Fault { problem: :duplicate_name, offset } }
+    indexes.push(index)
+    input.skip_spaces()
+    if not input.eat(',') { break }
+  }
+
+  input.expect_end()
+  indexes
+}
+
+// A declaration is bytes, since a Str that isn't UTF-8 would abort the C program that passed it.
+fn start_reading(declaration: [u8]) -> Cursor fails Fault {
+  if declaration.find_invalid_utf8() is some(offset) {
+    fail Fault { problem: :unexpected_byte, offset }
+  }
+
+  Cursor(declaration)
 }
 
 fn eat_fields(edit input: Cursor) -> List<Field> {
