@@ -9,6 +9,7 @@ import ./src/decoder { RowError }
 import ./src/encoder { EncodeError }
 import ./src/fault { Fault, Problem }
 import ./src/grammar
+import ./src/key_bytes
 import ./src/loadable
 import ./src/meaning
 import ./src/paths
@@ -172,6 +173,27 @@ export fn Key.names(self) -> List<Text> {
   claim never panics
 
   @indexes.map(index => @whole.columns[index].name)
+}
+
+// Returns the values of a row's key columns, in the key's order. All of the row has to decode, and
+// none of those can be null.
+export fn Key.decode(self, row: [u8]) -> List<Value> fails RowError {
+  claim never panics except ["deep recursion"]
+
+  fields = @whole.decode(row)
+  if @indexes.filter(index => fields[index] is :null).min() is some(first) {
+    fail decoder.error_at_column(@whole.columns, row, first, :null_key)
+  }
+
+  @indexes.map(index => fields[index])
+}
+
+// Returns bytes for a hash table, which two rows share just when their key columns hold equal
+// values. It fails as `decode` does. The bytes don't sort usefully, and aren't for storing.
+export fn Key.bytes(self, row: [u8]) -> List<u8> fails RowError {
+  claim never panics except ["deep recursion"]
+
+  key_bytes.of(@decode(row))
 }
 
 // Returns a value's text as a query would show it, without a row's escapes, or none for a null.

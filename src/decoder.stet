@@ -35,6 +35,14 @@ pub fn decode(columns: [Field], row: [u8]) -> List<Value> fails RowError {
   }
 }
 
+// Returns an error at the start of a column's field, in a row that decodes.
+pub fn error_at_column(columns: [Field], row: [u8], index: Size, problem: Problem) -> RowError {
+  proved require index < columns.size and meaning.of_row(row, columns) is not none
+
+  tokens = copy_text.split(row, columns.size) catch _ { panic("it has a field for each column") }
+  RowError { problem, offset: tokens[index].start, path: columns[index].name }
+}
+
 fn read_row(columns: [Field], row: [u8], edit path: List<Step>) -> List<Value> fails Fault {
   spec line = grammar.line_of(row)
 

@@ -21,6 +21,7 @@ pub table Problem     | message: Str {
   too_large           | "a row that's too large for the database to load"
   would_change        | "a value that would reload as a different one"
   unknown_column      | "a name that isn't one of the columns"
+  null_key            | "a key column that's null"
 }
 
 // A problem at an offset in the text that was being read.

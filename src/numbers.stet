@@ -237,13 +237,13 @@ fn Decimal.is_less(self, other: Decimal) -> Bool {
   }
 }
 
-fn Decimal.sign(self) -> Int {
+pub fn Decimal.sign(self) -> Int {
   if @digits.trim_chars("0").is_empty() { 0 } else if @is_negative { -1 } else { 1 }
 }
 
 // Returns the place of the first digit that isn't zero, and the digits from it to the last such
 // one.
-fn Decimal.magnitude(self) -> (Int, Str) {
+pub fn Decimal.magnitude(self) -> (Int, Str) {
   claim every place: Int {
     digit_at(self, place) == (result.1.bytes.get(result.0 - 1 - place) else '0')
   }

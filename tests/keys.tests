@@ -1,7 +1,10 @@
 // Declares keys, and checks which rows share one.
 
+import random { Rng }
 import ../rowlit { Key, Schema }
+import ../src/decoder { RowError }
 import ../src/fault { Fault, Problem }
+import ./speller { Node, plain, printed, random_node, random_schema, row_of, value_of }
 
 fn key_for(columns: Str, names: [u8]) -> Key { Key.parse(Schema.parse(columns), names) }
 
@@ -41,4 +44,98 @@ test "a missing, unknown or repeated name is refused at the ^" {
 
 test "a name that isn't UTF-8 is never taken for one that is" {
   expect key_for("a\u{fffd} int", ['a', 0xf6]) fails Fault { problem: :unexpected_byte, offset: 1 }
+}
+
+test "equal values have the same key, however they're spelled" {
+  (declared, left, right) = each(
+    ("numeric", "1.50", "15e-1"),
+    ("numeric", "100", "1e2"),
+    ("numeric", "0", "-0.00"),
+    ("float8", "0", "-0"),
+    ("float8", "NaN", "nan"),
+    ("float4[]", `{0,NaN}`, `{-0,-nan}`),
+    ("timestamptz", "2027-01-08 10:30+01", "2027-01-08 09:30:00Z"),
+    ("int4range", "[1,3]", "[1,4)"),
+    ("(dose numeric)[]", `{(1.50)}`, `{"(1.5)"}`),
+    ("numeric(5,2)", "1.234\n", "1.2340\r\n"),
+  )
+
+  key = key_for("a {declared}", "a")
+  expect key.bytes(left) == key.bytes(right)
+}
+
+fn have_different_keys(key: Key, rows: [Str]) -> Bool {
+  Set.of(rows.map(row => key.bytes(row))).size == rows.size
+}
+
+test "values that only look alike have different keys" {
+  (declared, rows) = each(
+    ("text[]", `{} {NULL} {""} {"NULL"} {a} [0:0]={a} {{a}} {a,b} {"a,b"} {{a,b}} {{a},{b}}`),
+    ("numeric", "0 1 -1 10 0.1 11 101 1.1 1e131071 1e-16383 NaN inf -inf"),
+    ("float8", "0 5e-324 -5e-324 1 1.0000000000000002 NaN inf -inf"),
+    ("int8", "0 1 -1 127 128 129 16384 4294967296 9223372036854775807 -9223372036854775808"),
+    ("date", "2000-01-01 1999-12-31 infinity -infinity"),
+    ("numrange", "empty (,) [1,) (1,) (,1) (,1] [1,1] [1,2) [1,2] (1,2) (1,2] (,inf) (-inf,)"),
+    ("(a int[], b int[])", `(,) ({},) (,{}) ({},{}) ({1},{}) ({},{1}) ({NULL},)`),
+  )
+
+  expect have_different_keys(key_for("a {declared}", "a"), rows.words().list())
+}
+
+test "a key keeps its columns apart" {
+  expect have_different_keys(key_for("a text, b text", "a, b"), ["ab\tc", "a\tbc", "c\tab"])
+}
+
+test "a key has a numeric's exponent, and not the zeros that it stands for" {
+  key = key_for("a numeric", "a")
+  expect key.bytes("1e131071").size == key.bytes("1").size + 2
+}
+
+fn error_in(row: Str) -> (Problem, Int, Text)? {
+  key = key_for("id int, site text, n int", "site, id")
+  _ = key.bytes(row) catch error { return (error.problem, error.offset, error.path) }
+  none
+}
+
+test error_in {
+  "7\tNULL\t\\N"    => none
+  "7\t\t1"          => none
+  "7\t\\N\t1"       => some((:null_key, 2, "site"))
+  "\\067\t\\N\t1\n" => some((:null_key, 5, "site"))
+  "\\N\t\\N\t1"     => some((:null_key, 0, "id"))
+  "\\N\tNorth\tx"   => some((:unexpected_byte, 9, "n"))
+  "\\N\tNorth"      => some((:too_few_fields, 8, ""))
+}
+
+// Returns some of a table's columns, in any order.
+fn random_key(edit rng: Rng, schema: Schema, column_count: Size) -> (Key, List<Int>) {
+  var indexes = List.filled_by(column_count, index => index)
+  rng.shuffle(edit indexes)
+  indexes.truncate(rng.between(1, column_count))
+  (Key.parse(schema, indexes.map(index => "f{index}").join(", ")), indexes)
+}
+
+test "rows have the same key just when their key columns hold equal values" (seed: u64) {
+  var rng = random.new(seed)
+  (schema, shapes) = random_schema(edit rng)
+  (key, indexes) = random_key(edit rng, schema, shapes.size)
+  var columns = shapes.map(shape => random_node(edit rng, shape))
+  var seen = List<(List<Node>, List<u8>)>()
+  for _ in 0..12 {
+    changed = rng.below(shapes.size)
+    columns[changed] = random_node(edit rng, shapes[changed])
+    fields = columns.map(column => row_of(edit rng, [column]))
+    row = fields.join(['\t'])
+    if indexes.filter(index => columns[index] is :null).min() is some(first) {
+      offset = fields[..first].sum(field => field.size + 1)
+      expect key.bytes(row) fails RowError { problem: :null_key, offset, path: "f{first}" }
+      continue
+    }
+
+    expect printed(key.decode(row)) == printed(indexes.map(index => value_of(columns[index])))
+    (nodes, bytes) = (indexes.map(index => plain(columns[index])), key.bytes(row))
+    expect key.bytes(row_of(edit rng, columns.map(plain))) == bytes
+    for earlier in seen { expect (earlier.0 == nodes) == (earlier.1 == bytes) }
+    seen.push((nodes, bytes))
+  }
 }

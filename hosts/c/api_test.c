@@ -77,6 +77,22 @@ static void test_writing_values_that_c_built(void) {
   rowlit_drop_Schema(&schema);
 }
 
+static rowlit_Key key_of(const rowlit_Schema *schema, const char *names) {
+  rowlit_KeyOrFault key = rowlit_Key_parse(schema, bytes(names));
+  assert(key.kind == rowlit_KeyOrFault_ok);
+  return key.ok;
+}
+
+static void run_on_four_threads(void *(*work)(void *), void *shared) {
+  pthread_t threads[4];
+  for (int index = 0; index < 4; index++) {
+    int error = pthread_create(&threads[index], NULL, work, shared);
+    assert(error == 0);
+  }
+
+  for (int index = 0; index < 4; index++) pthread_join(threads[index], NULL);
+}
+
 static void *compare_many_rows(void *schema) {
   for (int round = 0; round < 1000; round++) {
     rowlit_DifferenceListOrCompareError result =
@@ -96,14 +112,35 @@ static void *compare_many_rows(void *schema) {
 
 static void test_threads_that_share_a_schema(void) {
   rowlit_Schema schema = schema_of("a (b int)[]");
-  pthread_t threads[4];
-  for (int index = 0; index < 4; index++) {
-    int error = pthread_create(&threads[index], NULL, compare_many_rows, &schema);
-    assert(error == 0);
+  run_on_four_threads(compare_many_rows, &schema);
+  rowlit_drop_Schema(&schema);
+}
+
+static void *find_many_keys(void *key) {
+  for (int round = 0; round < 1000; round++) {
+    rowlit_U8ListOrRowError one = rowlit_Key_bytes(key, bytes("1\t{1.50}"));
+    rowlit_U8ListOrRowError other = rowlit_Key_bytes(key, bytes("2\t{15e-1}"));
+    assert(one.kind == rowlit_U8ListOrRowError_ok && other.kind == rowlit_U8ListOrRowError_ok);
+    assert(one.ok.size == other.ok.size && memcmp(one.ok.data, other.ok.data, one.ok.size) == 0);
+    rowlit_drop_U8List(&one.ok);
+    rowlit_drop_U8List(&other.ok);
+
+    one = rowlit_Key_bytes(key, bytes("1\t\\N"));
+    assert(one.kind == rowlit_U8ListOrRowError_failed);
+    assert(one.failed.problem == rowlit_Problem_null_key);
+    assert(one.failed.offset == 2 && EQUALS(one.failed.path, "doses"));
+    rowlit_drop_RowError(&one.failed);
   }
 
-  for (int index = 0; index < 4; index++) pthread_join(threads[index], NULL);
-  rowlit_drop_Schema(&schema);
+  return NULL;
+}
+
+static void test_threads_that_share_a_key(void) {
+  rowlit_Schema schema = schema_of("n int, doses numeric[]");
+  rowlit_Key key = key_of(&schema, "doses");
+  rowlit_drop_Schema(&schema);  // A key may outlive its schema.
+  run_on_four_threads(find_many_keys, &key);
+  rowlit_drop_Key(&key);
 }
 
 static void expect_refusal(rowlit_Schema *schema, rowlit_Value *value, rowlit_Problem problem) {
@@ -137,6 +174,12 @@ static void *make_the_deepest_calls(void *unused) {
   rowlit_U8ListOrEncodeError row =
       rowlit_Schema_encode(&schema, (rowlit_ValueSlice){&values[DEEP_ROW * 7 - 1], 1});
   assert(row.kind == rowlit_U8ListOrEncodeError_ok);  // So it was decoded and compared too.
+
+  rowlit_Key key = key_of(&schema, "a");
+  rowlit_U8ListOrRowError found = rowlit_Key_bytes(&key, (rowlit_Bytes){row.ok.data, row.ok.size});
+  assert(found.kind == rowlit_U8ListOrRowError_ok);
+  rowlit_drop_U8List(&found.ok);
+  rowlit_drop_Key(&key);
   rowlit_drop_U8List(&row.ok);
   rowlit_drop_Schema(&schema);
 
@@ -163,5 +206,6 @@ int main(void) {
   test_reading_typed_values();
   test_writing_values_that_c_built();
   test_threads_that_share_a_schema();
+  test_threads_that_share_a_key();
   test_a_small_stack();
 }
