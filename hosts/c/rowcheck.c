@@ -13,12 +13,16 @@ typedef enum { ALL_WELL, DIFFERENT, TROUBLE } Status;
 typedef enum { END_OF_FILE, WHOLE_ROW, CUT_ROW } Reading;
 
 typedef struct {
-  const char *name;
+  const char *file_name;
+  size_t line;
+  rowlit_Bytes text;
+} Row;
+
+typedef struct {
   FILE *file;
   char *buffer;
   size_t capacity;
-  size_t line;
-  rowlit_Bytes row;
+  Row row;
 } Export;
 
 static Status worse(Status a, Status b) { return a > b ? a : b; }
@@ -55,7 +59,7 @@ static void flush_output(void) {
 static Export open_export(const char *name) {
   FILE *file = fopen(name, "rb");
   if (!file) give_up(name);
-  return (Export){.name = name, .file = file};
+  return (Export){.file = file, .row.file_name = name};
 }
 
 static void close_export(Export *export) {
@@ -64,26 +68,26 @@ static void close_export(Export *export) {
 }
 
 // Begins the report of a bad row, after the output that came before it.
-static void report_position(const Export *export, int64_t offset) {
+static void report_position(const Row *row, int64_t offset) {
   flush_output();
-  fprintf(stderr, "%s, line %zu, byte %" PRId64 ": ", export->name, export->line, offset);
+  fprintf(stderr, "%s, line %zu, byte %" PRId64 ": ", row->file_name, row->line, offset);
 }
 
 // Only a whole row is left in `export->row`. A cut one is reported here, since the library takes a
 // row without its line feed, and what's left of it may well decode.
 static Reading next_row(Export *export) {
   ssize_t size = getline(&export->buffer, &export->capacity, export->file);
-  if (ferror(export->file) || (size < 0 && !feof(export->file))) give_up(export->name);
+  if (ferror(export->file) || (size < 0 && !feof(export->file))) give_up(export->row.file_name);
   if (size < 0) return END_OF_FILE;
 
-  export->line++;
+  export->row.line++;
   if (export->buffer[size - 1] != '\n') {
-    report_position(export, size);
+    report_position(&export->row, size);
     fputs("the export is cut short\n", stderr);
     return CUT_ROW;
   }
 
-  export->row = (rowlit_Bytes){(const uint8_t *)export->buffer, (size_t)size};
+  export->row.text = (rowlit_Bytes){(const uint8_t *)export->buffer, (size_t)size};
   return WHOLE_ROW;
 }
 
@@ -93,8 +97,8 @@ static void report_problem(rowlit_Text path, rowlit_Problem problem) {
   fprintf(stderr, "%.*s\n", (int)message.size, message.data);
 }
 
-static void report_bad_row(const Export *export, const rowlit_RowError *error) {
-  report_position(export, error->offset);
+static void report_bad_row(const Row *row, const rowlit_RowError *error) {
+  report_position(row, error->offset);
   report_problem(error->path, error->problem);
 }
 
@@ -116,8 +120,9 @@ static void print_value(const rowlit_Value *value) {
   }
 }
 
-static Status compare_rows(const rowlit_Schema *schema, const Export *left, const Export *right) {
-  rowlit_DifferenceListOrCompareError result = rowlit_Schema_compare(schema, left->row, right->row);
+static Status compare_rows(const rowlit_Schema *schema, const Row *left, const Row *right) {
+  rowlit_DifferenceListOrCompareError result =
+      rowlit_Schema_compare(schema, left->text, right->text);
   if (result.kind == rowlit_DifferenceListOrCompareError_failed) {
     if (result.failed.kind == rowlit_CompareError_left) {
       report_bad_row(left, &result.failed.left);
@@ -152,10 +157,10 @@ static Status compare_files(const rowlit_Schema *schema, const char *first, cons
     if (on_left == CUT_ROW || on_right == CUT_ROW) {
       status = TROUBLE;
     } else if (on_left == WHOLE_ROW && on_right == WHOLE_ROW) {
-      status = worse(status, compare_rows(schema, &left, &right));
+      status = worse(status, compare_rows(schema, &left.row, &right.row));
     } else {
-      const Export *longer = on_left == WHOLE_ROW ? &left : &right;
-      print("line %zu: only in %s\n", longer->line, longer->name);
+      const Row *extra = on_left == WHOLE_ROW ? &left.row : &right.row;
+      print("line %zu: only in %s\n", extra->line, extra->file_name);
       status = worse(status, DIFFERENT);
     }
   }
@@ -165,26 +170,35 @@ static Status compare_files(const rowlit_Schema *schema, const char *first, cons
   return status;
 }
 
-static Status rewrite_row(const rowlit_Schema *schema, const Export *export) {
-  rowlit_ValueListOrRowError values = rowlit_Schema_decode(schema, export->row);
+// Makes the `line` that reloads as the values that were read from a row, or else reports why there's
+// none. It frees the values.
+static bool encode(const rowlit_Schema *schema, const Row *row, rowlit_ValueListOrRowError values,
+                   rowlit_U8List *line) {
   if (values.kind == rowlit_ValueListOrRowError_failed) {
-    report_bad_row(export, &values.failed);
+    report_bad_row(row, &values.failed);
     rowlit_drop_RowError(&values.failed);
-    return TROUBLE;
+    return false;
   }
 
-  rowlit_U8ListOrEncodeError row =
+  rowlit_U8ListOrEncodeError result =
       rowlit_Schema_encode(schema, (rowlit_ValueSlice){values.ok.data, values.ok.size});
   rowlit_drop_ValueList(&values.ok);
-  if (row.kind == rowlit_U8ListOrEncodeError_failed) {
-    fprintf(stderr, "%s, line %zu: ", export->name, export->line);
-    report_problem(row.failed.path, row.failed.problem);
-    rowlit_drop_EncodeError(&row.failed);
-    return TROUBLE;
+  if (result.kind == rowlit_U8ListOrEncodeError_failed) {
+    fprintf(stderr, "%s, line %zu: ", row->file_name, row->line);
+    report_problem(result.failed.path, result.failed.problem);
+    rowlit_drop_EncodeError(&result.failed);
+    return false;
   }
 
-  put(row.ok.data, row.ok.size);
-  rowlit_drop_U8List(&row.ok);
+  *line = result.ok;
+  return true;
+}
+
+static Status rewrite_row(const rowlit_Schema *schema, const Row *row) {
+  rowlit_U8List line;
+  if (!encode(schema, row, rowlit_Schema_decode(schema, row->text), &line)) return TROUBLE;
+  put(line.data, line.size);
+  rowlit_drop_U8List(&line);
   return ALL_WELL;
 }
 
@@ -195,7 +209,7 @@ static Status rewrite_file(const rowlit_Schema *schema, const char *name) {
   while (status == ALL_WELL) {
     Reading next = next_row(&export);
     if (next == END_OF_FILE) break;
-    status = next == WHOLE_ROW ? rewrite_row(schema, &export) : TROUBLE;
+    status = next == WHOLE_ROW ? rewrite_row(schema, &export.row) : TROUBLE;
   }
 
   close_export(&export);
