@@ -1,7 +1,8 @@
-// A small checker that uses the library. It pairs two files' rows by their line numbers.
+// A small checker that uses the library. It pairs two files' rows by line number or by key.
 // It exits with 0 if all is well, 1 if rows differ, and 2 if something couldn't be read or written.
 #include "rowlit.h"
 
+#include <assert.h>
 #include <inttypes.h>
 #include <stdarg.h>
 #include <stdio.h>
@@ -120,7 +121,46 @@ static void print_value(const rowlit_Value *value) {
   }
 }
 
-static Status compare_rows(const rowlit_Schema *schema, const Row *left, const Row *right) {
+// What a report calls a row. That's its line number, unless there's a key to give names and values.
+typedef struct {
+  size_t line;
+  rowlit_TextList names;
+  rowlit_ValueList values;
+} Label;
+
+static Label label_of(const rowlit_Key *key, const Row *row) {
+  if (!key) return (Label){.line = row->line};
+  rowlit_ValueListOrRowError values = rowlit_Key_decode(key, row->text);
+  assert(values.kind == rowlit_ValueListOrRowError_ok);  // A row without a key isn't kept.
+  return (Label){.names = rowlit_Key_names(key), .values = values.ok};
+}
+
+static void print_label(const Label *label) {
+  if (label->names.size == 0) print("line %zu", label->line);
+  for (size_t index = 0; index < label->names.size; index++) {
+    rowlit_Text name = label->names.data[index];
+    print("%s%.*s=", index > 0 ? ", " : "", (int)name.size, name.data);
+    print_value(&label->values.data[index]);
+  }
+}
+
+static void drop_label(Label *label) {
+  if (label->names.size == 0) return;
+  rowlit_drop_TextList(&label->names);
+  rowlit_drop_ValueList(&label->values);
+}
+
+// Here and in `compare_rows`, `key` is NULL if rows are paired by line number.
+static Status print_unpaired(const rowlit_Key *key, const Row *row) {
+  Label label = label_of(key, row);
+  print_label(&label);
+  print(": only in %s\n", row->file_name);
+  drop_label(&label);
+  return DIFFERENT;
+}
+
+static Status compare_rows(const rowlit_Schema *schema, const rowlit_Key *key, const Row *left,
+                           const Row *right) {
   rowlit_DifferenceListOrCompareError result =
       rowlit_Schema_compare(schema, left->text, right->text);
   if (result.kind == rowlit_DifferenceListOrCompareError_failed) {
@@ -133,9 +173,11 @@ static Status compare_rows(const rowlit_Schema *schema, const Row *left, const R
     return TROUBLE;
   }
 
+  Label label = result.ok.size > 0 ? label_of(key, left) : (Label){0};
   for (size_t index = 0; index < result.ok.size; index++) {
     const rowlit_Difference *difference = &result.ok.data[index];
-    print("line %zu: %.*s: ", left->line, (int)difference->path.size, difference->path.data);
+    print_label(&label);
+    print(": %.*s: ", (int)difference->path.size, difference->path.data);
     print_value(&difference->left);
     print(" <> ");
     print_value(&difference->right);
@@ -143,6 +185,7 @@ static Status compare_rows(const rowlit_Schema *schema, const Row *left, const R
   }
 
   Status status = result.ok.size > 0 ? DIFFERENT : ALL_WELL;
+  drop_label(&label);
   rowlit_drop_DifferenceList(&result.ok);
   return status;
 }
@@ -157,11 +200,9 @@ static Status compare_files(const rowlit_Schema *schema, const char *first, cons
     if (on_left == CUT_ROW || on_right == CUT_ROW) {
       status = TROUBLE;
     } else if (on_left == WHOLE_ROW && on_right == WHOLE_ROW) {
-      status = worse(status, compare_rows(schema, &left.row, &right.row));
+      status = worse(status, compare_rows(schema, NULL, &left.row, &right.row));
     } else {
-      const Row *extra = on_left == WHOLE_ROW ? &left.row : &right.row;
-      print("line %zu: only in %s\n", extra->line, extra->file_name);
-      status = worse(status, DIFFERENT);
+      status = worse(status, print_unpaired(NULL, on_left == WHOLE_ROW ? &left.row : &right.row));
     }
   }
 
@@ -216,24 +257,193 @@ static Status rewrite_file(const rowlit_Schema *schema, const char *name) {
   return status;
 }
 
+// ---- Pairing rows by key ----
+
+// A row and its key, which both point into `bytes`.
+typedef struct Entry {
+  struct Entry *next;
+  Row row;
+  rowlit_Bytes key;
+  uint8_t bytes[];
+} Entry;
+
+// A file's good rows, listed in its order and hashed by key. They're kept in memory, since a pipe
+// can only be read once. The number of slots is a power of two, and at least half of them are empty.
+typedef struct {
+  Entry *first, *last;
+  size_t count;
+  Entry **slots;
+  size_t slot_count;
+} Table;
+
+static void *allocated(void *memory) {
+  if (!memory) give_up("rowcheck");
+  return memory;
+}
+
+static bool are_same_bytes(rowlit_Bytes a, rowlit_Bytes b) {
+  return a.size == b.size && memcmp(a.data, b.data, a.size) == 0;
+}
+
+// This is FNV-1a, with its high bits folded in, since they're the better mixed.
+static uint64_t hash(rowlit_Bytes key) {
+  uint64_t state = 0xcbf29ce484222325;
+  for (size_t at = 0; at < key.size; at++) state = (state ^ key.data[at]) * 0x100000001b3;
+  return state ^ (state >> 32);
+}
+
+// Returns the slot that has this key, or else the empty one where it belongs.
+static Entry **slot_for(const Table *table, rowlit_Bytes key) {
+  for (uint64_t at = hash(key);; at++) {
+    Entry **slot = &table->slots[at & (table->slot_count - 1)];
+    if (!*slot || are_same_bytes((*slot)->key, key)) return slot;
+  }
+}
+
+static const Entry *find(const Table *table, rowlit_Bytes key) { return *slot_for(table, key); }
+
+static void resize(Table *table, size_t slot_count) {
+  free(table->slots);
+  table->slots = allocated(calloc(slot_count, sizeof *table->slots));
+  table->slot_count = slot_count;
+  for (Entry *entry = table->first; entry; entry = entry->next) *slot_for(table, entry->key) = entry;
+}
+
+static void insert(Table *table, const Row *row, rowlit_Bytes key) {
+  Entry *entry = allocated(malloc(sizeof *entry + key.size + row->text.size));
+  *entry = (Entry){.row = *row, .key = key};
+  entry->key.data = memcpy(entry->bytes, key.data, key.size);
+  entry->row.text.data = memcpy(entry->bytes + key.size, row->text.data, row->text.size);
+
+  *(table->last ? &table->last->next : &table->first) = entry;
+  table->last = entry;
+  *slot_for(table, key) = entry;
+  if (++table->count > table->slot_count / 2) resize(table, table->slot_count * 2);
+}
+
+static void drop_table(Table *table) {
+  for (Entry *entry = table->first, *next; entry; entry = next) {
+    next = entry->next;
+    free(entry);
+  }
+
+  free(table->slots);
+}
+
+// Reports a row that has no key or repeats one, and adds any other.
+static Status add_row(Table *table, const rowlit_Key *key, const Row *row) {
+  rowlit_U8ListOrRowError result = rowlit_Key_bytes(key, row->text);
+  if (result.kind == rowlit_U8ListOrRowError_failed) {
+    report_bad_row(row, &result.failed);
+    rowlit_drop_RowError(&result.failed);
+    return TROUBLE;
+  }
+
+  rowlit_Bytes bytes = {result.ok.data, result.ok.size};
+  const Entry *earlier = find(table, bytes);
+  if (earlier) {
+    fprintf(stderr, "%s, line %zu: the same key as line %zu\n", row->file_name, row->line,
+            earlier->row.line);
+  } else {
+    insert(table, row, bytes);
+  }
+
+  rowlit_drop_U8List(&result.ok);
+  return earlier ? TROUBLE : ALL_WELL;
+}
+
+// Reads all of an export into a new table, and closes it.
+static Status load(Table *table, const rowlit_Key *key, Export *export) {
+  *table = (Table){0};
+  resize(table, 16);
+
+  Status status = ALL_WELL;
+  for (Reading next; (next = next_row(export)) != END_OF_FILE;) {
+    status = worse(status, next == WHOLE_ROW ? add_row(table, key, &export->row) : TROUBLE);
+  }
+
+  close_export(export);
+  return status;
+}
+
+// What a command with a key works on. `status` is TROUBLE if either file had a bad row.
+typedef struct {
+  const rowlit_Schema *schema;
+  const rowlit_Key *key;
+  Table main, copy;
+  Status status;
+} Tables;
+
+typedef Status KeyedCommand(const Tables *tables);
+
+static Status compare_tables(const Tables *tables) {
+  Status status = tables->status;
+  for (const Entry *entry = tables->main.first; entry; entry = entry->next) {
+    const Entry *twin = find(&tables->copy, entry->key);
+    status = worse(status, twin ? compare_rows(tables->schema, tables->key, &entry->row, &twin->row)
+                                : print_unpaired(tables->key, &entry->row));
+  }
+
+  for (const Entry *entry = tables->copy.first; entry; entry = entry->next) {
+    if (find(&tables->main, entry->key)) continue;
+    status = worse(status, print_unpaired(tables->key, &entry->row));
+  }
+
+  return status;
+}
+
+// ---- The command line ----
+
+static rowlit_Bytes bytes_of(const char *argument) {
+  return (rowlit_Bytes){(const uint8_t *)argument, strlen(argument)};
+}
+
+static Status report_bad_declaration(const char *what, rowlit_Fault fault) {
+  fprintf(stderr, "%s, byte %" PRId64 ": ", what, fault.offset);
+  report_problem((rowlit_Text){0}, fault.problem);
+  return TROUBLE;
+}
+
+static KeyedCommand *keyed_command(const char *name) {
+  if (strcmp(name, "compare") == 0) return compare_tables;
+  return NULL;
+}
+
+static Status run_with_key(KeyedCommand *command, const rowlit_Schema *schema, const char *names,
+                           const char *main_name, const char *copy_name) {
+  rowlit_KeyOrFault key = rowlit_Key_parse(schema, bytes_of(names));
+  if (key.kind == rowlit_KeyOrFault_failed) return report_bad_declaration("key", key.failed);
+
+  Export main_export = open_export(main_name), copy_export = open_export(copy_name);
+  Tables tables = {.schema = schema, .key = &key.ok};
+  Status of_main = load(&tables.main, &key.ok, &main_export);
+  tables.status = worse(of_main, load(&tables.copy, &key.ok, &copy_export));
+
+  Status status = command(&tables);
+  drop_table(&tables.main);
+  drop_table(&tables.copy);
+  rowlit_drop_Key(&key.ok);
+  return status;
+}
+
 int main(int argc, char **argv) {
+  KeyedCommand *keyed = argc == 7 && strcmp(argv[2], "--key") == 0 ? keyed_command(argv[1]) : NULL;
   bool is_compare = argc == 5 && strcmp(argv[1], "compare") == 0;
-  if (!is_compare && !(argc == 4 && strcmp(argv[1], "rewrite") == 0)) {
+  if (!keyed && !is_compare && !(argc == 4 && strcmp(argv[1], "rewrite") == 0)) {
     fputs("usage: rowcheck compare COLUMNS FILE FILE\n"
-          "       rowcheck rewrite COLUMNS FILE\n", stderr);
+          "       rowcheck rewrite COLUMNS FILE\n"
+          "       rowcheck compare --key KEY COLUMNS MAIN COPY\n", stderr);
     return TROUBLE;
   }
 
-  rowlit_SchemaOrFault schema =
-      rowlit_Schema_parse((rowlit_Bytes){(const uint8_t *)argv[2], strlen(argv[2])});
+  rowlit_SchemaOrFault schema = rowlit_Schema_parse(bytes_of(argv[keyed ? 4 : 2]));
   if (schema.kind == rowlit_SchemaOrFault_failed) {
-    fprintf(stderr, "columns, byte %" PRId64 ": ", schema.failed.offset);
-    report_problem((rowlit_Text){0}, schema.failed.problem);
-    return TROUBLE;
+    return report_bad_declaration("columns", schema.failed);
   }
 
-  Status status = is_compare ? compare_files(&schema.ok, argv[3], argv[4])
-                             : rewrite_file(&schema.ok, argv[3]);
+  Status status = keyed        ? run_with_key(keyed, &schema.ok, argv[3], argv[5], argv[6])
+                  : is_compare ? compare_files(&schema.ok, argv[3], argv[4])
+                               : rewrite_file(&schema.ok, argv[3]);
   rowlit_drop_Schema(&schema.ok);
   flush_output();
   return status;

@@ -8,11 +8,12 @@ import unittest
 from pathlib import Path
 
 DEMO_COLUMNS = Path("demo/columns.txt").read_text()
+ROWCHECK = Path("dist/rowcheck").resolve()
 
 
-def rowcheck(*arguments, rows=""):
+def rowcheck(*arguments, rows="", folder=None):
     done = subprocess.run(
-        ["dist/rowcheck", *arguments], input=rows, capture_output=True, text=True, timeout=60
+        [ROWCHECK, *arguments], input=rows, cwd=folder, capture_output=True, text=True, timeout=60
     )
     return done.returncode, done.stdout, done.stderr
 
@@ -23,7 +24,7 @@ def rowcheck_with_stalled_output(rows, *arguments):
     os.set_blocking(writer, False)
     with open(reader, "rb") as pipe, tempfile.TemporaryFile("w+") as errors:
         child = subprocess.Popen(
-            ["dist/rowcheck", *arguments],
+            [ROWCHECK, *arguments],
             bufsize=0,
             stdin=subprocess.PIPE,
             stdout=writer,
@@ -193,6 +194,99 @@ class RowcheckTest(unittest.TestCase):
                 f"{name}, line 1, byte {row.index('x')}: {path}: a byte that doesn't belong here\n",
             ),
         )
+
+
+def lines(*rows):
+    return "".join(f"{row}\n" for row in rows)
+
+
+def by_key(command, main, copy, key="id", columns="id int, name text"):
+    """Runs a command on two files that are named m and c."""
+    with tempfile.TemporaryDirectory() as folder:
+        Path(folder, "m").write_text(main)
+        Path(folder, "c").write_text(copy)
+        return rowcheck(command, "--key", key, columns, "m", "c", folder=folder)
+
+
+class KeyTest(unittest.TestCase):
+    def test_rows_are_paired_in_any_order(self):
+        rows = ["1\tSaline", "2\tInsulin", "3\tGauze"]
+        files = lines(*rows), lines("9\tTape", "3\t\\N", "01\tSaline")
+        report = lines("id='2': only in m", "id='3': name: 'Gauze' <> NULL", "id='9': only in c")
+        self.assertEqual(by_key("compare", *files), (1, report, ""))
+        self.assertEqual(by_key("compare", lines(*rows), lines(*reversed(rows))), (0, "", ""))
+        self.assertEqual(by_key("compare", "", ""), (0, "", ""))
+
+    def test_a_key_is_printed_as_main_has_it(self):
+        self.assertEqual(
+            by_key("compare", "1.50\t1\n", "1.5\t2\n", "dose", "dose numeric, n int"),
+            (1, "dose='1.50': n: '1' <> '2'\n", ""),
+        )
+        label = """"a,b"='{it''s,NULL}'"""
+        self.assertEqual(
+            by_key(
+                "compare",
+                """{"it's",null}\t1\t2\n""",
+                "{it's,NULL}\t3\t4\n",
+                '"a,b"',
+                '"a,b" text[], x int, y int',
+            ),
+            (1, lines(f"{label}: x: '1' <> '3'", f"{label}: y: '2' <> '4'"), ""),
+        )
+
+    def test_a_key_of_several_columns_keeps_its_own_order(self):
+        table = (
+            lines("7\tNorth\t1"),
+            lines("7\tNULL\t1", "7\t\t1", "7\tNorth\t2"),
+            "site, id",
+            "id int, site text, n int",
+        )
+        report = lines(
+            "site='North', id='7': n: '1' <> '2'",
+            "site='NULL', id='7': only in c",
+            "site='', id='7': only in c",
+        )
+        self.assertEqual(by_key("compare", *table), (1, report, ""))
+
+    def test_a_bad_key_is_reported(self):
+        for key, error in [
+            ("id, nope", "key, byte 4: a name that isn't one of the columns"),
+            ("id, id", "key, byte 4: a name that's used twice"),
+            ("id,", "key, byte 3: a value that ends too soon"),
+            ("", "key, byte 0: a value that ends too soon"),
+        ]:
+            self.assertEqual(by_key("compare", "", "", key), (2, "", lines(error)))
+
+    def expect_bad_rows(self, main, copy, errors, report):
+        self.assertEqual(by_key("compare", main, copy), (2, report, errors))
+
+    def test_a_repeated_key_is_a_bad_row(self):
+        self.expect_bad_rows(
+            lines("1\ta", "2\tb", "+1\ta", "1\tz"),
+            lines("2\tx", "1\ta"),
+            lines("m, line 3: the same key as line 1", "m, line 4: the same key as line 1"),
+            lines("id='2': name: 'b' <> 'x'"),
+        )
+
+    def test_a_cut_or_damaged_row_is_treated_as_absent(self):
+        self.expect_bad_rows(
+            "1\ta\n2\tb",
+            lines("2\tb", "x\tc"),
+            cut_short("m", 2, 3) + lines("c, line 2, byte 0: id: a byte that doesn't belong here"),
+            lines("id='1': only in m", "id='2': only in c"),
+        )
+
+    def test_any_one_bad_row_is_trouble_and_hides_no_good_one(self):
+        good = lines("1\ta", "2\tb")
+        for bad, error in [
+            ("\\N\ta\n" + good, "line 1, byte 0: id: a key column that's null"),
+            ("2\t\\0\n" + good, "line 1, byte 2: name: a zero byte, which no value's text can hold"),
+            (good + "2\tb\n", "line 3: the same key as line 2"),
+            (good + "2\tb", "line 3, byte 3: the export is cut short"),
+        ]:
+            other = good + "3\tc\n"
+            self.expect_bad_rows(bad, other, f"m, {error}\n", "id='3': only in c\n")
+            self.expect_bad_rows(other, bad, f"c, {error}\n", "id='3': only in m\n")
 
 
 unittest.main()
