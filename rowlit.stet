@@ -175,6 +175,14 @@ export fn Key.names(self) -> List<Text> {
   @indexes.map(index => @whole.columns[index].name)
 }
 
+// Returns a table of just the key's columns, in the key's order and with their modifiers. It
+// encodes what the key's `decode` returns.
+export fn Key.schema(self) -> Schema {
+  claim never panics
+
+  Schema { columns: @indexes.map(index => @whole.columns[index]) }
+}
+
 // Returns the values of a row's key columns, in the key's order. All of the row has to decode, and
 // none of those can be null.
 export fn Key.decode(self, row: [u8]) -> List<Value> fails RowError {

@@ -133,6 +133,9 @@ test "rows have the same key just when their key columns hold equal values" (see
     }
 
     expect printed(key.decode(row)) == printed(indexes.map(index => value_of(columns[index])))
+    reloaded = key.schema().decode(key.schema().encode(key.decode(row)))
+    expect printed(reloaded) == printed(key.decode(row))
+
     (nodes, bytes) = (indexes.map(index => plain(columns[index])), key.bytes(row))
     expect key.bytes(row_of(edit rng, columns.map(plain))) == bytes
     for earlier in seen { expect (earlier.0 == nodes) == (earlier.1 == bytes) }

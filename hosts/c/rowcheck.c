@@ -1,5 +1,6 @@
 // A small checker that uses the library. It pairs two files' rows by line number or by key.
-// It exits with 0 if all is well, 1 if rows differ, and 2 if something couldn't be read or written.
+// It exits with 0 if all is well, 1 if `compare` finds that rows differ, and 2 if something couldn't
+// be read or written.
 #include "rowlit.h"
 
 #include <assert.h>
@@ -392,6 +393,72 @@ static Status compare_tables(const Tables *tables) {
   return status;
 }
 
+// ---- Repairing a copy ----
+
+// Rows that are held back until all of them are known to be good, since part of a repair is harmful.
+typedef struct {
+  uint8_t *data;
+  size_t size, capacity;
+  Status status;
+} Repair;
+
+static void add_to_repair(Repair *repair, const rowlit_Schema *schema, const Row *row,
+                          rowlit_ValueListOrRowError values) {
+  rowlit_U8List line;
+  if (!encode(schema, row, values, &line)) {
+    repair->status = TROUBLE;
+    return;
+  }
+
+  if (line.size > repair->capacity - repair->size) {
+    repair->capacity = repair->capacity * 2 + line.size;
+    repair->data = allocated(realloc(repair->data, repair->capacity));
+  }
+
+  memcpy(repair->data + repair->size, line.data, line.size);
+  repair->size += line.size;
+  rowlit_drop_U8List(&line);
+}
+
+static Status finish_repair(Repair *repair) {
+  if (repair->status == ALL_WELL && repair->size > 0) put(repair->data, repair->size);
+  free(repair->data);
+  return repair->status;
+}
+
+static bool is_good_copy(const rowlit_Schema *schema, const Row *row, const Row *copy) {
+  rowlit_DifferenceListOrCompareError result = rowlit_Schema_compare(schema, row->text, copy->text);
+  assert(result.kind == rowlit_DifferenceListOrCompareError_ok);  // Each decoded to give its key.
+  bool is_equal = result.ok.size == 0;
+  rowlit_drop_DifferenceList(&result.ok);
+  return is_equal;
+}
+
+static Status print_reload(const Tables *tables) {
+  const rowlit_Schema *schema = tables->schema;
+  Repair repair = {.status = tables->status};
+  for (const Entry *entry = tables->main.first; entry; entry = entry->next) {
+    const Entry *twin = find(&tables->copy, entry->key);
+    if (twin && is_good_copy(schema, &entry->row, &twin->row)) continue;
+    add_to_repair(&repair, schema, &entry->row, rowlit_Schema_decode(schema, entry->row.text));
+  }
+
+  return finish_repair(&repair);
+}
+
+static Status print_surplus(const Tables *tables) {
+  rowlit_Schema columns;
+  rowlit_Key_schema(tables->key, &columns);
+  Repair repair = {.status = tables->status};
+  for (const Entry *entry = tables->copy.first; entry; entry = entry->next) {
+    if (find(&tables->main, entry->key)) continue;
+    add_to_repair(&repair, &columns, &entry->row, rowlit_Key_decode(tables->key, entry->row.text));
+  }
+
+  rowlit_drop_Schema(&columns);
+  return finish_repair(&repair);
+}
+
 // ---- The command line ----
 
 static rowlit_Bytes bytes_of(const char *argument) {
@@ -406,6 +473,8 @@ static Status report_bad_declaration(const char *what, rowlit_Fault fault) {
 
 static KeyedCommand *keyed_command(const char *name) {
   if (strcmp(name, "compare") == 0) return compare_tables;
+  if (strcmp(name, "reload") == 0) return print_reload;
+  if (strcmp(name, "surplus") == 0) return print_surplus;
   return NULL;
 }
 
@@ -432,7 +501,7 @@ int main(int argc, char **argv) {
   if (!keyed && !is_compare && !(argc == 4 && strcmp(argv[1], "rewrite") == 0)) {
     fputs("usage: rowcheck compare COLUMNS FILE FILE\n"
           "       rowcheck rewrite COLUMNS FILE\n"
-          "       rowcheck compare --key KEY COLUMNS MAIN COPY\n", stderr);
+          "       rowcheck compare|reload|surplus --key KEY COLUMNS MAIN COPY\n", stderr);
     return TROUBLE;
   }
 

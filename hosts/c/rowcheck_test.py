@@ -9,6 +9,7 @@ from pathlib import Path
 
 DEMO_COLUMNS = Path("demo/columns.txt").read_text()
 ROWCHECK = Path("dist/rowcheck").resolve()
+KEYED_COMMANDS = ["compare", "reload", "surplus"]
 
 
 def rowcheck(*arguments, rows="", folder=None):
@@ -214,8 +215,11 @@ class KeyTest(unittest.TestCase):
         files = lines(*rows), lines("9\tTape", "3\t\\N", "01\tSaline")
         report = lines("id='2': only in m", "id='3': name: 'Gauze' <> NULL", "id='9': only in c")
         self.assertEqual(by_key("compare", *files), (1, report, ""))
-        self.assertEqual(by_key("compare", lines(*rows), lines(*reversed(rows))), (0, "", ""))
-        self.assertEqual(by_key("compare", "", ""), (0, "", ""))
+        self.assertEqual(by_key("reload", *files), (0, "2\tInsulin\n3\tGauze\n", ""))
+        self.assertEqual(by_key("surplus", *files), (0, "9\n", ""))
+        for command in KEYED_COMMANDS:
+            self.assertEqual(by_key(command, lines(*rows), lines(*reversed(rows))), (0, "", ""))
+            self.assertEqual(by_key(command, "", ""), (0, "", ""))
 
     def test_a_key_is_printed_as_main_has_it(self):
         self.assertEqual(
@@ -247,6 +251,8 @@ class KeyTest(unittest.TestCase):
             "site='', id='7': only in c",
         )
         self.assertEqual(by_key("compare", *table), (1, report, ""))
+        self.assertEqual(by_key("reload", *table), (0, "7\tNorth\t1\n", ""))
+        self.assertEqual(by_key("surplus", *table), (0, "NULL\t7\n\t7\n", ""))
 
     def test_a_bad_key_is_reported(self):
         for key, error in [
@@ -255,10 +261,13 @@ class KeyTest(unittest.TestCase):
             ("id,", "key, byte 3: a value that ends too soon"),
             ("", "key, byte 0: a value that ends too soon"),
         ]:
-            self.assertEqual(by_key("compare", "", "", key), (2, "", lines(error)))
+            for command in KEYED_COMMANDS:
+                self.assertEqual(by_key(command, "", "", key), (2, "", lines(error)))
 
     def expect_bad_rows(self, main, copy, errors, report):
         self.assertEqual(by_key("compare", main, copy), (2, report, errors))
+        self.assertEqual(by_key("reload", main, copy), (2, "", errors))
+        self.assertEqual(by_key("surplus", main, copy), (2, "", errors))
 
     def test_a_repeated_key_is_a_bad_row(self):
         self.expect_bad_rows(
@@ -287,6 +296,28 @@ class KeyTest(unittest.TestCase):
             other = good + "3\tc\n"
             self.expect_bad_rows(bad, other, f"m, {error}\n", "id='3': only in c\n")
             self.expect_bad_rows(other, bad, f"c, {error}\n", "id='3': only in m\n")
+
+    def test_a_row_that_would_be_rounded_is_not_reloaded(self):
+        table = lines("1\t1.5", "2\t1.234"), lines("3\t1"), "id", "id int, dose numeric(5,2)"
+        error = "m, line 2: dose: a value that would reload as a different one\n"
+        self.assertEqual(by_key("reload", *table), (2, "", error))
+        self.assertEqual(by_key("surplus", *table), (0, "3\n", ""))
+
+    def test_only_what_would_be_printed_has_to_fit_its_modifier(self):
+        table = "1\t1.234\n", lines("1\t1.2340", "2\t1.234"), "id", "id int, dose numeric(5,2)"
+        self.assertEqual(by_key("reload", *table), (0, "", ""))
+        self.assertEqual(by_key("surplus", *table), (0, "2\n", ""))
+
+    def test_every_row_that_cannot_be_written_is_reported_after_the_bad_ones(self):
+        rows = lines("1\t1.5", "2\t1.234", "3\t\\N", "4\t1000", "5\t2")
+        key = "dose", "id int, dose numeric(5,2)"
+        for command, name, files in [("reload", "m", (rows, "")), ("surplus", "c", ("", rows))]:
+            errors = lines(
+                f"{name}, line 3, byte 2: dose: a key column that's null",
+                f"{name}, line 2: dose: a value that would reload as a different one",
+                f"{name}, line 4: dose: a number that's out of range",
+            )
+            self.assertEqual(by_key(command, *files, *key), (2, "", errors))
 
 
 unittest.main()
