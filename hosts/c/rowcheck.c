@@ -104,6 +104,20 @@ static void report_bad_row(const Row *row, const rowlit_RowError *error) {
   report_problem(error->path, error->problem);
 }
 
+// A quote inside ends one run of bytes and begins the next, so it's printed twice.
+static void print_quoted(const uint8_t *data, size_t size) {
+  size_t start = 0;
+  put((const uint8_t *)"'", 1);
+  for (size_t at = 0; at < size; at++) {
+    if (data[at] != '\'') continue;
+    put(data + start, at + 1 - start);
+    start = at;
+  }
+
+  if (start < size) put(data + start, size - start);
+  put((const uint8_t *)"'", 1);
+}
+
 // Prints a value as SQL would, so that NULL, '' and 'NULL' look different.
 static void print_value(const rowlit_Value *value) {
   rowlit_U8ListOrNoneOrProblem text = rowlit_literal(value);
@@ -112,12 +126,7 @@ static void print_value(const rowlit_Value *value) {
   } else if (!text.ok.is_some) {
     print("NULL");
   } else {
-    print("'");
-    for (size_t at = 0; at < text.ok.value.size; at++) {
-      if (text.ok.value.data[at] == '\'') print("'");
-      put(&text.ok.value.data[at], 1);
-    }
-    print("'");
+    print_quoted(text.ok.value.data, text.ok.value.size);
     rowlit_drop_U8ListOrNone(&text.ok);
   }
 }
@@ -381,6 +390,7 @@ static Status compare_tables(const Tables *tables) {
   Status status = tables->status;
   for (const Entry *entry = tables->main.first; entry; entry = entry->next) {
     const Entry *twin = find(&tables->copy, entry->key);
+    if (twin && are_same_bytes(entry->row.text, twin->row.text)) continue;
     status = worse(status, twin ? compare_rows(tables->schema, tables->key, &entry->row, &twin->row)
                                 : print_unpaired(tables->key, &entry->row));
   }
@@ -427,6 +437,8 @@ static Status finish_repair(Repair *repair) {
 }
 
 static bool is_good_copy(const rowlit_Schema *schema, const Row *row, const Row *copy) {
+  if (are_same_bytes(row->text, copy->text)) return true;
+
   rowlit_DifferenceListOrCompareError result = rowlit_Schema_compare(schema, row->text, copy->text);
   assert(result.kind == rowlit_DifferenceListOrCompareError_ok);  // Each decoded to give its key.
   bool is_equal = result.ok.size == 0;

@@ -81,6 +81,15 @@ class RowcheckTest(unittest.TestCase):
             rowcheck("compare", "a int", shorter, longer), (1, f"line 2: only in {longer}\n", "")
         )
 
+    def test_each_quote_in_a_printed_value_is_doubled(self):
+        null = self.export("\\N\n")
+        for text in ["", "'", "''", "'a", "a'", "a'b''c"]:
+            quoted = text.replace("'", "''")
+            self.assertEqual(
+                rowcheck("compare", "a text", self.export(text + "\n"), null),
+                (1, f"line 1: a: '{quoted}' <> NULL\n", ""),
+            )
+
     def test_a_cut_row_is_not_rewritten(self):
         cut = self.export("1\tSaline\n2\tInsulin 10")
         self.assertEqual(
