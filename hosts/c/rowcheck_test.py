@@ -1,6 +1,7 @@
 """Runs the built checker. test/hosts.sh builds it, and starts this in the package's folder."""
 import contextlib
 import os
+import random
 import select
 import subprocess
 import tempfile
@@ -327,6 +328,81 @@ class KeyTest(unittest.TestCase):
                 f"{name}, line 4: dose: a number that's out of range",
             )
             self.assertEqual(by_key(command, *files, *key), (2, "", errors))
+
+    def test_a_repair_makes_the_copy_equal_and_touches_nothing_else(self):
+        # Each value is a list of its spellings, of which the first is the one that's written.
+        lots = [
+            ["{}", "{ }"],
+            ["{NULL}", "{null}"],
+            ['{""}', '[1:1]={""}'],
+            ['{"NULL"}', r"{\\NULL}"],
+        ]
+        notes = [[r"\N"], [""], ["NULL", r"\116ULL"], [r"a\tb", r"a\011b"], [r"\\.", r"\134."]]
+        columns = "id int, note text, lots text[]"
+
+        for seed in range(60):
+            rng = random.Random(seed)
+            ids = range(rng.choice([1, 3, 100]))
+            keys = [(lot, n) for lot in range(len(lots)) for n in ids]
+
+            def table():
+                chosen = rng.sample(keys, rng.randint(0, len(keys)))
+                return {key: rng.randrange(len(notes)) for key in chosen}
+
+            def export(rows, pick):
+                return "".join(
+                    f"{pick([n, f'+0{n}'])}\t{pick(notes[note])}\t{pick(lots[lot])}\n"
+                    for (lot, n), note in rows.items()
+                )
+
+            main, copy = table(), table()
+            arguments = export(main, rng.choice), export(copy, rng.choice), "lots, id", columns
+            wrong = {key: note for key, note in main.items() if copy.get(key) != note}
+            extra = [key for key in copy if key not in main]
+            reload = export(wrong, lambda spellings: spellings[0])
+            surplus = lines(*(f"{lots[lot][0]}\t{n}" for lot, n in extra))
+            with self.subTest(seed=seed):
+                self.assertEqual(by_key("reload", *arguments), (0, reload, ""))
+                self.assertEqual(by_key("surplus", *arguments), (0, surplus, ""))
+
+                kept = {key: note for key, note in copy.items() if key not in [*extra, *wrong]}
+                repaired = export(kept, rng.choice) + reload
+                self.assertEqual(
+                    by_key("compare", arguments[0], repaired, "lots, id", columns), (0, "", "")
+                )
+
+    def test_both_files_may_be_pipes(self):
+        script = '"$0" $1 --key id "id int" <(seq 1 100000) <(seq 100001 -1 2)'
+        for command, expected in [("reload", "1\n"), ("surplus", "100001\n")]:
+            output = subprocess.check_output(["bash", "-c", script, ROWCHECK, command], timeout=60)
+            self.assertEqual(output.decode(), expected)
+
+    def test_a_failed_write_stops_each_command(self):
+        rows = lines(*range(100_000))
+        for command, files in [
+            ("compare", ["/dev/stdin", "/dev/null"]),
+            ("reload", ["/dev/stdin", "/dev/null"]),
+            ("surplus", ["/dev/null", "/dev/stdin"]),
+        ]:
+            arguments = [command, "--key", "id", "id int", *files]
+            _, whole, _ = rowcheck(*arguments, rows=rows)
+
+            # Nothing reads this pipe until the command has ended, so writes fail once it's full.
+            reader, writer = os.pipe()
+            os.set_blocking(writer, False)
+            with self.subTest(command), open(reader) as pipe:
+                done = subprocess.run(
+                    [ROWCHECK, *arguments],
+                    input=rows,
+                    stdout=writer,
+                    stderr=subprocess.PIPE,
+                    text=True,
+                    timeout=60,
+                )
+                os.close(writer)
+                self.assertTrue(whole.startswith(pipe.read()))
+                self.assertEqual(done.returncode, 2)
+                self.assertRegex(done.stderr, r"\Astandard output: .*\n\Z")
 
 
 unittest.main()
