@@ -3,6 +3,7 @@
 must only panic explicitly
 must terminate
 
+import ./proofs/keys
 import ./proofs/round_trip
 import ./src/comparison
 import ./src/decoder { RowError }
@@ -188,6 +189,15 @@ export fn Key.schema(self) -> Schema {
 export fn Key.decode(self, row: [u8]) -> List<Value> fails RowError {
   claim never panics except ["deep recursion"]
 
+  claim if @whole.decode(row) fails RowError(error) { fails RowError(own) and own == error }
+  claim if @whole.decode(row) returns all {
+    if @indexes.any(index => all[index] is :null) {
+      fails RowError(error) and @reports_first_null(error, row, all)
+    } else {
+      succeeds and identical(result, @indexes.map(index => all[index]))
+    }
+  }
+
   fields = @whole.decode(row)
   if @indexes.filter(index => fields[index] is :null).min() is some(first) {
     fail decoder.error_at_column(@whole.columns, row, first, :null_key)
@@ -196,12 +206,41 @@ export fn Key.decode(self, row: [u8]) -> List<Value> fails RowError {
   @indexes.map(index => fields[index])
 }
 
+// Whether an error is at the start of the row's first field that's a null in a key column.
+spec fn Key.reports_first_null(self, error: RowError, row: [u8], fields: [Value]) -> Bool {
+  require fields.size == @whole.columns.size
+
+  error.problem is :null_key and any first in @indexes {
+    fields[first] is :null
+      and (every index in @indexes { index >= first or fields[index] is not :null })
+      and error.path == @whole.columns[first].name
+      and error.offset == grammar.start_of_field(grammar.line_of(row), first)
+  }
+}
+
 // Returns bytes for a hash table, which two rows share just when their key columns hold equal
 // values. It fails as `decode` does. The bytes don't sort usefully, and aren't for storing.
 export fn Key.bytes(self, row: [u8]) -> List<u8> fails RowError {
   claim never panics except ["deep recursion"]
+  claim if @decode(row) fails RowError(error) { fails RowError(own) and own == error }
+  claim if @decode(row) returns fields { succeeds and result == key_bytes.parts_bytes(fields) }
 
   key_bytes.of(@decode(row))
+}
+
+// Two rows have the same key exactly when each of their key columns holds equal values.
+pub proof fn same_key_means_equal_values(key: Key, left: [u8], right: [u8]) {
+  claim if key.whole.decode(left) returns ours
+      and key.whole.decode(right) returns theirs
+      and key.bytes(left) returns our_key
+      and key.bytes(right) returns their_key {
+    (our_key == their_key)
+      == every index in key.indexes { comparison.are_equal(ours[index], theirs[index]) }
+  }
+
+  if key.decode(left) returns ours and key.decode(right) returns theirs {
+    keys.same_parts(ours, theirs, [], [])
+  }
 }
 
 // Returns a value's text as a query would show it, without a row's escapes, or none for a null.

@@ -51,7 +51,7 @@ pub spec fn are_equal(left: Value, right: Value) -> Bool {
   }
 }
 
-spec fn are_equal_bounds(left: Bound, right: Bound) -> Bool {
+pub spec fn are_equal_bounds(left: Bound, right: Bound) -> Bool {
   match left {
     :unbounded => right is :unbounded
     :inclusive(a) => right is :inclusive(b) and are_equal(a, b)

@@ -38,8 +38,14 @@ pub fn decode(columns: [Field], row: [u8]) -> List<Value> fails RowError {
 // Returns an error at the start of a column's field, in a row that decodes.
 pub fn error_at_column(columns: [Field], row: [u8], index: Size, problem: Problem) -> RowError {
   proved require index < columns.size and meaning.of_row(row, columns) is not none
+  claim result.problem == problem and result.path == columns[index].name
+  claim result.offset == grammar.start_of_field(grammar.line_of(row), index)
 
   tokens = copy_text.split(row, columns.size) catch _ { panic("it has a field for each column") }
+  prove every at in 0..tokens.size {
+    tokens[at].start == grammar.start_of_field(grammar.line_of(row), at)
+  }
+
   RowError { problem, offset: tokens[index].start, path: columns[index].name }
 }
 

@@ -95,6 +95,13 @@ pub spec fn size_of_fields(line: [u8], count: Int) -> Int {
   size + 1 + size_of_fields(line[size + 1..], count - 1)
 }
 
+// The offset at which a line's field begins, if it has one with this index.
+pub spec fn start_of_field(line: [u8], index: Int) -> Int {
+  if index <= 0 { return 0 }
+  previous = start_of_field(line, index - 1)
+  if 0 <= previous <= line.size { previous + size_to_tab(line[previous..]) + 1 } else { previous }
+}
+
 // ---- Flaws: a row's zero bytes, bad escapes and line breaks ----
 
 pub spec fn is_flaw(problem: Problem) -> Bool { problem is :zero_byte | :bad_escape | :line_break }

@@ -8,13 +8,20 @@ import ./numbers { Numeric }
 import ./values { Array, Bound, Value }
 
 pub fn of(fields: [Value]) -> List<u8> {
+  claim result == parts_bytes(fields)
+
   var out = List<u8>()
   add_parts(edit out, fields)
   out
 }
 
 fn add_parts(edit out: List<u8>, parts: [Value]) {
-  for part in parts {
+  decreases (parts.sum(part => values.weight(part)), 1)
+  claim out == old out + parts_bytes(parts)
+
+  for index, part in parts {
+    invariant out + parts_bytes(parts[index..]) == old out + parts_bytes(parts)
+
     out.push(',')
     add_value(edit out, part)
   }
@@ -23,6 +30,9 @@ fn add_parts(edit out: List<u8>, parts: [Value]) {
 }
 
 fn add_value(edit out: List<u8>, value: Value) {
+  decreases (values.weight(value), 0)
+  claim out == old out + value_bytes(value)
+
   add_outline(edit out, outline_of(value))
   match value {
     :array(Array { items: parts, .. }) | :record(parts) => add_parts(edit out, parts)
@@ -35,12 +45,17 @@ fn add_value(edit out: List<u8>, value: Value) {
 }
 
 fn add_bound(edit out: List<u8>, bound: Bound) {
+  decreases (bound_weight(bound), 1)
+  claim out == old out + bound_bytes(bound)
+
   value = bound.value() else return out.push('-')
   out.push(if bound is :inclusive(_) { '[' } else { '(' })
   add_value(edit out, value)
 }
 
 fn add_outline(edit out: List<u8>, outline: Outline) {
+  claim out == old out + outline_bytes(outline)
+
   out.push(outline.tag)
   add_number(edit out, outline.number)
   add_number(edit out, u64(outline.text.size))
@@ -49,8 +64,12 @@ fn add_outline(edit out: List<u8>, outline: Outline) {
 
 // Writes seven bits to a byte, since a caller keeps every row's key and most numbers are small.
 fn add_number(edit out: List<u8>, number: u64) {
+  claim out == old out + number_bytes(number)
+
   var left = number
   while left >= 128 {
+    invariant out + number_bytes(left) == old out + number_bytes(number)
+
     out.push(u8(128 + left % 128))
     left /= 128
   }
@@ -59,9 +78,9 @@ fn add_number(edit out: List<u8>, number: u64) {
 }
 
 // All that a comparison sees of a value, other than its parts. Each kind of value has its own tag.
-data Outline { tag: u8, number: u64 = 0, text: [u8] = [] }
+pub data Outline { tag: u8, number: u64 = 0, text: [u8] = [] }
 
-fn outline_of(value: Value) -> Outline {
+pub fn outline_of(value: Value) -> Outline {
   match value {
     :null => Outline { tag: 'N' }
     :boolean(is_true) => Outline { tag: if is_true { 't' } else { 'f' } }
@@ -103,4 +122,53 @@ fn time_outline(tag: u8, time: Time) -> Outline {
     :finite(count) => Outline { tag, number: u64.wrap(count) }
     :infinity => Outline { tag, text: "+" }
   }
+}
+
+// ---- The same bytes, for claims. proofs/keys.stet shows that they keep unequal values apart. ----
+
+pub spec fn parts_bytes(parts: [Value]) -> [u8] {
+  decreases (parts.sum(part => values.weight(part)), 2)
+
+  first = parts.first() else return [')']
+  [','] + value_bytes(first) + parts_bytes(parts[1..])
+}
+
+pub spec fn value_bytes(value: Value) -> [u8] {
+  decreases (values.weight(value), 1)
+
+  outline_bytes(outline_of(value)) + inner_bytes(value)
+}
+
+pub spec fn inner_bytes(value: Value) -> [u8] {
+  decreases (values.weight(value), 0)
+
+  match value {
+    :array(Array { items: parts, .. }) | :record(parts) => parts_bytes(parts)
+    :range(range) => bound_bytes(range.lower) + bound_bytes(range.upper)
+    else => []
+  }
+}
+
+pub spec fn bound_bytes(bound: Bound) -> [u8] {
+  decreases (bound_weight(bound), 2)
+
+  match bound {
+    :unbounded => ['-']
+    :inclusive(value) => ['['] + value_bytes(value)
+    :exclusive(value) => ['('] + value_bytes(value)
+  }
+}
+
+pub spec fn bound_weight(bound: Bound) -> Int {
+  if bound is :inclusive(value) | :exclusive(value) { values.weight(value) } else { 0 }
+}
+
+pub spec fn outline_bytes(outline: Outline) -> [u8] {
+  [outline.tag] + number_bytes(outline.number) + number_bytes(outline.text.size) + outline.text
+}
+
+pub spec fn number_bytes(number: Int) -> [u8] {
+  require number >= 0
+
+  if number < 128 { [u8(number)] } else { [u8(128 + number % 128)] + number_bytes(number / 128) }
 }

@@ -217,7 +217,7 @@ spec fn digit_at(number: Decimal, place: Int) -> u8 {
   number.digits.bytes.get(number.digits.size - 1 - (place - number.exponent)) else '0'
 }
 
-proof fn equal_by_magnitude(a: Decimal, b: Decimal) {
+pub proof fn equal_by_magnitude(a: Decimal, b: Decimal) {
   claim are_equal(:finite(a), :finite(b))
     == (a.sign() == b.sign() and (a.sign() == 0 or a.magnitude() == b.magnitude()))
 }
