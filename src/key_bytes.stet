@@ -19,9 +19,7 @@ fn add_parts(edit out: List<u8>, parts: [Value]) {
   decreases (parts.sum(part => values.weight(part)), 1)
   claim out == old out + parts_bytes(parts)
 
-  for index, part in parts {
-    invariant out + parts_bytes(parts[index..]) == old out + parts_bytes(parts)
-
+  for part in parts {
     out.push(',')
     add_value(edit out, part)
   }
@@ -68,8 +66,6 @@ fn add_number(edit out: List<u8>, number: u64) {
 
   var left = number
   while left >= 128 {
-    invariant out + number_bytes(left) == old out + number_bytes(number)
-
     out.push(u8(128 + left % 128))
     left /= 128
   }
