@@ -24,9 +24,53 @@ demo/recovery.tsv, line 3, byte 39: supplies[1].doses[2]: a byte that doesn't be
 
 `dist/rowcheck rewrite "$(cat demo/columns.txt)" demo/main.tsv` prints rows for `COPY ... FROM`.
 
-In both commands, a last line without a line feed is a bad row. rowcheck says that the export is cut
+In every command, a last line without a line feed is a bad row. rowcheck says that the export is cut
 short, at the byte just after that line's end, and exits with 2. An empty file has no rows. The
 library's own calls take a row with or without its ending, so your checker needs the same test.
+
+## Pair rows by key, and repair a copy
+
+Without a key, `compare` pairs rows by line number. With one, the files may be in any order. A key is
+one or more columns, spelled as they're declared and with commas between, such as `site, id`.
+
+| `rowcheck COMMAND --key KEY COLUMNS MAIN COPY` | What it prints |
+|-|-|
+| `compare` | Lines such as `id='3': name: 'Gauze' <> NULL` and `id='2': only in MAIN` in MAIN's order, and then the rows that only COPY has, in its order |
+| `reload` | Each row of MAIN that COPY lacks or has differently, as `rewrite` would, in MAIN's order |
+| `surplus` | The key of each row that only COPY has, as a row of just the key's columns, in COPY's order |
+
+A row is bad if it doesn't decode, has a null key column, is cut short, or repeats the key of an
+earlier row of its file. Each is reported and otherwise treated as absent, and the command exits with
+2. `reload` and `surplus` then print nothing at all, and the same goes if a row that they would print
+can't be written. Otherwise those two exit with 0, whether or not they print rows.
+
+Apply the two outputs together, and only if both commands succeeded. Here the copy is the table
+`kits`, whose primary key is `id`, and nothing has changed it since copy.tsv was exported:
+
+```sh
+columns=$(cat demo/columns.txt)
+dist/rowcheck surplus --key id "$columns" main.tsv copy.tsv > surplus.tsv &&
+dist/rowcheck reload --key id "$columns" main.tsv copy.tsv > reload.tsv &&
+psql -v ON_ERROR_STOP=1 <<'SQL'
+BEGIN;
+CREATE TEMP TABLE surplus AS SELECT id FROM kits WITH NO DATA;
+CREATE TEMP TABLE reloaded (LIKE kits);
+\copy surplus FROM 'surplus.tsv'
+\copy reloaded FROM 'reload.tsv'
+DELETE FROM kits USING surplus WHERE kits.id = surplus.id;
+INSERT INTO kits SELECT * FROM reloaded ON CONFLICT (id) DO UPDATE
+  SET name = excluded.name, checked = excluded.checked, supplies = excluded.supplies;
+COMMIT;
+SQL
+```
+
+**An export that's cut between two rows looks whole,** and so does an empty one. If MAIN is cut like
+that, `surplus` lists good rows for you to delete. So first check that each export finished, by its
+exit code or its number of rows. Take most care with a pipe, since rowcheck can't see its writer fail.
+
+Either file may be a pipe, so both are held in memory. Two shuffled files of a million rows like the
+demo's take under 500 MB with the key `id`. If few rows differ, a command takes little longer than
+comparing without a key. If every row does, it takes up to about four times as long.
 
 ## Call it
 
@@ -63,6 +107,10 @@ int main(void) {
 | `rowlit_Schema_decode` | A value for each column, or else a problem with its offset and path |
 | `rowlit_Schema_compare` | Each difference's path and both values, or else which row is damaged, and where |
 | `rowlit_Schema_encode` | The line that reloads as the values that you give |
+| `rowlit_Key_parse` | A table's key, from its columns' names. Threads can share it too, and it may outlive the schema |
+| `rowlit_Key_bytes` | A row's key, for your hash table. The bytes don't sort usefully, and may change in a later version. It fails as `decode` does, or else with `null_key` at the row's first null key column |
+| `rowlit_Key_decode` | The values of a row's key columns, in the key's order. It fails in the same way |
+| `rowlit_Key_names`, `rowlit_Key_schema` | Those columns' names, and a schema of just those columns, which encodes their values |
 | `rowlit_literal` | One value's text, for a report |
 | `rowlit_describe` | A problem in words |
 
@@ -153,6 +201,10 @@ The rules are numbered as in NOTES.md, and their main claims are in rowlit.stet.
 - **Modifiers (rule 9).** In a row that `encode` accepts, no numeric or timestamp at any depth has a
   digit that its type's modifier would round away, and no numeric is too large for its modifier.
   Reading the modifiers from your declaration is only tested.
+- **Keys (rule 10).** Two rows that have keys get the same bytes exactly when their values in each key
+  column are equal, in the sense that `compare` uses. A row that doesn't decode fails with `decode`'s
+  error. Any other has a key unless a key column is null, and then it fails at the start of the first
+  such field, with that column as its path. Finding the columns from their names is only tested.
 - **Crashes (rule 6).** Every call ends, and none panics, unless it runs out of stack or memory.
 
 **Checked on every call:** `encode` reads its row back, and fails unless it gets equal values. That's
@@ -161,15 +213,17 @@ what covers any other values, such as ones of the wrong type, or a numeric with 
 **Only tested:**
 - Reading and writing scalars other than text, apart from an integer's round trip.
 - Reading a declaration and its modifiers, and that no value of a declared type is `too_deep`.
+- Reading a key's names, and the names and the schema that a key gives back.
 - Which ranges of numbers or times are refused, and a discrete range's `[low,high)` form or its
   infinite bounds.
 - Which problem any other error names, its exact offset, and every error's path.
 - `literal`, the stack that a call needs, its time on long damaged rows, and the C side, which
-  includes rowcheck's refusal of a cut export (rule 8).
+  includes rowcheck's refusal of a cut export (rule 8), its pairing by key and its repairs (rules 11
+  and 12). slow/million_rows.py measures their time and memory.
 
 tests/ draws random rows of every kind of type, with arrays of up to six dimensions and ranges of
 every form. A speller that shares no code with the library spells them in many ways, changes them in
 several places at once and damages them, and a separate loader checks what `encode` writes.
 
 No test runs against a PostgreSQL server, so a misreading of its format that the code, the
-definitions and the tests all share would go unnoticed.
+definitions and the tests all share would go unnoticed. The SQL above hasn't been run either.
