@@ -69,8 +69,9 @@ that, `surplus` lists good rows for you to delete. So first check that each expo
 exit code or its number of rows. Take most care with a pipe, since rowcheck can't see its writer fail.
 
 Either file may be a pipe, so both are held in memory. Two shuffled files of a million rows like the
-demo's take under 500 MB with the key `id`. If few rows differ, a command takes little longer than
-comparing without a key. If every row does, it takes up to about four times as long.
+demo's take under 600 MB with the key `id`, and about 10 s if few rows differ. If every row does,
+`reload` takes about 18 s on four cores. `compare` then takes 17 to 30 s with one difference in each
+row, and longer with several.
 
 ## Call it
 

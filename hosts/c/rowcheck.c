@@ -4,7 +4,9 @@
 #include "rowlit.h"
 
 #include <assert.h>
+#include <errno.h>
 #include <inttypes.h>
+#include <pthread.h>
 #include <stdarg.h>
 #include <stdio.h>
 #include <stdlib.h>
@@ -138,11 +140,16 @@ typedef struct {
   rowlit_ValueList values;
 } Label;
 
+// A row is only kept in a table if it has a key, so decoding it again can't fail.
+static rowlit_ValueList values_of_kept_row(rowlit_ValueListOrRowError values) {
+  assert(values.kind == rowlit_ValueListOrRowError_ok);
+  return values.ok;
+}
+
 static Label label_of(const rowlit_Key *key, const Row *row) {
   if (!key) return (Label){.line = row->line};
-  rowlit_ValueListOrRowError values = rowlit_Key_decode(key, row->text);
-  assert(values.kind == rowlit_ValueListOrRowError_ok);  // A row without a key isn't kept.
-  return (Label){.names = rowlit_Key_names(key), .values = values.ok};
+  rowlit_ValueList values = values_of_kept_row(rowlit_Key_decode(key, row->text));
+  return (Label){.names = rowlit_Key_names(key), .values = values};
 }
 
 static void print_label(const Label *label) {
@@ -221,35 +228,34 @@ static Status compare_files(const rowlit_Schema *schema, const char *first, cons
   return status;
 }
 
-// Makes the `line` that reloads as the values that were read from a row, or else reports why there's
-// none. It frees the values.
-static bool encode(const rowlit_Schema *schema, const Row *row, rowlit_ValueListOrRowError values,
-                   rowlit_U8List *line) {
-  if (values.kind == rowlit_ValueListOrRowError_failed) {
-    report_bad_row(row, &values.failed);
-    rowlit_drop_RowError(&values.failed);
-    return false;
-  }
+// A row that reloads as some values, or else why there's none.
+typedef rowlit_U8ListOrEncodeError Encoded;
 
-  rowlit_U8ListOrEncodeError result =
-      rowlit_Schema_encode(schema, (rowlit_ValueSlice){values.ok.data, values.ok.size});
-  rowlit_drop_ValueList(&values.ok);
-  if (result.kind == rowlit_U8ListOrEncodeError_failed) {
-    fprintf(stderr, "%s, line %zu: ", row->file_name, row->line);
-    report_problem(result.failed.path, result.failed.problem);
-    rowlit_drop_EncodeError(&result.failed);
-    return false;
-  }
+static Encoded encode_and_drop(const rowlit_Schema *schema, rowlit_ValueList *values) {
+  Encoded encoded = rowlit_Schema_encode(schema, (rowlit_ValueSlice){values->data, values->size});
+  rowlit_drop_ValueList(values);
+  return encoded;
+}
 
-  *line = result.ok;
-  return true;
+static Status report_unwritable(const Row *row, rowlit_EncodeError *error) {
+  fprintf(stderr, "%s, line %zu: ", row->file_name, row->line);
+  report_problem(error->path, error->problem);
+  rowlit_drop_EncodeError(error);
+  return TROUBLE;
 }
 
 static Status rewrite_row(const rowlit_Schema *schema, const Row *row) {
-  rowlit_U8List line;
-  if (!encode(schema, row, rowlit_Schema_decode(schema, row->text), &line)) return TROUBLE;
-  put(line.data, line.size);
-  rowlit_drop_U8List(&line);
+  rowlit_ValueListOrRowError values = rowlit_Schema_decode(schema, row->text);
+  if (values.kind == rowlit_ValueListOrRowError_failed) {
+    report_bad_row(row, &values.failed);
+    rowlit_drop_RowError(&values.failed);
+    return TROUBLE;
+  }
+
+  Encoded line = encode_and_drop(schema, &values.ok);
+  if (line.kind == rowlit_U8ListOrEncodeError_failed) return report_unwritable(row, &line.failed);
+  put(line.ok.data, line.ok.size);
+  rowlit_drop_U8List(&line.ok);
   return ALL_WELL;
 }
 
@@ -405,35 +411,78 @@ static Status compare_tables(const Tables *tables) {
 
 // ---- Repairing a copy ----
 
-// Rows that are held back until all of them are known to be good, since part of a repair is harmful.
+// Comparing and encoding every row takes about three times as long as loading both files, so threads
+// share that work.
+enum { THREAD_COUNT = 4 };
+
+// Returns the values to print for a row, or an empty list if it needs no repair.
+typedef rowlit_ValueList Selector(const Tables *tables, const Entry *entry);
+
+// `lines` has an item for each of `table`'s rows, which is left empty if there's nothing to print.
 typedef struct {
-  uint8_t *data;
-  size_t size, capacity;
-  Status status;
+  const Tables *tables;
+  const Table *table;
+  Selector *select;
+  const rowlit_Schema *columns;
+  Encoded *lines;
 } Repair;
 
-static void add_to_repair(Repair *repair, const rowlit_Schema *schema, const Row *row,
-                          rowlit_ValueListOrRowError values) {
-  rowlit_U8List line;
-  if (!encode(schema, row, values, &line)) {
-    repair->status = TROUBLE;
-    return;
+typedef struct {
+  const Repair *repair;
+  size_t number;
+  pthread_t thread;
+} Worker;
+
+// Each worker fills in its own items of `lines`, and changes and prints nothing else.
+static void *encode_share(void *argument) {
+  const Worker *worker = argument;
+  const Repair *repair = worker->repair;
+  size_t index = 0;
+  for (const Entry *entry = repair->table->first; entry; entry = entry->next, index++) {
+    if (index % THREAD_COUNT != worker->number) continue;
+    rowlit_ValueList values = repair->select(repair->tables, entry);
+    repair->lines[index] = values.size > 0 ? encode_and_drop(repair->columns, &values)
+                                           : (Encoded){.kind = rowlit_U8ListOrEncodeError_ok};
   }
 
-  if (line.size > repair->capacity - repair->size) {
-    repair->capacity = repair->capacity * 2 + line.size;
-    repair->data = allocated(realloc(repair->data, repair->capacity));
-  }
-
-  memcpy(repair->data + repair->size, line.data, line.size);
-  repair->size += line.size;
-  rowlit_drop_U8List(&line);
+  return NULL;
 }
 
-static Status finish_repair(Repair *repair) {
-  if (repair->status == ALL_WELL && repair->size > 0) put(repair->data, repair->size);
-  free(repair->data);
-  return repair->status;
+static void encode_all(const Repair *repair) {
+  Worker workers[THREAD_COUNT];
+  for (size_t number = 0; number < THREAD_COUNT; number++) {
+    workers[number] = (Worker){.repair = repair, .number = number};
+    errno = pthread_create(&workers[number].thread, NULL, encode_share, &workers[number]);
+    if (errno != 0) give_up("rowcheck");
+  }
+
+  for (size_t number = 0; number < THREAD_COUNT; number++) {
+    pthread_join(workers[number].thread, NULL);
+  }
+}
+
+// Prints nothing until every line is known to be good, since part of a repair is harmful.
+static Status print_repair(const Tables *tables, const Table *table, Selector *select,
+                           const rowlit_Schema *columns) {
+  if (table->count == 0) return tables->status;
+  Encoded *lines = allocated(calloc(table->count, sizeof *lines));
+  encode_all(&(Repair){tables, table, select, columns, lines});
+
+  Status status = tables->status;
+  Encoded *line = lines;
+  for (const Entry *entry = table->first; entry; entry = entry->next, line++) {
+    if (line->kind == rowlit_U8ListOrEncodeError_ok) continue;
+    status = report_unwritable(&entry->row, &line->failed);
+  }
+
+  for (line = lines; line < lines + table->count; line++) {
+    if (line->kind == rowlit_U8ListOrEncodeError_failed || line->ok.size == 0) continue;
+    if (status == ALL_WELL) put(line->ok.data, line->ok.size);
+    rowlit_drop_U8List(&line->ok);
+  }
+
+  free(lines);
+  return status;
 }
 
 static bool is_good_copy(const rowlit_Schema *schema, const Row *row, const Row *copy) {
@@ -446,29 +495,27 @@ static bool is_good_copy(const rowlit_Schema *schema, const Row *row, const Row 
   return is_equal;
 }
 
-static Status print_reload(const Tables *tables) {
-  const rowlit_Schema *schema = tables->schema;
-  Repair repair = {.status = tables->status};
-  for (const Entry *entry = tables->main.first; entry; entry = entry->next) {
-    const Entry *twin = find(&tables->copy, entry->key);
-    if (twin && is_good_copy(schema, &entry->row, &twin->row)) continue;
-    add_to_repair(&repair, schema, &entry->row, rowlit_Schema_decode(schema, entry->row.text));
-  }
+static rowlit_ValueList row_to_reload(const Tables *tables, const Entry *entry) {
+  const Entry *twin = find(&tables->copy, entry->key);
+  if (twin && is_good_copy(tables->schema, &entry->row, &twin->row)) return (rowlit_ValueList){0};
+  return values_of_kept_row(rowlit_Schema_decode(tables->schema, entry->row.text));
+}
 
-  return finish_repair(&repair);
+static rowlit_ValueList key_to_delete(const Tables *tables, const Entry *entry) {
+  if (find(&tables->main, entry->key)) return (rowlit_ValueList){0};
+  return values_of_kept_row(rowlit_Key_decode(tables->key, entry->row.text));
+}
+
+static Status print_reload(const Tables *tables) {
+  return print_repair(tables, &tables->main, row_to_reload, tables->schema);
 }
 
 static Status print_surplus(const Tables *tables) {
   rowlit_Schema columns;
   rowlit_Key_schema(tables->key, &columns);
-  Repair repair = {.status = tables->status};
-  for (const Entry *entry = tables->copy.first; entry; entry = entry->next) {
-    if (find(&tables->main, entry->key)) continue;
-    add_to_repair(&repair, &columns, &entry->row, rowlit_Key_decode(tables->key, entry->row.text));
-  }
-
+  Status status = print_repair(tables, &tables->copy, key_to_delete, &columns);
   rowlit_drop_Schema(&columns);
-  return finish_repair(&repair);
+  return status;
 }
 
 // ---- The command line ----
