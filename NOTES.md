@@ -22,13 +22,17 @@ None.
 11. If I delete the `surplus` keys from the copy, and put in the `reload` rows in place of any with
     their keys, the copy equals the main table. No row that was already right is touched.
 12. Given a bad row, `reload` and `surplus` print nothing.
+13. Two `char` values that differ only in trailing spaces are never reported as different, however
+    deep they are.
+14. Any other difference in a space is still reported, by its path.
 
 ## Other rules
 - A row is a line of PostgreSQL's text export, `COPY ... TO`, with the default options.
 - Numbers that the database calls equal are good copies of one another, such as `1.50` and `1.5`, `0`
   and `-0`, or two NaNs. A row that's written keeps a numeric's places and a float's sign.
-- Text is compared byte for byte, and its encoding isn't checked. So both exports need the same one,
-  and it can't be one that reuses ASCII bytes inside a character, as Shift JIS does.
+- Text is compared byte for byte, apart from a `char`'s padding, and its encoding isn't checked. So
+  both exports need the same one, and it can't be one that reuses ASCII bytes inside a character, as
+  Shift JIS does.
 - A row with several faults reports one. A layer's own punctuation is checked before what's inside it.
   But a row with the wrong number of fields reports its first zero byte, bad row escape or line break,
   in the column that's counted from the row's start. If that's beyond the last, it has too many fields.
@@ -48,7 +52,14 @@ None.
   in any other form, with `would_change`.
 - Only a range of numbers or times is refused for being reversed.
 - `encode` applies modifiers last, so a row that also has another kind of fault is refused for that.
-- Text isn't padded or cut to its length, and trailing spaces count, even in a `char`.
+- Text isn't padded or cut to its length. A `char` decodes as text, and keeps its padding wherever
+  it's returned, printed or written.
+- The padding of a `char`, `character` or `bpchar` is each byte 32 after its last other byte, however
+  that's escaped. So a value of only spaces equals an empty string, though never a null.
+- Keys that differ only in a `char`'s padding are the same key, so they pair across files and are a
+  repeat within one. `reload` leaves alone a row that differs only in padding.
+- A range's bounds meet if they differ only in a `char`'s padding. So `["A ",A)` is `empty` in a
+  `range(char)`, as it is in the database.
 - A numeric's or a timestamp's modifier may follow any word of the type's name, but there's only one.
   A number in it that's outside its limits, or 64 bits, is `out_of_range` at that number's start.
 - A `timestamptz` needs a numeric zone or Z, and is written in UTC. A `timestamp` can't have a zone.
