@@ -64,16 +64,22 @@ export fn Schema.decode(self, row: [u8]) -> List<Value> fails RowError {
 }
 
 // Returns every difference between two rows' values, so none if they're only spelled differently.
+// The spaces at the end of a `char` are ignored, though a difference's values still have them.
 export fn Schema.compare(self, left: [u8], right: [u8]) -> List<Difference> fails CompareError {
   claim never panics except ["deep recursion"]
   claim if @decode(left) returns ours and @decode(right) returns theirs {
-    succeeds and result.is_empty() == comparison.are_equal_rows(ours, theirs)
+    succeeds and result.is_empty() == comparison.are_equal_rows(ours, theirs, @columns)
   } else {
     fails
   }
 
   claim if @decode(left) returns ours and @decode(right) returns theirs {
-    succeeds and lists(result, comparison.differences(:record(ours), :record(theirs), []), @columns)
+    succeeds
+      and lists(
+        result,
+        comparison.differences(:record(ours), :record(theirs), :record(@columns), []),
+        @columns,
+      )
   }
 
   // Rows that stand for the same values never differ, however each of their layers is quoted.
@@ -87,10 +93,10 @@ export fn Schema.compare(self, left: [u8], right: [u8]) -> List<Difference> fail
 
   left_values = @decode(left) catch error { fail CompareError.left(error) }
   right_values = @decode(right) catch error { fail CompareError.right(error) }
-  proof comparison.equals_itself(:record(left_values))
+  proof comparison.equals_itself(:record(left_values), :record(@columns))
 
   var differences = List<Difference>()
-  mismatches = comparison.mismatches(left_values, right_values)
+  mismatches = comparison.mismatches(left_values, right_values, @columns)
   spec places = comparison.places(mismatches)
   for _index, found in take mismatches {
     invariant lists(differences, places[.._index], @columns)
@@ -100,6 +106,7 @@ export fn Schema.compare(self, left: [u8], right: [u8]) -> List<Difference> fail
       0,
       :record(left_values),
       :record(right_values),
+      :record(@columns),
       :record(@columns),
     )
     path = paths.text(@columns, found.path)
@@ -124,9 +131,12 @@ export fn Schema.encode(self, fields: [Value]) -> List<u8> fails EncodeError {
     loadable.all_fit(fields, @columns) and written.line(fields).size < (1 << 30) - 2
 
   claim never panics except ["deep recursion"]
-  claim if succeeds { comparison.are_equal_rows(fields, @decode(result)) }
+
+  // It loads as equal values. They're compared without their columns, so a `char`'s padding counts.
+  claim if succeeds { comparison.are_equal_rows(fields, @decode(result), []) }
   claim if succeeds {
-    meaning.of_row(result, @columns) is some(loaded) and comparison.are_equal_rows(fields, loaded)
+    meaning.of_row(result, @columns) is some(loaded)
+      and comparison.are_equal_rows(fields, loaded, [])
   }
 
   // No modifier makes the database round or refuse a number or a time in it, however deep that is.
@@ -153,7 +163,7 @@ export fn Schema.encode(self, fields: [Value]) -> List<u8> fails EncodeError {
   }
 
   proof written.is_one_line(fields, 0)
-  proof comparison.equals_itself(:record(fields))
+  proof comparison.equals_itself(:record(fields), :record([]))
   proof if is_loadable {
     round_trip.row_reads_back(fields, @columns)
     loadable.what_fits_survives(:record(fields), :record(@columns))
@@ -234,8 +244,9 @@ pub proof fn same_key_means_equal_values(key: Key, left: [u8], right: [u8]) {
       and key.whole.decode(right) returns theirs
       and key.bytes(left) returns our_key
       and key.bytes(right) returns their_key {
-    (our_key == their_key)
-      == every index in key.indexes { comparison.are_equal(ours[index], theirs[index]) }
+    (our_key == their_key) == every index in key.indexes {
+      comparison.are_equal(ours[index], theirs[index], types.undeclared)
+    }
   }
 
   if key.decode(left) returns ours and key.decode(right) returns theirs {

@@ -34,6 +34,22 @@ test differing_paths {
   "a daterange", "(,)", "(,infinity)"                => ["a"]
 }
 
+test "only the spaces after a char's last other byte are ignored" {
+  other = each(" E1", "E 1", `E1\t`, `E1\t `, `E1\302\240`, `E1\n`, `E1\r`, `E1\f`, "E", "E11")
+  expect differing_paths("code char(6)", "E1", other) == ["code"]
+  expect differing_paths("code char(6)", other, "E1  ") == ["code"]
+  expect differing_paths("code char(6)", `E1\t `, `E1\t`).is_empty()
+  expect differing_paths("code char(6)", `E1 \t`, `E1\t`) == ["code"]
+}
+
+test "a char of only spaces is an empty string, and never a null" {
+  expect differing_paths("a char(3)", "   ", `\N`) == ["a"]
+  expect differing_paths("a (b char, c char)", "( , )", `("",)`) == ["a.c"]
+  expect differing_paths("a char[]", `{" "," ","NULL ","NULL "}`, `{"",NULL,"NULL",NULL }`)
+    == ["a[2]", "a[4]"]
+  expect differing_paths("a range(char)", "( ,A)", "(,A)") == ["a"]
+}
+
 test "a difference has both values" {
   expect Schema.parse("a text[]").compare(`{x,NULL}`, `{x,""}`)
     == [Difference { path: "a[2]", left: :null, right: :text([]) }]

@@ -7,12 +7,13 @@ import ../src/key_bytes {
   value_bytes,
 }
 import ../src/numbers
+import ../src/types
 import ../src/values { Bound, Value }
 
 pub proof fn same_parts(a: [Value], b: [Value], after_a: [u8], after_b: [u8]) {
   decreases (a.sum(part => values.weight(part)), 1)
   claim (parts_bytes(a) + after_a == parts_bytes(b) + after_b)
-    == (comparison.are_equal_rows(a, b) and after_a == after_b)
+    == (comparison.are_equal_rows(a, b, []) and after_a == after_b)
 
   if not a.is_empty() and not b.is_empty() {
     same_value(a[0], b[0], parts_bytes(a[1..]) + after_a, parts_bytes(b[1..]) + after_b)
@@ -23,7 +24,7 @@ pub proof fn same_parts(a: [Value], b: [Value], after_a: [u8], after_b: [u8]) {
 proof fn same_value(a: Value, b: Value, after_a: [u8], after_b: [u8]) {
   decreases (values.weight(a), 0)
   claim (value_bytes(a) + after_a == value_bytes(b) + after_b)
-    == (comparison.are_equal(a, b) and after_a == after_b)
+    == (comparison.are_equal(a, b, types.undeclared) and after_a == after_b)
 
   same_outline(outline_of(a), outline_of(b), inner_bytes(a) + after_a, inner_bytes(b) + after_b)
   outlines_agree(a, b)
@@ -41,7 +42,7 @@ proof fn same_value(a: Value, b: Value, after_a: [u8], after_b: [u8]) {
 proof fn same_bound(a: Bound, b: Bound, after_a: [u8], after_b: [u8]) {
   decreases (key_bytes.bound_weight(a), 1)
   claim (bound_bytes(a) + after_a == bound_bytes(b) + after_b)
-    == (comparison.are_equal_bounds(a, b) and after_a == after_b)
+    == (comparison.are_equal_bounds(a, b, types.undeclared) and after_a == after_b)
 
   if a is :inclusive(x) | :exclusive(x) and b is :inclusive(y) | :exclusive(y) {
     same_value(x, y, after_a, after_b)
@@ -52,7 +53,7 @@ proof fn outlines_agree(a: Value, b: Value) {
   claim (outline_of(a) == outline_of(b)) == match (a, b) {
     (:array(x), :array(y)) => x.first_index == y.first_index
     (:record(_), :record(_)) | (:range(_), :range(_)) => true
-    else => comparison.are_equal(a, b)
+    else => comparison.are_equal(a, b, types.undeclared)
   }
 
   if (a, b) is (:numeric(:finite(x)), :numeric(:finite(y))) { numbers.equal_by_magnitude(x, y) }

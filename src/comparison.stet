@@ -2,7 +2,7 @@
 
 import ./numbers
 import ./paths { Step }
-import ./types { Type }
+import ./types { Field, Type }
 import ./values { Array, Bound, Range, Value }
 
 // The values that two rows have at one place.
@@ -10,52 +10,74 @@ pub data Mismatch { path: List<Step>, left: Value, right: Value }
 
 // Returns each place where the rows differ, in the order that they're written. A place is as deep
 // as the two values have the same shape, so arrays of different sizes are one mismatch.
-pub fn mismatches(left: [Value], right: [Value]) -> List<Mismatch> {
+// `columns` only says which texts are `char`s, so without any, every space counts.
+pub fn mismatches(left: [Value], right: [Value], columns: [Field]) -> List<Mismatch> {
+  spec row_type = Type.record(columns)
+
   require left.size == right.size
-  claim result.is_empty() == are_equal_rows(left, right)
-  claim every mismatch in result { leads_to(mismatch, 0, :record(left), :record(right)) }
+  claim result.is_empty() == are_equal_rows(left, right, columns)
+  claim every mismatch in result {
+    leads_to(mismatch, 0, :record(left), :record(right), row_type)
+  }
+
   claim every mismatch in result { mismatch.path is [:field(_), ..] }
-  claim identical(places(result), differences(:record(left), :record(right), []))
+  claim identical(places(result), differences(:record(left), :record(right), row_type, []))
 
   var path = List<Step>(), found = List<Mismatch>()
   for index in 0..left.size {
-    invariant identical(places(found), differences_in_parts(left, right, none, [], index))
+    invariant identical(places(found), differences_in_parts(left, right, row_type, none, [], index))
 
-    compare(left[index], right[index], :field(index), edit path, edit found)
+    compare(
+      left[index],
+      right[index],
+      types.type_at(columns, index),
+      :field(index),
+      edit path,
+      edit found,
+    )
   }
 
   found
 }
 
 // What it means for one row to be a good copy of another.
-pub spec fn are_equal_rows(left: [Value], right: [Value]) -> Bool {
-  left.size == right.size and every index in 0..left.size { are_equal(left[index], right[index]) }
+pub spec fn are_equal_rows(left: [Value], right: [Value], columns: [Field]) -> Bool {
+  left.size == right.size and every index in 0..left.size {
+    are_equal(left[index], right[index], types.field_of(:record(columns), index))
+  }
 }
 
-pub spec fn are_equal(left: Value, right: Value) -> Bool {
+pub spec fn are_equal(left: Value, right: Value, value_type: Type) -> Bool {
   match left {
     :array(a) => right is :array(b)
       and a.first_index == b.first_index
       and a.items.size == b.items.size
-      and every index in 0..a.items.size { are_equal(a.items[index], b.items[index]) }
-    :record(a) => right is :record(b)
-      and a.size == b.size
-      and every index in 0..a.size { are_equal(a[index], b[index]) }
+      and every index in 0..a.items.size { are_equal(a.items[index], b.items[index], value_type) }
+    :record(a) => right is :record(b) and a.size == b.size and every index in 0..a.size {
+      are_equal(a[index], b[index], types.field_of(value_type, index))
+    }
     :range(a) => right is :range(b)
-      and are_equal_bounds(a.lower, b.lower)
-      and are_equal_bounds(a.upper, b.upper)
+      and are_equal_bounds(a.lower, b.lower, types.bound_of(value_type))
+      and are_equal_bounds(a.upper, b.upper, types.bound_of(value_type))
     :float4(a) => right is :float4(b) and if a.is_nan() { b.is_nan() } else { a == b }
     :float8(a) => right is :float8(b) and if a.is_nan() { b.is_nan() } else { a == b }
     :numeric(a) => right is :numeric(b) and numbers.are_equal(a, b)
+    :text(a) if types.element_of(value_type) is :scalar(:char) =>
+      right is :text(b) and are_equal_when_padded(a, b)
     else => left == right
   }
 }
 
-pub spec fn are_equal_bounds(left: Bound, right: Bound) -> Bool {
+// Whether two texts are the same once the shorter is padded with spaces to the other's size.
+pub spec fn are_equal_when_padded(left: [u8], right: [u8]) -> Bool {
+  every at in 0..max(left.size, right.size) { (left.get(at) else ' ') == (right.get(at) else ' ') }
+}
+
+pub spec fn are_equal_bounds(left: Bound, right: Bound, bound_type: Type) -> Bool {
   match left {
     :unbounded => right is :unbounded
-    :inclusive(a) => right is :inclusive(b) and are_equal(a, b)
-    :exclusive(a) => right is :exclusive(b) and are_equal(a, b)
+    :inclusive(a) => right is :inclusive(b) and are_equal(a, b, bound_type)
+    :exclusive(a) => right is :exclusive(b) and are_equal(a, b, bound_type)
   }
 }
 
@@ -67,16 +89,17 @@ pub spec fn places(found: [Mismatch]) -> [Place] {
 }
 
 // Every difference between two values that are at `path`, once each and in the order of their text.
-pub spec fn differences(left: Value, right: Value, path: [Step]) -> [Place] {
+pub spec fn differences(left: Value, right: Value, value_type: Type, path: [Step]) -> [Place] {
   match (left, right) {
     (:array(a), :array(b)) if a.first_index == b.first_index and a.items.size == b.items.size =>
-      differences_in_parts(a.items, b.items, a.first_index, path, a.items.size)
-    (:record(a), :record(b)) if a.size == b.size => differences_in_parts(a, b, none, path, a.size)
+      differences_in_parts(a.items, b.items, value_type, a.first_index, path, a.items.size)
+    (:record(a), :record(b)) if a.size == b.size =>
+      differences_in_parts(a, b, value_type, none, path, a.size)
     (:range(a), :range(b))
       if bracket(a.lower) == bracket(b.lower) and bracket(a.upper) == bracket(b.upper) =>
-        differences_in_bounds(a.lower, b.lower, path + [Step.lower])
-          + differences_in_bounds(a.upper, b.upper, path + [Step.upper])
-    else => if are_equal(left, right) { [] } else { [Place { path, left, right }] }
+        differences_in_bounds(a.lower, b.lower, types.bound_of(value_type), path + [Step.lower])
+          + differences_in_bounds(a.upper, b.upper, types.bound_of(value_type), path + [Step.upper])
+    else => if are_equal(left, right, value_type) { [] } else { [Place { path, left, right }] }
   }
 }
 
@@ -85,6 +108,7 @@ pub spec fn differences(left: Value, right: Value, path: [Step]) -> [Place] {
 spec fn differences_in_parts(
   left: [Value],
   right: [Value],
+  outer: Type,
   first_index: i32?,
   path: [Step],
   count: Int,
@@ -94,13 +118,19 @@ spec fn differences_in_parts(
   if count == 0 { return [] }
   at = count - 1
   step = if first_index is some(first) { Step.subscript(first + at) } else { Step.field(at) }
-  differences_in_parts(left, right, first_index, path, at)
-    + differences(left[at], right[at], path + [step])
+  differences_in_parts(left, right, outer, first_index, path, at)
+    + differences(left[at], right[at], type_after(outer, step), path + [step])
 }
 
-spec fn differences_in_bounds(left: Bound, right: Bound, path: [Step]) -> [Place] {
+spec fn differences_in_bounds(
+  left: Bound,
+  right: Bound,
+  bound_type: Type,
+  path: [Step],
+) -> [Place] {
   match (left, right) {
-    (:inclusive(a), :inclusive(b)) | (:exclusive(a), :exclusive(b)) => differences(a, b, path)
+    (:inclusive(a), :inclusive(b)) | (:exclusive(a), :exclusive(b)) =>
+      differences(a, b, bound_type, path)
     else => []
   }
 }
@@ -115,17 +145,32 @@ spec fn bracket(bound: Bound) -> u8? {
 
 // Whether a mismatch's path, after its first `skipped` steps, leads from `left` and `right` to its
 // two values, and those aren't equal.
-spec fn leads_to(mismatch: Mismatch, skipped: Int, left: Value, right: Value) -> Bool {
+spec fn leads_to(
+  mismatch: Mismatch,
+  skipped: Int,
+  left: Value,
+  right: Value,
+  value_type: Type,
+) -> Bool {
   decreases mismatch.path.size - skipped
 
   step = mismatch.path.get(skipped)
     else return identical(mismatch.left, left)
       and identical(mismatch.right, right)
-      and not are_equal(left, right)
+      and not are_equal(left, right, value_type)
 
   part_at(left, step) is some(a)
     and part_at(right, step) is some(b)
-    and leads_to(mismatch, skipped + 1, a, b)
+    and leads_to(mismatch, skipped + 1, a, b, type_after(value_type, step))
+}
+
+// An array's type also stands for its items, since they may be arrays themselves.
+spec fn type_after(outer: Type, step: Step) -> Type {
+  match step {
+    :field(index) => types.field_of(outer, index)
+    :subscript(_) => outer
+    :lower | :upper => types.bound_of(outer)
+  }
 }
 
 spec fn part_at(value: Value, step: Step) -> Value? {
@@ -146,12 +191,13 @@ spec fn adds_only_inside(
   path: [Step],
   left: Value,
   right: Value,
+  value_type: Type,
 ) -> Bool {
   earlier.size <= found.size and every index, mismatch in found {
     if index < earlier.size {
       identical(mismatch, earlier[index])
     } else {
-      path.is_prefix_of(mismatch.path) and leads_to(mismatch, path.size, left, right)
+      path.is_prefix_of(mismatch.path) and leads_to(mismatch, path.size, left, right, value_type)
     }
   }
 }
@@ -160,19 +206,23 @@ spec fn adds_only_inside(
 fn compare(
   left: Value,
   right: Value,
+  value_type: Type,
   step: Step,
   edit path: List<Step>,
   edit found: List<Mismatch>,
 ) {
-  claim if are_equal(left, right) {
+  claim if are_equal(left, right, value_type) {
     found.size == old found.size
   } else {
     found.size > old found.size
   }
 
   claim path == old path
-  claim adds_only_inside(found, old found, path + [step], left, right)
-  claim identical(places(found), places(old found) + differences(left, right, path + [step]))
+  claim adds_only_inside(found, old found, path + [step], left, right, value_type)
+  claim identical(
+    places(found),
+    places(old found) + differences(left, right, value_type, path + [step]),
+  )
 
   path.push(step)
   match (left, right) {
@@ -180,37 +230,48 @@ fn compare(
       for index in 0..a.items.size {
         invariant path == old path + [step]
         invariant (found.size == old found.size)
-          == every done in 0..index { are_equal(a.items[done], b.items[done]) }
+          == every done in 0..index { are_equal(a.items[done], b.items[done], value_type) }
         invariant identical(
           places(found),
-          places(old found) + differences_in_parts(a.items, b.items, a.first_index, path, index),
+          places(old found)
+            + differences_in_parts(a.items, b.items, value_type, a.first_index, path, index),
         )
 
         subscript = Step.subscript(Int(a.first_index) + index)
-        compare(a.items[index], b.items[index], subscript, edit path, edit found)
+        compare(a.items[index], b.items[index], value_type, subscript, edit path, edit found)
       }
     }
     (:record(a), :record(b)) if a.size == b.size => {
+      fields = value_type.fields()
       for index in 0..a.size {
         invariant path == old path + [step]
         invariant identical(
           places(found),
-          places(old found) + differences_in_parts(a, b, none, path, index),
+          places(old found) + differences_in_parts(a, b, value_type, none, path, index),
         )
 
-        compare(a[index], b[index], :field(index), edit path, edit found)
+        compare(
+          a[index],
+          b[index],
+          types.type_at(fields, index),
+          :field(index),
+          edit path,
+          edit found,
+        )
       }
     }
     (:range(a), :range(b)) if is_same_kind(a.lower, b.lower) and is_same_kind(a.upper, b.upper) => {
       if a.lower.value() is some(x) and b.lower.value() is some(y) {
-        compare(x, y, :lower, edit path, edit found)
+        compare(x, y, value_type.bound(), :lower, edit path, edit found)
       }
 
       if a.upper.value() is some(x) and b.upper.value() is some(y) {
-        compare(x, y, :upper, edit path, edit found)
+        compare(x, y, value_type.bound(), :upper, edit path, edit found)
       }
     }
-    else => if not is_same_leaf(left, right) { found.push(Mismatch { path, left, right }) }
+    else => if not is_same_leaf(left, right, value_type) {
+      found.push(Mismatch { path, left, right })
+    }
   }
 
   _ = path.pop()
@@ -223,7 +284,7 @@ fn is_same_kind(left: Bound, right: Bound) -> Bool {
 }
 
 // Whether two values have no parts and are equal.
-fn is_same_leaf(left: Value, right: Value) -> Bool {
+fn is_same_leaf(left: Value, right: Value, value_type: Type) -> Bool {
   match (left, right) {
     (:null, :null) | (:empty_range, :empty_range) => true
     (:boolean(a), :boolean(b)) => a == b
@@ -231,7 +292,8 @@ fn is_same_leaf(left: Value, right: Value) -> Bool {
     (:float4(a), :float4(b)) => a == b or (a.is_nan() and b.is_nan())
     (:float8(a), :float8(b)) => a == b or (a.is_nan() and b.is_nan())
     (:numeric(a), :numeric(b)) => a.equals(b)
-    (:text(a), :text(b)) | (:bytea(a), :bytea(b)) => a == b
+    (:text(a), :text(b)) => values.unpadded(a, value_type) == values.unpadded(b, value_type)
+    (:bytea(a), :bytea(b)) => a == b
     (:uuid(a), :uuid(b)) => a == b
     (:date(a), :date(b)) | (:timestamp(a), :timestamp(b)) | (:timestamptz(a), :timestamptz(b)) =>
       a == b
@@ -240,9 +302,16 @@ fn is_same_leaf(left: Value, right: Value) -> Bool {
 }
 
 // Every difference inside a declared value has a name.
-pub proof fn has_name(mismatch: Mismatch, skipped: Int, left: Value, right: Value, outer: Type) {
+pub proof fn has_name(
+  mismatch: Mismatch,
+  skipped: Int,
+  left: Value,
+  right: Value,
+  compared_as: Type,
+  outer: Type,
+) {
   require 0 <= skipped <= mismatch.path.size
-  require leads_to(mismatch, skipped, left, right)
+  require leads_to(mismatch, skipped, left, right, compared_as)
   require values.is_declared(left, outer) or values.is_declared(right, outer)
   decreases mismatch.path.size - skipped
   claim paths.name_in(outer, mismatch.path[skipped..]) is not none
@@ -251,20 +320,31 @@ pub proof fn has_name(mismatch: Mismatch, skipped: Int, left: Value, right: Valu
   if part_at(left, step) is some(a)
       and part_at(right, step) is some(b)
       and paths.follow(outer, step) is some((_, inner)) {
-    has_name(mismatch, skipped + 1, a, b, inner)
+    has_name(mismatch, skipped + 1, a, b, type_after(compared_as, step), inner)
   }
 }
 
-pub proof fn equals_itself(value: Value) {
+pub proof fn equals_itself(value: Value, value_type: Type) {
   decreases values.weight(value)
-  claim are_equal(value, value)
+  claim are_equal(value, value, value_type)
 
-  if value is :array(Array { items: parts, .. }) | :record(parts) {
-    prove every part in parts { are_equal(part, part) } by { equals_itself(part) }
+  if value is :array(array) {
+    prove every item in array.items { are_equal(item, item, value_type) } by {
+      equals_itself(item, value_type)
+    }
+  }
+
+  if value is :record(parts) {
+    prove every at in 0..parts.size {
+      are_equal(parts[at], parts[at], types.field_of(value_type, at))
+    } by {
+      equals_itself(parts[at], types.field_of(value_type, at))
+    }
   }
 
   if value is :range(range) {
-    if range.lower is :inclusive(bound) | :exclusive(bound) { equals_itself(bound) }
-    if range.upper is :inclusive(bound) | :exclusive(bound) { equals_itself(bound) }
+    inner = types.bound_of(value_type)
+    if range.lower is :inclusive(bound) | :exclusive(bound) { equals_itself(bound, inner) }
+    if range.upper is :inclusive(bound) | :exclusive(bound) { equals_itself(bound, inner) }
   }
 }

@@ -173,7 +173,7 @@ fn read_value(take content: List<u8>?, value_type: Type, edit path: List<Step>) 
 pub fn read_scalar(take text: List<u8>, scalar: Scalar) -> Value fails Fault {
   claim if fails Fault(found) { not grammar.is_flaw(found.problem) }
   claim if succeeds { result is not :null | :array(_) | :record(_) | :range(_) }
-  claim if scalar is :text { succeeds and result is :text(bytes) and bytes == text }
+  claim if scalar is :text | :char { succeeds and result is :text(bytes) and bytes == text }
 
   match scalar {
     :boolean => :boolean(binary.read_boolean(text))
@@ -183,7 +183,7 @@ pub fn read_scalar(take text: List<u8>, scalar: Scalar) -> Value fails Fault {
     :float4 => :float4(numbers.read_float4(text))
     :float8 => :float8(numbers.read_float8(text))
     :numeric(_) => :numeric(numbers.read_numeric(text))
-    :text => :text(text)
+    :text | :char => :text(text)
     :bytea => :bytea(binary.read_bytea(text))
     :uuid => :uuid(binary.read_uuid(text))
     :date => :date(calendar.read_date(text))

@@ -34,8 +34,16 @@ pub fn encode(columns: [Field], fields: [Value], limit: u32) -> List<u8> fails E
     fail EncodeError { problem: error.problem, path: error.path }
   }
 
-  if comparison.mismatches(fields, reloaded).first() is some(mismatch) {
-    proof comparison.has_name(mismatch, 0, :record(fields), :record(reloaded), :record(columns))
+  // They're compared without their columns, so that even a `char` has to keep each of its spaces.
+  if comparison.mismatches(fields, reloaded, []).first() is some(mismatch) {
+    proof comparison.has_name(
+      mismatch,
+      0,
+      :record(fields),
+      :record(reloaded),
+      :record([]),
+      :record(columns),
+    )
     fail EncodeError { problem: :would_change, path: paths.text(columns, mismatch.path) }
   }
 

@@ -7,6 +7,7 @@ fn array(take items: List<Value>) -> Value { :array(Array { first_index: 1, item
 test "a row in the database's own spelling is written back unchanged" {
   (declaration, row) = each(
     ("a text, b text, c text, d text, e text", "\\N\t\tNULL\t\\\\N\t\\\\."),
+    ("a char(6), b char(3)[], c (d char(1))", "E1  \t\{\"A \",B}\t(\"   \")"),
     ("a bool[], b int8, c float4, d float8", "\{t,f}\t-9223372036854775808\t0.1\t-0"),
     ("a numeric[], b uuid", "\{1.50,NaN}\ta0eebc99-9c0b-4ef8-bb6d-6bb9bd380a11"),
     ("a bytea[]", `{"\\\\x00ff"}`),

@@ -25,7 +25,7 @@ pub spec fn fits(value: Value, value_type: Type) -> Bool {
 
   match value {
     :null => true
-    :text(bytes) => value_type is :scalar(:text) and not bytes.has(0)
+    :text(bytes) => value_type is :scalar(:text | :char) and not bytes.has(0)
     :array(array) => value_type is :array(element_type)
       and if array.items.is_empty() {
         array.first_index == 1

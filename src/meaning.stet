@@ -61,7 +61,7 @@ pub spec fn of_text(text: [u8], value_type: Type) -> Value? {
 
   if text.size > Size.max_items() { return none }  // No program could hold it.
   match value_type {
-    :scalar(:text) => :text(text)
+    :scalar(:text | :char) => :text(text)
     :scalar(scalar) => of_scalar(text, scalar)
     :array(element_type) => {
       (extents, elements) = try grammar.array_parts(text)

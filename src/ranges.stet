@@ -52,7 +52,7 @@ spec fn has_order(bound: Bound) -> Bool {
 spec fn is_open_point(range: Range) -> Bool {
   range.lower is :inclusive(lower) | :exclusive(lower)
     and range.upper is :inclusive(upper) | :exclusive(upper)
-    and comparison.are_equal(lower, upper)
+    and comparison.are_equal(lower, upper, types.undeclared)
     and (range.lower, range.upper) is not (:inclusive(_), :inclusive(_))
 }
 
@@ -84,7 +84,7 @@ fn is_empty(range: Range) -> Bool fails Problem {
   is_one_point = if is_less(lower, upper) is some(is_rising) {
     not is_rising
   } else {
-    comparison.mismatches([lower], [upper]).is_empty()
+    comparison.mismatches([lower], [upper], []).is_empty()
   }
 
   is_one_point and (range.lower is :exclusive(_) or range.upper is :exclusive(_))

@@ -6,6 +6,7 @@ import ./cursor { Cursor }
 import ./fault { Fault }
 import ./numbers { Modifier }
 
+// A `char` holds text too, but the spaces at its end are only padding.
 pub type Scalar =
   | boolean
   | int2
@@ -15,6 +16,7 @@ pub type Scalar =
   | float8
   | numeric(Modifier?)
   | text
+  | char
   | bytea
   | uuid
   | date
@@ -34,6 +36,41 @@ pub spec fn element_of(outer: Type) -> Type {
   claim result is not :array(_)
 
   if outer is :array(element) { element_of(element) } else { outer }
+}
+
+// The type of a record's field at `index`, in a record or in an array of them.
+pub spec fn field_of(outer: Type, index: Int) -> Type {
+  if element_of(outer) is :record(fields) and fields.get(index) is some(field) {
+    field.field_type
+  } else {
+    :scalar(:text)
+  }
+}
+
+// The type of a range's bounds, in a range or in an array of them.
+pub spec fn bound_of(outer: Type) -> Type {
+  if element_of(outer) is :range(bound, _) { bound } else { :scalar(:text) }
+}
+
+// The type of any part of a value that its own type doesn't declare. Every space in it counts.
+pub const undeclared: Type = :scalar(:text)
+
+pub fn Type.element(self) -> read Type {
+  claim result == element_of(self)
+
+  if self is :array(inner) { inner.element() } else { self }
+}
+
+pub fn Type.fields(self) -> [Field] {
+  if @element() is :record(fields) { fields } else { [] }
+}
+
+pub fn Type.bound(self) -> read Type {
+  if @element() is :range(bound, _) { bound } else { undeclared }
+}
+
+pub fn type_at(fields: [Field], index: Int) -> read Type {
+  if fields.get(index) is some(field) { field.field_type } else { undeclared }
 }
 
 // The number of types in a type, including itself.
@@ -265,7 +302,8 @@ fn named_scalar(name: Str) -> Scalar? {
     "float4" | "real" => :float4
     "float8" | "double precision" => :float8
     "numeric" | "decimal" => :numeric(none)
-    "text" | "varchar" | "character varying" | "char" | "character" | "bpchar" => :text
+    "text" | "varchar" | "character varying" => :text
+    "char" | "character" | "bpchar" => :char
     "bytea" => :bytea
     "uuid" => :uuid
     "date" => :date

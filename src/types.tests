@@ -5,6 +5,7 @@ test type_of {
   "numeric(10, 2)"               => :scalar(:numeric(Modifier { precision: 10, scale: 2 }))
   "timestamp(3) with  time zone" => :scalar(:timestamp(:with_zone, 3))
   "character varying(20) [3][]"  => :array(:scalar(:text))
+  "char(6)[]"                    => :array(:scalar(:char))
   "daterange[]"                  => :array(:range(:scalar(:date), :discrete))
   "range( float8 )"              => :range(:scalar(:float8), :continuous)
   "(b text[])[]"                 => :array(:record([Field { name: "b", field_type: :array(:scalar(:text)) }]))
@@ -20,9 +21,9 @@ test "each of SQL's names is the same type as its short one" {
     ("double precision", "float8"),
     ("decimal", "numeric"),
     ("varchar", "text"),
-    ("char(2)", "text"),
-    ("character", "text"),
-    ("bpchar", "text"),
+    ("CHARACTER(2)", "char"),
+    ("character", "char"),
+    ("bpchar", "char"),
     ("timestamp without time zone", "timestamp"),
     ("(b int) [] [] ", "(b int)[]"),
   )

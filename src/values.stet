@@ -38,6 +38,13 @@ pub fn Bound.value(self) -> read Value? {
   }
 }
 
+// Returns the part of a text that's compared, which is all but a `char`'s padding.
+pub fn unpadded(text: [u8], text_type: Type) -> [u8] {
+  from text
+
+  if text_type.element() is :scalar(:char) { text.trim_end_chars(" ") } else { text }
+}
+
 // Whether each record and range in a value is one that its type declares, so that every part of the
 // value has a name.
 pub spec fn is_declared(value: Value, value_type: Type) -> Bool {

@@ -405,4 +405,60 @@ class KeyTest(unittest.TestCase):
                 self.assertRegex(done.stderr, r"\Astandard output: .*\n\Z")
 
 
+def by_line(columns, left, right):
+    """Compares two files of one row each."""
+    with tempfile.TemporaryDirectory() as folder:
+        Path(folder, "m").write_text(lines(left))
+        Path(folder, "c").write_text(lines(right))
+        return rowcheck("compare", columns, "m", "c", folder=folder)
+
+
+class PaddingTest(unittest.TestCase):
+    def test_a_char_ignores_its_padding(self):
+        for declared in ["char(6)", "char", "CHARACTER(6)", "bpchar", "char(1)"]:
+            for other in ["1\tE1      ", "1\tE1", "1\tE1" + r"\040\x20"]:
+                self.assertEqual(by_line(f"id int, code {declared}", "1\tE1    ", other), (0, "", ""))
+
+        self.assertEqual(by_line("id int, code char(3)", "1\t   ", "1\t"), (0, "", ""))
+
+    def test_every_space_counts_in_other_text(self):
+        for declared in ["text", "varchar(6)", "character varying(6)"]:
+            self.assertEqual(
+                by_line(f"code {declared}", "E1  ", "E1"), (1, "line 1: code: 'E1  ' <> 'E1'\n", "")
+            )
+
+    def test_a_difference_keeps_its_padding(self):
+        self.assertEqual(
+            by_line("code char(6)", "E1    ", "E2"), (1, "line 1: code: 'E1    ' <> 'E2'\n", "")
+        )
+
+    def test_padding_is_ignored_at_any_depth(self):
+        self.assertEqual(
+            by_line(
+                "parts (code char(4), note text)[]",
+                '{"(A1  ,x )","(B2  ,y)"}',
+                '{"(A1,x)","(B3,y)"}',
+            ),
+            (
+                1,
+                lines("line 1: parts[1].note: 'x ' <> 'x'", "line 1: parts[2].code: 'B2  ' <> 'B3'"),
+                "",
+            ),
+        )
+        self.assertEqual(
+            by_line(
+                "bins char(3)[], shelves range(char(3))",
+                '{{"A  "},{"B  "}}\t["A  ","M  "]',
+                "{{A},{B}}\t[A,M]",
+            ),
+            (0, "", ""),
+        )
+
+    def test_rewriting_neither_adds_nor_removes_a_space(self):
+        row = 'E1  \t{"A ",B}\n'
+        self.assertEqual(
+            rowcheck("rewrite", "code char(6), bins char(3)[]", "/dev/stdin", rows=row), (0, row, "")
+        )
+
+
 unittest.main()
