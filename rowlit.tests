@@ -50,6 +50,28 @@ test "a char of only spaces is an empty string, and never a null" {
   expect differing_paths("a range(char)", "( ,A)", "(,A)") == ["a"]
 }
 
+test "a range's bounds meet when they differ only in a char's padding" {
+  (declaration, padded, bare) = each(
+    ("a range(char(3))", `["A  ",A)`, "[A,A)"),
+    ("a range(char(3))", `("",  ]`, `("",""]`),
+    ("a range(char(3)[])", `[{A},{\\"A \\"})`, `[{A},{A})`),
+    ("a range((b char, c int))", `("(A ,1)","(A,1)")`, `("(A,1)","(A,1)")`),
+  )
+
+  expect Schema.parse(declaration).decode(padded) == [:empty_range]
+  expect differing_paths(declaration, padded, bare).is_empty()
+  expect Schema.parse(declaration.replace("char", "varchar")).decode(padded) is [:range(_)]
+}
+
+test "a range of one char keeps its padding, and isn't written if it would load as empty" {
+  schema = Schema.parse("a range(char(3))")
+  expect schema.encode(schema.decode(`["A ",A]`)) == "[\"A \",A]\n".bytes
+  expect schema.encode(Schema.parse("a range(text)").decode(`["A ",A)`)) fails EncodeError {
+    problem: :would_change,
+    path: "a",
+  }
+}
+
 test "a difference has both values" {
   expect Schema.parse("a text[]").compare(`{x,NULL}`, `{x,""}`)
     == [Difference { path: "a[2]", left: :null, right: :text([]) }]

@@ -40,6 +40,15 @@ pub fn mismatches(left: [Value], right: [Value], columns: [Field]) -> List<Misma
   found
 }
 
+// Whether two values of a type have no mismatch.
+pub fn is_same(left: Value, right: Value, value_type: Type) -> Bool {
+  claim result == are_equal(left, right, value_type)
+
+  var path = List<Step>(), found = List<Mismatch>()
+  compare(left, right, value_type, :field(0), edit path, edit found)
+  found.is_empty()
+}
+
 // What it means for one row to be a good copy of another.
 pub spec fn are_equal_rows(left: [Value], right: [Value], columns: [Field]) -> Bool {
   left.size == right.size and every index in 0..left.size {

@@ -11,7 +11,10 @@ pub fn normalize(take range: Range, bound_type: Type, spacing: Spacing) -> Value
   // Only a range of numbers or times is ever refused or given other bounds.
   claim if fails { has_order(range.lower) or has_order(range.upper) }
   claim if succeeds and spacing is :continuous {
-    identical(result, if is_open_point(range) { Value.empty_range } else { Value.range(range) })
+    identical(
+      result,
+      if is_open_point(range, bound_type) { Value.empty_range } else { Value.range(range) },
+    )
   }
 
   // A range of integers or days neither gains nor loses a member.
@@ -23,7 +26,7 @@ pub fn normalize(take range: Range, bound_type: Type, spacing: Spacing) -> Value
     }
   }
 
-  if is_empty(range) { return :empty_range }
+  if is_empty(range, bound_type) { return :empty_range }
   if spacing is :continuous { return :range(range) }
 
   if range.lower is :exclusive(bound) and successor(bound, bound_type) is some(next) {
@@ -34,7 +37,7 @@ pub fn normalize(take range: Range, bound_type: Type, spacing: Spacing) -> Value
     range.upper = :exclusive(next)
   }
 
-  if is_empty(range) { :empty_range } else { :range(range) }
+  if is_empty(range, bound_type) { :empty_range } else { :range(range) }
 }
 
 spec fn has_order(bound: Bound) -> Bool {
@@ -49,10 +52,10 @@ spec fn has_order(bound: Bound) -> Bool {
 }
 
 // Whether a range's bounds are equal, and it doesn't include both.
-spec fn is_open_point(range: Range) -> Bool {
+spec fn is_open_point(range: Range, bound_type: Type) -> Bool {
   range.lower is :inclusive(lower) | :exclusive(lower)
     and range.upper is :inclusive(upper) | :exclusive(upper)
-    and comparison.are_equal(lower, upper, types.undeclared)
+    and comparison.are_equal(lower, upper, bound_type)
     and (range.lower, range.upper) is not (:inclusive(_), :inclusive(_))
 }
 
@@ -76,7 +79,7 @@ spec fn has_member(range: Range, number: Int) -> Bool {
   }
 }
 
-fn is_empty(range: Range) -> Bool fails Problem {
+fn is_empty(range: Range, bound_type: Type) -> Bool fails Problem {
   (:inclusive(lower) | :exclusive(lower)) = range.lower else return false
   (:inclusive(upper) | :exclusive(upper)) = range.upper else return false
   if is_less(upper, lower) == true { fail :reversed_range }
@@ -84,7 +87,7 @@ fn is_empty(range: Range) -> Bool fails Problem {
   is_one_point = if is_less(lower, upper) is some(is_rising) {
     not is_rising
   } else {
-    comparison.mismatches([lower], [upper], []).is_empty()
+    comparison.is_same(lower, upper, bound_type)
   }
 
   is_one_point and (range.lower is :exclusive(_) or range.upper is :exclusive(_))
