@@ -23,8 +23,9 @@ pub type Schema { columns: List<Field> }
 
 // The columns that identify a table's rows. It keeps its own copy of the table's columns, and never
 // changes, so several threads can use one at once.
-pub type Key { whole: Schema, indexes: List<Size> }
+pub type Key { whole: Schema, indexes: List<Size>, columns: List<Field> }
   claim every index in @indexes { index < @whole.columns.size }
+  claim @columns == @indexes.map(index => @whole.columns[index])
 
 // The values that two rows have at a path, such as parts[2].shelf_life.upper.
 pub data Difference { path: Text, left: Value, right: Value }
@@ -176,14 +177,15 @@ export fn Schema.encode(self, fields: [Value]) -> List<u8> fails EncodeError {
 export fn Key.parse(schema: Schema, declaration: [u8]) -> Key fails Fault {
   claim never panics
 
-  Key { whole: schema, indexes: types.parse_key(declaration, schema.columns) }
+  indexes = types.parse_key(declaration, schema.columns)
+  Key { whole: schema, indexes, columns: indexes.map(index => schema.columns[index]) }
 }
 
 // Returns the names of the key's columns, in the key's order and as a path has them.
 export fn Key.names(self) -> List<Text> {
   claim never panics
 
-  @indexes.map(index => @whole.columns[index].name)
+  @columns.map(column => column.name)
 }
 
 // Returns a table of just the key's columns, in the key's order and with their modifiers. It
@@ -191,7 +193,7 @@ export fn Key.names(self) -> List<Text> {
 export fn Key.schema(self) -> Schema {
   claim never panics
 
-  Schema { columns: @indexes.map(index => @whole.columns[index]) }
+  Schema { columns: @columns }
 }
 
 // Returns the values of a row's key columns, in the key's order. All of the row has to decode, and
@@ -233,9 +235,11 @@ spec fn Key.reports_first_null(self, error: RowError, row: [u8], fields: [Value]
 export fn Key.bytes(self, row: [u8]) -> List<u8> fails RowError {
   claim never panics except ["deep recursion"]
   claim if @decode(row) fails RowError(error) { fails RowError(own) and own == error }
-  claim if @decode(row) returns fields { succeeds and result == key_bytes.parts_bytes(fields) }
+  claim if @decode(row) returns fields {
+    succeeds and result == key_bytes.fields_bytes(fields, @columns, 0)
+  }
 
-  key_bytes.of(@decode(row))
+  key_bytes.of(@decode(row), @columns)
 }
 
 // Two rows have the same key exactly when each of their key columns holds equal values.
@@ -245,12 +249,12 @@ pub proof fn same_key_means_equal_values(key: Key, left: [u8], right: [u8]) {
       and key.bytes(left) returns our_key
       and key.bytes(right) returns their_key {
     (our_key == their_key) == every index in key.indexes {
-      comparison.are_equal(ours[index], theirs[index], types.undeclared)
+      comparison.are_equal(ours[index], theirs[index], key.whole.columns[index].field_type)
     }
   }
 
   if key.decode(left) returns ours and key.decode(right) returns theirs {
-    keys.same_parts(ours, theirs, [], [])
+    keys.same_fields(ours, theirs, key.columns, 0, [], [])
   }
 }
 

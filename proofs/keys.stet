@@ -3,57 +3,108 @@
 
 import ../src/comparison
 import ../src/key_bytes {
-  Outline, bound_bytes, inner_bytes, number_bytes, outline_bytes, outline_of, parts_bytes,
-  value_bytes,
+  Outline, bound_bytes, fields_bytes, inner_bytes, items_bytes, number_bytes, outline_bytes,
+  outline_of, value_bytes,
 }
 import ../src/numbers
-import ../src/types
+import ../src/types { Field, Type }
 import ../src/values { Bound, Value }
 
-pub proof fn same_parts(a: [Value], b: [Value], after_a: [u8], after_b: [u8]) {
+pub proof fn same_fields(
+  a: [Value],
+  b: [Value],
+  fields: [Field],
+  from: Int,
+  after_a: [u8],
+  after_b: [u8],
+) {
+  spec are_equal = a.size == b.size and every at in 0..a.size {
+    comparison.are_equal(a[at], b[at], types.field_of(:record(fields), from + at))
+  }
+
   decreases (a.sum(part => values.weight(part)), 1)
-  claim (parts_bytes(a) + after_a == parts_bytes(b) + after_b)
-    == (comparison.are_equal_rows(a, b, []) and after_a == after_b)
+
+  claim (fields_bytes(a, fields, from) + after_a == fields_bytes(b, fields, from) + after_b)
+    == (are_equal and after_a == after_b)
 
   if not a.is_empty() and not b.is_empty() {
-    same_value(a[0], b[0], parts_bytes(a[1..]) + after_a, parts_bytes(b[1..]) + after_b)
-    same_parts(a[1..], b[1..], after_a, after_b)
+    same_value(
+      a[0],
+      b[0],
+      types.field_of(:record(fields), from),
+      fields_bytes(a[1..], fields, from + 1) + after_a,
+      fields_bytes(b[1..], fields, from + 1) + after_b,
+    )
+    same_fields(a[1..], b[1..], fields, from + 1, after_a, after_b)
   }
 }
 
-proof fn same_value(a: Value, b: Value, after_a: [u8], after_b: [u8]) {
-  decreases (values.weight(a), 0)
-  claim (value_bytes(a) + after_a == value_bytes(b) + after_b)
-    == (comparison.are_equal(a, b, types.undeclared) and after_a == after_b)
+proof fn same_items(a: [Value], b: [Value], outer: Type, after_a: [u8], after_b: [u8]) {
+  spec are_equal = a.size == b.size
+    and every at in 0..a.size { comparison.are_equal(a[at], b[at], outer) }
 
-  same_outline(outline_of(a), outline_of(b), inner_bytes(a) + after_a, inner_bytes(b) + after_b)
-  outlines_agree(a, b)
+  decreases (a.sum(item => values.weight(item)), 1)
+
+  claim (items_bytes(a, outer) + after_a == items_bytes(b, outer) + after_b)
+    == (are_equal and after_a == after_b)
+
+  if not a.is_empty() and not b.is_empty() {
+    same_value(
+      a[0],
+      b[0],
+      outer,
+      items_bytes(a[1..], outer) + after_a,
+      items_bytes(b[1..], outer) + after_b,
+    )
+    same_items(a[1..], b[1..], outer, after_a, after_b)
+  }
+}
+
+proof fn same_value(a: Value, b: Value, declared: Type, after_a: [u8], after_b: [u8]) {
+  decreases (values.weight(a), 0)
+  claim (value_bytes(a, declared) + after_a == value_bytes(b, declared) + after_b)
+    == (comparison.are_equal(a, b, declared) and after_a == after_b)
+
+  same_outline(
+    outline_of(a, declared),
+    outline_of(b, declared),
+    inner_bytes(a, declared) + after_a,
+    inner_bytes(b, declared) + after_b,
+  )
+  outlines_agree(a, b, declared)
   match (a, b) {
-    (:array(x), :array(y)) => same_parts(x.items, y.items, after_a, after_b)
-    (:record(x), :record(y)) => same_parts(x, y, after_a, after_b)
+    (:array(x), :array(y)) => same_items(x.items, y.items, declared, after_a, after_b)
+    (:record(x), :record(y)) => same_fields(x, y, declared.fields(), 0, after_a, after_b)
     (:range(x), :range(y)) => {
-      same_bound(x.lower, y.lower, bound_bytes(x.upper) + after_a, bound_bytes(y.upper) + after_b)
-      same_bound(x.upper, y.upper, after_a, after_b)
+      inner = types.bound_of(declared)
+      same_bound(
+        x.lower,
+        y.lower,
+        inner,
+        bound_bytes(x.upper, inner) + after_a,
+        bound_bytes(y.upper, inner) + after_b,
+      )
+      same_bound(x.upper, y.upper, inner, after_a, after_b)
     }
     else => {}
   }
 }
 
-proof fn same_bound(a: Bound, b: Bound, after_a: [u8], after_b: [u8]) {
+proof fn same_bound(a: Bound, b: Bound, inner: Type, after_a: [u8], after_b: [u8]) {
   decreases (key_bytes.bound_weight(a), 1)
-  claim (bound_bytes(a) + after_a == bound_bytes(b) + after_b)
-    == (comparison.are_equal_bounds(a, b, types.undeclared) and after_a == after_b)
+  claim (bound_bytes(a, inner) + after_a == bound_bytes(b, inner) + after_b)
+    == (comparison.are_equal_bounds(a, b, inner) and after_a == after_b)
 
   if a is :inclusive(x) | :exclusive(x) and b is :inclusive(y) | :exclusive(y) {
-    same_value(x, y, after_a, after_b)
+    same_value(x, y, inner, after_a, after_b)
   }
 }
 
-proof fn outlines_agree(a: Value, b: Value) {
-  claim (outline_of(a) == outline_of(b)) == match (a, b) {
+proof fn outlines_agree(a: Value, b: Value, declared: Type) {
+  claim (outline_of(a, declared) == outline_of(b, declared)) == match (a, b) {
     (:array(x), :array(y)) => x.first_index == y.first_index
     (:record(_), :record(_)) | (:range(_), :range(_)) => true
-    else => comparison.are_equal(a, b, types.undeclared)
+    else => comparison.are_equal(a, b, declared)
   }
 
   if (a, b) is (:numeric(:finite(x)), :numeric(:finite(y))) { numbers.equal_by_magnitude(x, y) }

@@ -5,50 +5,64 @@
 
 import ./calendar { Time }
 import ./numbers { Numeric }
-import ./values { Array, Bound, Value }
+import ./types { Field, Type }
+import ./values { Bound, Value }
 
-pub fn of(fields: [Value]) -> List<u8> {
-  claim result == parts_bytes(fields)
+pub fn of(fields: [Value], columns: [Field]) -> List<u8> {
+  claim result == fields_bytes(fields, columns, 0)
 
   var out = List<u8>()
-  add_parts(edit out, fields)
+  add_fields(edit out, fields, columns)
   out
 }
 
-fn add_parts(edit out: List<u8>, parts: [Value]) {
+fn add_fields(edit out: List<u8>, parts: [Value], fields: [Field]) {
   decreases (parts.sum(part => values.weight(part)), 1)
-  claim out == old out + parts_bytes(parts)
+  claim out == old out + fields_bytes(parts, fields, 0)
 
-  for part in parts {
+  for index, part in parts {
     out.push(',')
-    add_value(edit out, part)
+    add_value(edit out, part, types.type_at(fields, index))
   }
 
   out.push(')')
 }
 
-fn add_value(edit out: List<u8>, value: Value) {
-  decreases (values.weight(value), 0)
-  claim out == old out + value_bytes(value)
+fn add_items(edit out: List<u8>, items: [Value], array_type: Type) {
+  decreases (items.sum(item => values.weight(item)), 1)
+  claim out == old out + items_bytes(items, array_type)
 
-  add_outline(edit out, outline_of(value))
+  for item in items {
+    out.push(',')
+    add_value(edit out, item, array_type)
+  }
+
+  out.push(')')
+}
+
+fn add_value(edit out: List<u8>, value: Value, value_type: Type) {
+  decreases (values.weight(value), 0)
+  claim out == old out + value_bytes(value, value_type)
+
+  add_outline(edit out, outline_of(value, value_type))
   match value {
-    :array(Array { items: parts, .. }) | :record(parts) => add_parts(edit out, parts)
+    :array(array) => add_items(edit out, array.items, value_type)
+    :record(parts) => add_fields(edit out, parts, value_type.fields())
     :range(range) => {
-      add_bound(edit out, range.lower)
-      add_bound(edit out, range.upper)
+      add_bound(edit out, range.lower, value_type.bound())
+      add_bound(edit out, range.upper, value_type.bound())
     }
     else => {}
   }
 }
 
-fn add_bound(edit out: List<u8>, bound: Bound) {
+fn add_bound(edit out: List<u8>, bound: Bound, bound_type: Type) {
   decreases (bound_weight(bound), 1)
-  claim out == old out + bound_bytes(bound)
+  claim out == old out + bound_bytes(bound, bound_type)
 
   value = bound.value() else return out.push('-')
   out.push(if bound is :inclusive(_) { '[' } else { '(' })
-  add_value(edit out, value)
+  add_value(edit out, value, bound_type)
 }
 
 fn add_outline(edit out: List<u8>, outline: Outline) {
@@ -76,7 +90,7 @@ fn add_number(edit out: List<u8>, number: u64) {
 // All that a comparison sees of a value, other than its parts. Each kind of value has its own tag.
 pub data Outline { tag: u8, number: u64 = 0, text: [u8] = [] }
 
-pub fn outline_of(value: Value) -> Outline {
+pub fn outline_of(value: Value, value_type: Type) -> Outline {
   match value {
     :null => Outline { tag: 'N' }
     :boolean(is_true) => Outline { tag: if is_true { 't' } else { 'f' } }
@@ -85,7 +99,7 @@ pub fn outline_of(value: Value) -> Outline {
     :float4(number) => Outline { tag: '4', number: if number == 0.0 { 0 } else { number.bits() } }
     :float8(number) => Outline { tag: '8', number: if number == 0.0 { 0 } else { number.bits() } }
     :numeric(number) => numeric_outline(number)
-    :text(text) => Outline { tag: 'x', text }
+    :text(text) => Outline { tag: 'x', text: values.unpadded(text, value_type) }
     :bytea(text) => Outline { tag: 'b', text }
     :uuid(text) => Outline { tag: 'u', text }
     :date(time) => time_outline('d', time)
@@ -122,36 +136,48 @@ fn time_outline(tag: u8, time: Time) -> Outline {
 
 // ---- The same bytes, for claims. proofs/keys.stet shows that they keep unequal values apart. ----
 
-pub spec fn parts_bytes(parts: [Value]) -> [u8] {
+// `parts` are a record's fields from index `from` on.
+pub spec fn fields_bytes(parts: [Value], fields: [Field], from: Int) -> [u8] {
   decreases (parts.sum(part => values.weight(part)), 2)
 
   first = parts.first() else return [')']
-  [','] + value_bytes(first) + parts_bytes(parts[1..])
+  [',']
+    + value_bytes(first, types.field_of(:record(fields), from))
+    + fields_bytes(parts[1..], fields, from + 1)
 }
 
-pub spec fn value_bytes(value: Value) -> [u8] {
+pub spec fn items_bytes(items: [Value], array_type: Type) -> [u8] {
+  decreases (items.sum(item => values.weight(item)), 2)
+
+  first = items.first() else return [')']
+  [','] + value_bytes(first, array_type) + items_bytes(items[1..], array_type)
+}
+
+pub spec fn value_bytes(value: Value, value_type: Type) -> [u8] {
   decreases (values.weight(value), 1)
 
-  outline_bytes(outline_of(value)) + inner_bytes(value)
+  outline_bytes(outline_of(value, value_type)) + inner_bytes(value, value_type)
 }
 
-pub spec fn inner_bytes(value: Value) -> [u8] {
+pub spec fn inner_bytes(value: Value, value_type: Type) -> [u8] {
   decreases (values.weight(value), 0)
 
   match value {
-    :array(Array { items: parts, .. }) | :record(parts) => parts_bytes(parts)
-    :range(range) => bound_bytes(range.lower) + bound_bytes(range.upper)
+    :array(array) => items_bytes(array.items, value_type)
+    :record(parts) => fields_bytes(parts, value_type.fields(), 0)
+    :range(range) => bound_bytes(range.lower, types.bound_of(value_type))
+      + bound_bytes(range.upper, types.bound_of(value_type))
     else => []
   }
 }
 
-pub spec fn bound_bytes(bound: Bound) -> [u8] {
+pub spec fn bound_bytes(bound: Bound, bound_type: Type) -> [u8] {
   decreases (bound_weight(bound), 2)
 
   match bound {
     :unbounded => ['-']
-    :inclusive(value) => ['['] + value_bytes(value)
-    :exclusive(value) => ['('] + value_bytes(value)
+    :inclusive(value) => ['['] + value_bytes(value, bound_type)
+    :exclusive(value) => ['('] + value_bytes(value, bound_type)
   }
 }
 

@@ -58,6 +58,10 @@ test "equal values have the same key, however they're spelled" {
     ("int4range", "[1,3]", "[1,4)"),
     ("(dose numeric)[]", `{(1.50)}`, `{"(1.5)"}`),
     ("numeric(5,2)", "1.234\n", "1.2340\r\n"),
+    ("char(6)", "E1    ", `E1\040`),
+    ("bpchar", "  ", ""),
+    ("(n int, code char(3))[]", `{{"(1,A  )"}}`, `{{"(1,A)"}}`),
+    ("range(char(3))", `["A  ","M  "]`, "[A,M]"),
   )
 
   key = key_for("a {declared}", "a")
@@ -80,6 +84,15 @@ test "values that only look alike have different keys" {
   )
 
   expect have_different_keys(key_for("a {declared}", "a"), rows.words().list())
+}
+
+test "any space but a char's padding makes another key" {
+  expect have_different_keys(key_for("a char(3)", "a"), ["AB", " AB", "A B", `AB\t`, `AB \t`, ""])
+  expect have_different_keys(key_for("a char[]", "a"), [`{" "}`, `{NULL}`, `{"NULL "}`])
+
+  key = key_for("n int, code char(3), note text", "note, code")
+  expect key.bytes("1\tA \tx") == key.bytes("2\tA\tx")
+  expect key.bytes("1\tA\tx ") != key.bytes("1\tA\tx")
 }
 
 test "a key keeps its columns apart" {

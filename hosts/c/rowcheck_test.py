@@ -460,5 +460,26 @@ class PaddingTest(unittest.TestCase):
             rowcheck("rewrite", "code char(6), bins char(3)[]", "/dev/stdin", rows=row), (0, row, "")
         )
 
+    def test_padding_neither_unpairs_a_row_nor_gets_it_repaired(self):
+        table = (
+            lines("A1  \tx \tnew", "B2  \ty \told", "C3  \tz \told"),
+            lines("D4    \tw  \told", "B2    \ty  \told", "A1    \tx  \told"),
+            "code",
+            "code char(4), bin char(2), note text",
+        )
+        report = lines(
+            "code='A1  ': note: 'new' <> 'old'", "code='C3  ': only in m", "code='D4    ': only in c"
+        )
+        self.assertEqual(by_key("compare", *table), (1, report, ""))
+        self.assertEqual(by_key("reload", *table), (0, "A1  \tx \tnew\nC3  \tz \told\n", ""))
+        self.assertEqual(by_key("surplus", *table), (0, "D4    \n", ""))
+
+    def test_keys_that_differ_only_in_padding_are_a_repeat(self):
+        for command in KEYED_COMMANDS:
+            self.assertEqual(
+                by_key(command, lines("E1  ", "E1"), lines("E1 "), "code", "code char(4)"),
+                (2, "", "m, line 2: the same key as line 1\n"),
+            )
+
 
 unittest.main()
