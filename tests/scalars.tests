@@ -12,6 +12,7 @@ const micros_per_day = 86_400_000_000
 // eighths, a numeric's hundredths, a date's days and a timestamp's microseconds.
 pub table Kind | low: Int                    | high: Int                        | is_ordered: Bool {
   text         | 0                           | awkward_texts.size - 1           | false
+  char         | 0                           | awkward_chars.size - 1           | false
   bytea        | 0                           | awkward_bytes.size - 1           | false
   bool         | 0                           | 1                                | false
   uuid         | 0                           | 255                              | false
@@ -34,6 +35,9 @@ const awkward_texts: List<Text> = [
   `\.`,
   "empty",
   " a ",
+  " a",
+  " ",
+  "NULL ",
   `"`,
   `""`,
   `\`,
@@ -48,12 +52,31 @@ const awkward_texts: List<Text> = [
   "é7",
 ]
 
+// None ends in a space, so no two are equal, though most are close to the one before.
+const awkward_chars: List<Text> = [
+  "",
+  "NULL",
+  "\t",
+  "a\t",
+  "a \t",
+  "a",
+  " a",
+  "a\u{a0}",
+  "a b",
+  "a  b",
+  "ab",
+  `"`,
+  `\`,
+  `\N`,
+]
+
 const awkward_bytes: List<List<u8>> = [[], [0], ['\\', 'x'], ['N', 'U', 'L', 'L'], [' ', 255, '"']]
 
 pub type Rank = minus_infinity | finite(Int) | infinity | not_a_number
 
 // Two scalars of a kind are equal just when their ranks are. One that `is_padded` is held another
-// way, if its type has one: a numeric with an extra place, or a float's zero with a sign.
+// way, if its type has one: a numeric with an extra place, a float's zero with a sign, or a char
+// with spaces after it.
 pub data Scalar { kind: Kind, rank: Rank, is_padded: Bool = false }
 
 pub fn pick<T: Copy>(edit rng: Rng, choices: [T]) -> T { choices[rng.below(choices.size)] }
@@ -77,7 +100,7 @@ pub fn random_scalar(edit rng: Rng, kind: Kind) -> Scalar {
     else => :finite(rng.between(-3, 3))
   }
 
-  Scalar { kind, rank, is_padded: is_fraction and rng.chance(0.5) }
+  Scalar { kind, rank, is_padded: (is_fraction or kind is :char) and rng.chance(0.5) }
 }
 
 // A key that puts scalars of an ordered kind in the database's order.
@@ -93,6 +116,7 @@ pub fn Scalar.position(self) -> (Int, Int) {
 pub fn Scalar.value(self) -> Value {
   match @kind {
     :text => :text(copy awkward_texts[@number()].bytes)
+    :char => :text(char_text(@number(), @is_padded).into_bytes())
     :bytea => :bytea(awkward_bytes[@number()])
     :bool => :boolean(@number() == 1)
     :uuid => :uuid(uuid_bytes(@number()))
@@ -109,6 +133,10 @@ pub fn Scalar.value(self) -> Value {
 fn Scalar.number(self) -> Int {
   :finite(number) = @rank else panic("its type has only finite values")
   number
+}
+
+fn char_text(number: Int, is_padded: Bool) -> Text {
+  awkward_chars[number] + " ".repeat(if is_padded { 1 + number % 3 } else { 0 })
 }
 
 fn uuid_bytes(number: Int) -> [u8; 16] {
@@ -162,6 +190,7 @@ pub fn Scalar.spellings(self) -> List<Text> {
 fn finite_spellings(kind: Kind, number: Int, is_padded: Bool) -> List<Text> {
   match kind {
     :text => [awkward_texts[number]]
+    :char => [char_text(number, is_padded)]
     :bytea => bytea_spellings(awkward_bytes[number])
     :bool if number == 1 => ["t", "tr", "Tru", " TRUE ", "y", "ye", "yes", "on", "1"]
     :bool => ["f", "fa", "fal", "Fals", " FALSE ", "n", "no", "of", "off", "0"]

@@ -33,7 +33,13 @@ pub fn random_shape(edit rng: Rng, depth: Int) -> Shape {
   }
 
   if depth == 0 {
-    return :scalar(if rng.below(2) == 0 { :text } else { pick(edit rng, Kind.all) })
+    return :scalar(
+      if rng.below(2) == 0 {
+        pick(edit rng, [Kind.text, :text, :char])
+      } else {
+        pick(edit rng, Kind.all)
+      }
+    )
   }
 
   inner = random_shape(edit rng, depth - 1)

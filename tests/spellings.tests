@@ -6,8 +6,8 @@ import ../src/decoder { RowError }
 import ../src/fault { Problem }
 import ./scalars { Scalar, pick, text_scalar }
 import ./speller {
-  Brackets, Node, cells, declaration, has_members, marked_offset, moved, printed, random_node,
-  random_shape, random_table, row_of, spell, spell_row, value_of,
+  Brackets, Node, cells, declaration, has_members, marked_offset, moved, plain, printed,
+  random_node, random_shape, random_table, row_of, spell, spell_row, value_of,
 }
 
 // Returns each way to replace one node, with that node's path.
@@ -43,6 +43,7 @@ test "every spelling gives the same values, and they're written as one row that 
   (row, fields) = (row_of(edit rng, columns), columns.map(value_of))
   expect printed(schema.decode(row)) == printed(fields)
   expect schema.compare(row, row_of(edit rng, columns)).is_empty()
+  expect schema.compare(row, row_of(edit rng, columns.map(plain))).is_empty()
 
   written = schema.encode(fields)
   expect printed(schema.decode(written)) == printed(fields)
@@ -54,6 +55,7 @@ fn lookalikes(node: Node) -> List<Node> {
     :scalar(Scalar { kind: :text, .. }) => [
       :null,
       :scalar(text_scalar("")),
+      :scalar(text_scalar(" ")),
       :scalar(text_scalar("NULL")),
     ]
     else => [Node.null] + [-1, 1].filter_map(distance => moved(node, distance))
