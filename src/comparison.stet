@@ -301,7 +301,8 @@ fn is_same_leaf(left: Value, right: Value, value_type: Type) -> Bool {
     (:float4(a), :float4(b)) => a == b or (a.is_nan() and b.is_nan())
     (:float8(a), :float8(b)) => a == b or (a.is_nan() and b.is_nan())
     (:numeric(a), :numeric(b)) => a.equals(b)
-    (:text(a), :text(b)) => values.unpadded(a, value_type) == values.unpadded(b, value_type)
+    (:text(a), :text(b)) =>
+      a == b or values.unpadded(a, value_type) == values.unpadded(b, value_type)
     (:bytea(a), :bytea(b)) => a == b
     (:uuid(a), :uuid(b)) => a == b
     (:date(a), :date(b)) | (:timestamp(a), :timestamp(b)) | (:timestamptz(a), :timestamptz(b)) =>
