@@ -220,6 +220,7 @@ fn compare(
   edit path: List<Step>,
   edit found: List<Mismatch>,
 ) {
+  decreases values.weight(left)
   claim if are_equal(left, right, value_type) {
     found.size == old found.size
   } else {
