@@ -1,9 +1,10 @@
-// Laws that involve both a layer's writer and its reader. Each calls the real functions. A
-// `content` is none for a null, so no text is ever mistaken for one. The laws about whole rows are
-// claims in rowlit.stet.
+// Laws that involve both a layer's writer and its reader, and two about a `char`'s padding. Each
+// calls the real functions. A `content` is none for a null, so no text is ever mistaken for one.
+// The laws about whole rows are claims in rowlit.stet.
 
 import ./proofs/layers
 import ./src/array_text
+import ./src/comparison
 import ./src/copy_text
 import ./src/decoder
 import ./src/encoder
@@ -100,4 +101,40 @@ pub proof fn fits_in_a_range(value: Value, inner: Type) {
   claim if ranges.normalize(range, inner, :continuous) returns _ {
     loadable.fits(:range(range), :range(inner, :continuous))
   }
+}
+
+// A `char`'s padding never makes a difference, and never hides one. In other text, any space does.
+pub proof fn only_padding_is_ignored(left: List<u8>, right: List<u8>, ours: [u8], theirs: [u8]) {
+  require is_padded(left, ours), is_padded(right, theirs)
+  claim comparison.is_same(:text(left), :text(right), :scalar(:char)) == (ours == theirs)
+  claim comparison.is_same(:text(left), :text(right), :scalar(:text)) == (left == right)
+  claim not comparison.is_same(:text(left), :null, :scalar(:char))
+}
+
+// Whether `text` is `code`, which doesn't end in a space, and then any number of spaces.
+spec fn is_padded(text: [u8], code: [u8]) -> Bool {
+  code is not [.., ' '] and code.is_prefix_of(text) and text[code.size..].all(byte => byte == ' ')
+}
+
+// One more layer never changes whether two values are equal, so the same goes at any depth.
+pub proof fn depth_changes_nothing(left: Value, right: Value, field: Field, neighbor: Field) {
+  require left is not :array(_)
+
+  spec inner = field.field_type
+  spec are_equal = comparison.is_same(left, right, inner)
+  claim are_equal == comparison.is_same(
+    :record([:null, left]),
+    :record([:null, right]),
+    :record([neighbor, field]),
+  )
+  claim are_equal == comparison.is_same(
+    :array(Array { first_index: 1, items: [left] }),
+    :array(Array { first_index: 1, items: [right] }),
+    :array(inner),
+  )
+  claim are_equal == comparison.is_same(
+    :range(Range { lower: :inclusive(left), upper: :inclusive(left) }),
+    :range(Range { lower: :inclusive(right), upper: :inclusive(right) }),
+    :range(inner, :continuous),
+  )
 }
