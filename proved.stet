@@ -74,7 +74,6 @@ pub fn integer_fits(number: Int, scalar: Scalar) -> ProofOnly<Bool> {
   claim succeeds and result
 
   text = encoder.scalar_text(:integer(number)) else return proof_only(false)
-  proof number_reads_back_at(text.bytes, if number < 0 { 1 } else { 0 }, max(number, -number))
   prove parsed_int(text.bytes) == some(number)
   _ = decoder.read_scalar(text.into_bytes(), scalar)
   proof_only(loadable.fits(:integer(number), :scalar(scalar)))

@@ -25,8 +25,6 @@ pub proof fn row_reads_back(fields: [Value], columns: [Field]) {
   } by {
     column_reads_back(fields[at], columns[at].field_type)
   }
-
-  all_read_back(meaning.each_column(parts, columns), fields)
 }
 
 proof fn column_reads_back(value: Value, value_type: Type) {
