@@ -145,6 +145,12 @@ double quotes.
 Declare any other type as `text`, such as an enum, `jsonb`, `interval`, a multirange or a whole
 `box[]`. It's then unquoted like the rest, and compared byte for byte.
 
+### Padding
+
+The spaces at the end of a `char`, `character` or `bpchar` are ignored in `compare` and in a key, at
+any depth, so a `char(8)` can be a good copy of a `char(6)`. Every other space counts, as all do in a
+`text` or a `varchar`. A `char` decodes as text with its padding, and is reported and written with it.
+
 ### Modifiers
 
 `encode` refuses a number or time that its modifier wouldn't let reload as it is, at any depth, with
@@ -184,6 +190,9 @@ The rules are numbered as in NOTES.md, and their main claims are in rowlit.stet.
   order, with its path and both values, and nothing else. The list is empty exactly when their values
   are equal, and two finite numerics are equal when they have the same digit in every place and,
   unless they're zero, the same sign. If a row doesn't decode, `compare` fails with `decode`'s error.
+- **Padding (rules 13 and 14).** At any depth, two `char` values are equal exactly when they're the
+  same without their trailing spaces, and two other texts exactly when they're the same bytes. Reading
+  which types are `char` from your declaration is only tested.
 - **Offsets (rule 4).** An error that names a zero byte, a bad escape or a line break has the offset
   at which just that begins in the row that you passed in, and none of the three comes earlier. A row
   with the wrong number of fields gets such an error just when one of the three lies in a column. No
@@ -208,8 +217,9 @@ The rules are numbered as in NOTES.md, and their main claims are in rowlit.stet.
   such field, with that column as its path. Finding the columns from their names is only tested.
 - **Crashes (rule 6).** Every call ends, and none panics, unless it runs out of stack or memory.
 
-**Checked on every call:** `encode` reads its row back, and fails unless it gets equal values. That's
-what covers any other values, such as ones of the wrong type, or a numeric with spare leading zeros.
+**Checked on every call:** `encode` reads its row back, and fails unless it gets equal values, with
+the same padding. That's what covers any other values, such as ones of the wrong type, or a numeric
+with spare leading zeros.
 
 **Only tested:**
 - Reading and writing scalars other than text, apart from an integer's round trip.
