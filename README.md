@@ -177,60 +177,59 @@ Any other type's modifier is accepted and ignored. To give a range's bounds one,
 
 The rules are numbered as in NOTES.md, and their main claims are in rowlit.stet.
 
+The proofs take the database's format from our own definitions, in src/grammar.stet and
+src/meaning.stet. They start from the column types and the key that the library read from your
+declarations. **That reading is only tested, and so is reading or writing a single number, time,
+boolean, `bytea` or `uuid`,** except that every integer is proved to reload. So rules 2, 3, 5, 7, 9 and
+10 rest partly on tests.
+
 **Proved for every input:**
-- **Reading (rules 1, 2, 6 and 7).** `decode` accepts just the rows that src/grammar.stet and
-  src/meaning.stet call valid, and gives just the values that they define, through any nesting of
-  arrays, records and ranges. Rows that stand for the same values compare as equal. Those
-  definitions leave two jobs to the library's own code: reading a scalar other than text once its
-  quoting is off, and putting a range in its stored form.
-- **Ranges.** Only a range of numbers or times is refused for the order or size of its bounds. A
-  range of integers or finite dates keeps its members. One that isn't an `int4range`, `int8range` or
-  `daterange` keeps its bounds, unless they're equal and not both included, which makes it `empty`.
+- **Reading (rules 1, 2, 6 and 7).** `decode` takes the quoting off any nesting of arrays, records and
+  ranges just as those definitions say, and refuses just the rows that they call invalid. Rows that
+  stand for the same values compare as equal.
+- **Ranges.** An `int4range`, an `int8range` or a range of finite dates keeps its members when it's
+  read. Any range but an `int4range`, `int8range` or `daterange` keeps its bounds, unless they're equal
+  and not both included, which makes it `empty`. Only a range of numbers or times is refused for the
+  order or size of its bounds.
 - **Comparing (rule 3).** For two rows that decode, `compare` lists every difference once and in
   order, with its path and both values, and nothing else. The list is empty exactly when their values
-  are equal, and two finite numerics are equal when they have the same digit in every place and,
-  unless they're zero, the same sign. If a row doesn't decode, `compare` fails with `decode`'s error.
+  are equal. Numerics go by value, so 1.50 equals 1.5. If a row doesn't decode, `compare` fails with
+  `decode`'s error.
 - **Padding (rules 13 and 14).** At any depth, two `char` values are equal exactly when they're the
-  same without their trailing spaces, and two other texts exactly when they're the same bytes. Reading
-  which types are `char` from your declaration is only tested.
-- **Offsets (rule 4).** An error that names a zero byte, a bad escape or a line break has the offset
-  at which just that begins in the row that you passed in, and none of the three comes earlier. A row
-  with the wrong number of fields gets such an error just when one of the three lies in a column. No
-  offset is beyond the row's end. When an offset is carried out through one layer's quotes or
-  escapes, the text from there on spells just the rest of the value.
+  same without their trailing spaces, and two other texts exactly when they're the same bytes.
+- **Offsets (part of rule 4).** An error that names a zero byte, a bad row escape or a line break
+  points at the first of those in the row that you passed in. A wrong number of fields never hides one
+  that's in a column. Any other error's offset is proved not to be beyond the row's end. That it
+  points at the fault, such as a bad digit deep inside an array, is only tested.
 - **Writing (rules 1 and 5).** What `encode` returns is exactly one row: its only line break is the
-  last byte, and its only tabs are between the columns. Values that their columns can hold, in a row
-  within the size limit, are refused for no reason but `too_deep`, and load as the very same values
-  by the definitions above. src/loadable.stet says which those are: a null, an integer in range, any
-  text without a zero byte, any other scalar whose own text reads back as it and that its modifier
-  allows, and any record, range in its stored form or rectangular array within the database's limits
-  that's made of those. So a null, an empty string and the word NULL stay apart at every depth.
-  Neither this proof nor the check below knows of a text's declared length, the database's encoding,
-  or the order of a range's bounds that aren't numbers or times, so the database may still change or
-  refuse a value for those.
+  last byte, and its only tabs are between the columns. Values that fit their columns decode from it
+  as the very same values, so a null, an empty string and the word NULL stay apart at every depth.
+  `encode` refuses such values only if the row is too large or they're nested too deep.
+  src/loadable.stet defines what fits. It counts a number, time, boolean, `bytea` or `uuid` only if
+  its own text reads back as it, and a range only if reading would leave it as it is.
 - **Modifiers (rule 9).** In a row that `encode` accepts, no numeric or timestamp at any depth has a
   digit that its type's modifier would round away, and no numeric is too large for its modifier.
-  Reading the modifiers from your declaration is only tested.
 - **Keys (rule 10).** Two rows that have keys get the same bytes exactly when their values in each key
   column are equal, in the sense that `compare` uses. A row that doesn't decode fails with `decode`'s
   error. Any other has a key unless a key column is null, and then it fails at the start of the first
-  such field, with that column as its path. Finding the columns from their names is only tested.
-- **Crashes (rule 6).** Every call ends, and none panics, unless it runs out of stack or memory.
+  such field, with that column as its path.
+- **Crashes (rule 6).** Every call ends, and none aborts, unless it runs out of stack or memory, or you
+  pass a struct that the header rules out, such as a numeric whose exponent is 200,000.
 
 **Checked on every call:** `encode` reads its row back, and fails unless it gets equal values, with
-the same padding. That's what covers any other values, such as ones of the wrong type, or a numeric
-with spare leading zeros.
+the same padding. That covers whatever the proof of writing doesn't, such as a value of the wrong type.
+Neither that proof nor this check knows a text's declared length, the database's encoding, or the
+order of bounds that aren't numbers or times. So the database may still change or refuse such a value.
 
-**Only tested:**
-- Reading and writing scalars other than text, apart from an integer's round trip.
-- Reading a declaration and its modifiers, and that no value of a declared type is `too_deep`.
-- Reading a key's names, and the names and the schema that a key gives back.
+**Also only tested:**
+- That no value of a declared type is too deep to write.
+- The names and the schema that a key gives back.
 - Which ranges of numbers or times are refused, and a discrete range's `[low,high)` form or its
   infinite bounds.
-- Which problem any other error names, its exact offset, and every error's path.
-- `literal`, the stack that a call needs, its time on long damaged rows, and the C side, which
-  includes rowcheck's refusal of a cut export (rule 8), its pairing by key and its repairs (rules 11
-  and 12). slow/million_rows.py measures their time and memory.
+- Which problem an error names, and its path, except as said above.
+- `literal`, the stack that a call needs, and its time on long damaged rows.
+- All of rowcheck, including its refusal of a cut export (rule 8), its pairing by key and its repairs
+  (rules 11 and 12). slow/million_rows.py measures their time and memory.
 
 tests/ draws random rows of every kind of type, with arrays of up to six dimensions and ranges of
 every form. A speller that shares no code with the library spells them in many ways, changes them in
