@@ -40,3 +40,50 @@ I saw each of these, and each is documented or could be intended. The most harmf
    difference, at `a`. In a `text[]`, `{"{a}"}` and `{{a}}` give the puzzling `a[1]: '{a}' <> '{a}'`.
 6. **`compare` prints a value's line breaks as they are.** So the text `x\nline 7: a: ` adds a line
    that looks like another difference. That matters if a program reads the report by lines.
+
+## 2027-01-08, at 60be20a
+
+**No bug found,** but the library can't be built as a release. That's point 1 below.
+
+### What I tried
+I looked where the review above didn't. All of it went through the C library or rowcheck.
+- **Every short spelling:** 8 million arrays, records, ranges and fields, made of up to six or seven
+  quotes, brackets, escapes and the like, against PostgreSQL 15's readers as I rewrote them from memory.
+  No value differed. Only the library takes `{{}}`, as an empty array, and only it refuses an octal
+  escape above `\377`.
+- **Offsets of broken punctuation:** 44,000 unclosed quotes, cut values, wrong counts and the like,
+  wrapped in up to four more layers. Each kept its problem, and its offset followed it exactly. So did
+  one that was 4.3 GB into a row.
+- **Rule 7:** 780,000 mutated values, against builds of three earlier commits. Of those that decoded
+  then, only three kinds are read differently now, and NOTES.md gives each: `09:30.5`, `+0530:15` and
+  `["A ",A)`.
+- **The C host:** read-only rows at either edge of a mapped page, null pointers with size 0, every
+  rounding mode, flushed subnormals and float traps. Memory ran out in 4,000 runs under `rowlit_TRY`,
+  and the shared schema and key still worked after each. Helgrind found no race among eight threads,
+  and 20,000 short threads leaked nothing.
+- **A 256 KiB stack:** types 32 deep are accepted, and deeper ones refused. Under `rowlit_TRY`, a value
+  that's a million deep or that contains itself gives `rowlit_OUT_OF_STACK`.
+- **Keys and files:** a million evenly spaced keys of seven kinds, with no run over 6 s. Also named
+  pipes, a closed standard output, and rowcheck's output as its own input.
+
+Again, nothing was checked against a PostgreSQL server, since this session's user can't start one.
+
+### For the owner to decide
+I saw each of these, and none gives a wrong answer. The six points above are still open.
+
+1. **`stet release --lib c rowlit.stet -o dist/c` fails, and builds nothing.** It says "not proved: it
+   may run out of stack" of six `never panics` claims, at lines 47, 70, 134, 202, 236 and 263 of
+   rowlit.stet. `stet prove --thorough` passes, so the gate doesn't see this, and the README's rule on
+   crashes already leaves out the stack. But users only have the README's `stet build`, which Stet's
+   guide says isn't for shipping, and whose rowlit.h calls every claim "not proved". Should a release
+   work, and the README say to use it?
+2. **Two named pipes that are written one after the other hang rowcheck.** After `mkfifo m c`, run
+   `(seq 20000 > m; seq 20000 > c) &`, and then `rowcheck reload --key id 'id int' m c`. Both wait
+   until they're killed, with no message, though 100 rows work. One script that exports both tables
+   would do this. `diff` hangs too, but the README says only that either file may be a pipe.
+3. **Without a key, a damaged line hides the damage in the other file's line.** With `id int`, comparing
+   `x` with `y` reports only the first file, and exits with 2. rowlit.stet says so of the library's
+   `compare`, but with a key, rowcheck reports both. Does rule 6 ask for both?
+4. **`rewrite` doesn't stop if its output is appended to its input.** With `seq 20000 > f`,
+   `rowcheck rewrite 'id int' f >> f` grew f from 109 KB until my limit of 20 MB ended it. `cat` refuses
+   to do that. Should rowcheck?
