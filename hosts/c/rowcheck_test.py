@@ -482,4 +482,30 @@ class PaddingTest(unittest.TestCase):
             )
 
 
+EMPTY_MAIN = "m: the export is empty\n"
+
+
+class FailedExportTest(unittest.TestCase):
+    copy = lines("1\ta", "2\tb", "3\tc")
+
+    def test_surplus_refuses_an_empty_main(self):
+        self.assertEqual(by_key("surplus", "", self.copy), (2, "", EMPTY_MAIN))
+        self.assertEqual(by_key("surplus", "", ""), (0, "", ""))
+        self.assertEqual(by_key("surplus", "2\tb\n", self.copy), (0, "1\n3\n", ""))
+
+    def test_surplus_refuses_a_pipe_that_gives_nothing(self):
+        script = """"$0" surplus --key id "id int" /dev/stdin <(seq 3) < <(false)"""
+        done = subprocess.run(
+            ["bash", "-c", script, ROWCHECK], capture_output=True, text=True, timeout=60
+        )
+        self.assertEqual(
+            (done.returncode, done.stdout, done.stderr), (2, "", "/dev/stdin: the export is empty\n")
+        )
+
+    def test_the_other_commands_take_an_empty_main(self):
+        report = lines(*(f"id='{n}': only in c" for n in [1, 2, 3]))
+        self.assertEqual(by_key("compare", "", self.copy), (1, report, ""))
+        self.assertEqual(by_key("reload", "", self.copy), (0, "", ""))
+
+
 unittest.main()
