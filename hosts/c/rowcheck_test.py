@@ -2,6 +2,7 @@
 import contextlib
 import os
 import random
+import re
 import select
 import subprocess
 import tempfile
@@ -485,6 +486,29 @@ class PaddingTest(unittest.TestCase):
 EMPTY_MAIN = "m: the export is empty\n"
 
 
+def readme_script(word):
+    """Returns the one shell script in README.md that has a word."""
+    scripts = re.findall(r"```sh\n(.*?)```", Path("README.md").read_text(), re.DOTALL)
+    [script] = [script for script in scripts if word in script]
+    return script
+
+
+def deleted_by_readme_script(main, copy, expected_rows):
+    """Returns the keys that the repair script gives psql to delete, or None if it stops first."""
+    with tempfile.TemporaryDirectory() as folder:
+        for name in ["demo", "dist"]:
+            Path(folder, name).symlink_to(Path(name).resolve())
+        Path(folder, "main.tsv").write_text(main)
+        Path(folder, "copy.tsv").write_text(copy)
+        setup = f"expected_rows={expected_rows}\npsql() {{ cp surplus.tsv deleted; }}\n"
+        done = subprocess.run(
+            ["sh", "-c", setup + readme_script("psql")], cwd=folder, capture_output=True, timeout=60
+        )
+        deleted = Path(folder, "deleted")
+        assert deleted.exists() == (done.returncode == 0), done
+        return deleted.read_text() if deleted.exists() else None
+
+
 class FailedExportTest(unittest.TestCase):
     copy = lines("1\ta", "2\tb", "3\tc")
 
@@ -506,6 +530,31 @@ class FailedExportTest(unittest.TestCase):
         report = lines(*(f"id='{n}': only in c" for n in [1, 2, 3]))
         self.assertEqual(by_key("compare", "", self.copy), (1, report, ""))
         self.assertEqual(by_key("reload", "", self.copy), (0, "", ""))
+
+    def test_an_empty_main_gets_no_key_listed_whatever_the_copy_holds(self):
+        rows = ["1\t1\n", "2\t\\N\r\n", "1.234\t3\n", "\\N\t4\n", "x\t5\n", "\n"]
+        key = "dose", "dose numeric(5,2), n int"
+        for seed in range(100):
+            rng = random.Random(seed)
+            copy = "".join(rng.choices(rows, k=rng.randint(0, 4)))
+            copy += rng.choice(["", "7", "7\t7"] if copy else ["7", "7\t7", "7\t7\n"])
+            _, _, bad_rows = by_key("compare", "", copy, *key)
+            with self.subTest(copy):
+                self.assertEqual(by_key("surplus", "", copy, *key), (2, "", EMPTY_MAIN + bad_rows))
+
+    def test_the_readme_script_deletes_nothing_wherever_an_export_stops(self):
+        main = lines(*(f"{n}\tKit\t\\N\t{{}}" for n in [1, 2, 3]))
+        copy = main + "9\tOld\t\\N\t{}\n"
+        self.assertEqual(deleted_by_readme_script(main, copy, 3), "9\n")
+        for size in range(len(main)):
+            with self.subTest(main[:size]):
+                self.assertIsNone(deleted_by_readme_script(main[:size], copy, 3))
+
+    def test_the_readme_script_deletes_nothing_without_the_right_count(self):
+        row = "1\tKit\t\\N\t{}\n"
+        for main, expected_rows in [(row, ""), (row, "one"), (row, 0), ("", 0)]:
+            with self.subTest(main, expected_rows=expected_rows):
+                self.assertIsNone(deleted_by_readme_script(main, "9\tOld\t\\N\t{}\n", expected_rows))
 
 
 unittest.main()
