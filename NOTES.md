@@ -19,12 +19,14 @@ None.
    declared, however deep it is.
 10. Two rows have the same key exactly when their key columns hold equal values, however those are
     spelled or nested.
-11. If I delete the `surplus` keys from the copy, and put in the `reload` rows in place of any with
-    their keys, the copy equals the main table. No row that was already right is touched.
+11. If both commands succeed, and I delete the `surplus` keys from the copy, and put in the `reload`
+    rows in place of any with their keys, the copy equals the main table. No row that was already right
+    is touched.
 12. Given a bad row, `reload` and `surplus` print nothing.
 13. Two `char` values that differ only in trailing spaces are never reported as different, however
     deep they are.
 14. Any other difference in a space is still reported, by its path.
+15. Given an empty MAIN, `surplus` never lists a key.
 
 ## Other rules
 - A row is a line of PostgreSQL's text export, `COPY ... TO`, with the default options.
@@ -82,5 +84,6 @@ None.
   file. The first row with that key still counts. Each bad row is otherwise treated as absent.
 - With a key, rowcheck reports MAIN's bad rows, then COPY's, and then any rows that it would print but
   can't write. `surplus` writes only a row's key, so the other columns needn't fit their modifiers.
+  If it refuses an empty MAIN, it has no key to print, so it reports none as one that it can't write.
 - rowcheck stops at the first write that fails. So its output has no gap, though its last line may
   then be cut short.

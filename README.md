@@ -42,13 +42,26 @@ one or more columns, spelled as they're declared and with commas between, such a
 A row is bad if it doesn't decode, has a null key column, is cut short, or repeats the key of an
 earlier row of its file. Each is reported and otherwise treated as absent, and the command exits with
 2. `reload` and `surplus` then print nothing at all, and the same goes if a row that they would print
-can't be written. Otherwise those two exit with 0, whether or not they print rows.
+can't be written.
+
+An export that fails may write nothing. So if MAIN has no bytes and COPY has some, `surplus` prints
+nothing, reports `MAIN: the export is empty` before COPY's bad rows, and exits with 2. If the main
+table is truly empty, empty its copy by hand. Otherwise `reload` and `surplus` exit with 0, whether or
+not they print rows.
 
 Apply the two outputs together, and only if both commands succeeded. Here the copy is the table
-`kits`, whose primary key is `id`, and nothing has changed it since copy.tsv was exported:
+`kits`, whose primary key is `id`, and nothing has changed it since copy.tsv was exported. First set
+`expected_rows` to the number of rows that the main site says it exported:
 
 ```sh
+main_is_whole() {
+  [ "$(wc -l < main.tsv)" -eq "$expected_rows" ] && return
+  echo "main.tsv doesn't have the expected number of rows" >&2
+  return 1
+}
+
 columns=$(cat demo/columns.txt)
+main_is_whole &&
 dist/rowcheck surplus --key id "$columns" main.tsv copy.tsv > surplus.tsv &&
 dist/rowcheck reload --key id "$columns" main.tsv copy.tsv > reload.tsv &&
 psql -v ON_ERROR_STOP=1 <<'SQL'
@@ -64,9 +77,10 @@ COMMIT;
 SQL
 ```
 
-**An export that's cut between two rows looks whole,** and so does an empty one. If MAIN is cut like
-that, `surplus` lists good rows for you to delete. So first check that each export finished, by its
-exit code or its number of rows. Take most care with a pipe, since rowcheck can't see its writer fail.
+**An export that's cut between two rows looks whole.** If MAIN is cut like that, `surplus` lists good
+rows for you to delete, which is why the script counts them first. Check that COPY's export finished
+too, by its exit code or its number of rows. Take most care with a pipe, since rowcheck can't see its
+writer fail.
 
 Either file may be a pipe, so both are held in memory. Two shuffled files of a million rows like the
 demo's take under 600 MB with the key `id`, and about 10 s if few rows differ. If every row does,
@@ -229,7 +243,7 @@ order of bounds that aren't numbers or times. So the database may still change o
 - Which problem an error names, and its path, except as said above.
 - `literal`, the stack that a call needs, and its time on long damaged rows.
 - All of rowcheck, including its refusal of a cut export (rule 8), its pairing by key and its repairs
-  (rules 11 and 12). slow/million_rows.py measures their time and memory.
+  (rules 11, 12 and 15). slow/million_rows.py measures their time and memory.
 
 tests/ draws random rows of every kind of type, with arrays of up to six dimensions and ranges of
 every form. A speller that shares no code with the library spells them in many ways, changes them in

@@ -71,6 +71,13 @@ static void close_export(Export *export) {
   free(export->buffer);
 }
 
+// Whether there's a byte left to read. It's peeked at, since a pipe has no size.
+static bool has_more(Export *export) {
+  int byte = getc(export->file);
+  if (ferror(export->file)) give_up(export->row.file_name);
+  return ungetc(byte, export->file) != EOF;
+}
+
 // Begins the report of a bad row, after the output that came before it.
 static void report_position(const Row *row, int64_t offset) {
   flush_output();
@@ -545,9 +552,13 @@ static Status run_with_key(KeyedCommand *command, const rowlit_Schema *schema, c
   Export main_export = open_export(main_name), copy_export = open_export(copy_name);
   Tables tables = {.schema = schema, .key = &key.ok};
   Status of_main = load(&tables.main, &key.ok, &main_export);
+
+  // An export that failed may have written nothing, and then all of the copy would look surplus.
+  bool is_refused = command == print_surplus && main_export.row.line == 0 && has_more(&copy_export);
+  if (is_refused) fprintf(stderr, "%s: the export is empty\n", main_name);
   tables.status = worse(of_main, load(&tables.copy, &key.ok, &copy_export));
 
-  Status status = command(&tables);
+  Status status = is_refused ? TROUBLE : command(&tables);
   drop_table(&tables.main);
   drop_table(&tables.copy);
   rowlit_drop_Key(&key.ok);

@@ -12,6 +12,7 @@ from pathlib import Path
 DEMO_COLUMNS = Path("demo/columns.txt").read_text()
 ROWCHECK = Path("dist/rowcheck").resolve()
 KEYED_COMMANDS = ["compare", "reload", "surplus"]
+EMPTY_MAIN = "m: the export is empty\n"
 
 
 def rowcheck(*arguments, rows="", folder=None):
@@ -322,7 +323,8 @@ class KeyTest(unittest.TestCase):
     def test_every_row_that_cannot_be_written_is_reported_after_the_bad_ones(self):
         rows = lines("1\t1.5", "2\t1.234", "3\t\\N", "4\t1000", "5\t2")
         key = "dose", "id int, dose numeric(5,2)"
-        for command, name, files in [("reload", "m", (rows, "")), ("surplus", "c", ("", rows))]:
+        other = "9\t9\n"
+        for command, name, files in [("reload", "m", (rows, "")), ("surplus", "c", (other, rows))]:
             errors = lines(
                 f"{name}, line 3, byte 2: dose: a key column that's null",
                 f"{name}, line 2: dose: a value that would reload as a different one",
@@ -364,7 +366,10 @@ class KeyTest(unittest.TestCase):
             surplus = lines(*(f"{lots[lot][0]}\t{n}" for lot, n in extra))
             with self.subTest(seed=seed):
                 self.assertEqual(by_key("reload", *arguments), (0, reload, ""))
-                self.assertEqual(by_key("surplus", *arguments), (0, surplus, ""))
+                self.assertEqual(
+                    by_key("surplus", *arguments),
+                    (2, "", EMPTY_MAIN) if copy and not main else (0, surplus, ""),
+                )
 
                 kept = {key: note for key, note in copy.items() if key not in [*extra, *wrong]}
                 repaired = export(kept, rng.choice) + reload
@@ -380,10 +385,12 @@ class KeyTest(unittest.TestCase):
 
     def test_a_failed_write_stops_each_command(self):
         rows = lines(*range(100_000))
+        other_row = self.enterContext(tempfile.NamedTemporaryFile(buffering=0))
+        other_row.write(b"-1\n")
         for command, files in [
             ("compare", ["/dev/stdin", "/dev/null"]),
             ("reload", ["/dev/stdin", "/dev/null"]),
-            ("surplus", ["/dev/null", "/dev/stdin"]),
+            ("surplus", [other_row.name, "/dev/stdin"]),
         ]:
             arguments = [command, "--key", "id", "id int", *files]
             _, whole, _ = rowcheck(*arguments, rows=rows)
@@ -481,9 +488,6 @@ class PaddingTest(unittest.TestCase):
                 by_key(command, lines("E1  ", "E1"), lines("E1 "), "code", "code char(4)"),
                 (2, "", "m, line 2: the same key as line 1\n"),
             )
-
-
-EMPTY_MAIN = "m: the export is empty\n"
 
 
 def readme_script(word):
