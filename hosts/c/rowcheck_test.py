@@ -213,12 +213,16 @@ def lines(*rows):
     return "".join(f"{row}\n" for row in rows)
 
 
-def by_key(command, main, copy, key="id", columns="id int, name text"):
-    """Runs a command on two files that are named m and c."""
+def with_files(main, copy, *arguments):
+    """Runs rowcheck beside two files that are named m and c."""
     with tempfile.TemporaryDirectory() as folder:
         Path(folder, "m").write_text(main)
         Path(folder, "c").write_text(copy)
-        return rowcheck(command, "--key", key, columns, "m", "c", folder=folder)
+        return rowcheck(*arguments, folder=folder)
+
+
+def by_key(command, main, copy, key="id", columns="id int, name text"):
+    return with_files(main, copy, command, "--key", key, columns, "m", "c")
 
 
 class KeyTest(unittest.TestCase):
@@ -415,10 +419,7 @@ class KeyTest(unittest.TestCase):
 
 def by_line(columns, left, right):
     """Compares two files of one row each."""
-    with tempfile.TemporaryDirectory() as folder:
-        Path(folder, "m").write_text(lines(left))
-        Path(folder, "c").write_text(lines(right))
-        return rowcheck("compare", columns, "m", "c", folder=folder)
+    return with_files(lines(left), lines(right), "compare", columns, "m", "c")
 
 
 class PaddingTest(unittest.TestCase):
@@ -559,6 +560,31 @@ class FailedExportTest(unittest.TestCase):
         for main, expected_rows in [(row, ""), (row, "one"), (row, 0), ("", 0)]:
             with self.subTest(main, expected_rows=expected_rows):
                 self.assertIsNone(deleted_by_readme_script(main, "9\tOld\t\\N\t{}\n", expected_rows))
+
+
+def bad_byte(name, line, byte, path):
+    return f"{name}, line {line}, byte {byte}: {path}: a byte that doesn't belong here\n"
+
+
+class DamagedLineTest(unittest.TestCase):
+    def test_one_that_only_one_file_has_is_reported_and_not_listed(self):
+        files = lines("1\ta"), lines("1\ta", "x\tb", "3\tc")
+        for order in [("m", "c"), ("c", "m")]:
+            self.assertEqual(
+                with_files(*files, "compare", "id int, n text", *order),
+                (2, "line 3: only in c\n", bad_byte("c", 2, 0, "id")),
+            )
+
+    def test_one_that_faces_a_damaged_or_cut_line_is_reported(self):
+        for main, copy, errors in [
+            ("x\n", "1y\n", bad_byte("m", 1, 0, "id") + bad_byte("c", 1, 1, "id")),
+            ("x\n", "1", bad_byte("m", 1, 0, "id") + cut_short("c", 1, 1)),
+            ("1", "1y\n", cut_short("m", 1, 1) + bad_byte("c", 1, 1, "id")),
+        ]:
+            with self.subTest(main=main, copy=copy):
+                self.assertEqual(
+                    with_files(main, copy, "compare", "id int", "m", "c"), (2, "", errors)
+                )
 
 
 unittest.main()
