@@ -1,5 +1,6 @@
 """Runs the built checker. test/hosts.sh builds it, and starts this in the package's folder."""
 import contextlib
+import itertools
 import os
 import random
 import re
@@ -585,6 +586,57 @@ class DamagedLineTest(unittest.TestCase):
                 self.assertEqual(
                     with_files(main, copy, "compare", "id int", "m", "c"), (2, "", errors)
                 )
+
+    def test_each_is_reported_once_and_in_order_whatever_it_faces(self):
+        # Each kind of line has its text after the id, and the offset and path of any damage.
+        kinds = {
+            "good": ("\t{1}\n", None),
+            "damaged": ("\t{1,2x}\n", (6, "a[2]")),
+            "damaged id": ("x\t{1}\n", (1, "id")),
+            "cut": ("\t{1}", None),
+            "cut and damaged": ("x\t{", None),
+        }
+        files = [
+            file
+            for size in range(3)
+            for file in itertools.product(kinds, repeat=size)
+            if not any(kind.startswith("cut") for kind in file[:-1])
+        ]
+
+        def export(file):
+            return "".join(f"{line}{kinds[kind][0]}" for line, kind in enumerate(file, 1))
+
+        def error(name, line, kind):
+            text, damage = kinds[kind]
+            if kind.startswith("cut"):
+                return cut_short(name, line, 1 + len(text))
+            return bad_byte(name, line, *damage)
+
+        for main, copy in itertools.product(files, repeat=2):
+            found = [
+                (line, name, kind, line > len(other))
+                for name, file, other in [("m", main, copy), ("c", copy, main)]
+                for line, kind in enumerate(file, 1)
+            ]
+            bad = [(name, line, kind) for line, name, kind, _ in found if kind != "good"]
+            errors = "".join(error(*each) for each in sorted(bad, key=lambda each: each[1]))
+            listed = "".join(
+                f"line {line}: only in {name}\n"
+                for line, name, kind, is_alone in found
+                if is_alone and kind == "good"
+            )
+
+            exports, columns = (export(main), export(copy)), "id int, a int[]"
+            with self.subTest("without a key", main=main, copy=copy):
+                self.assertEqual(
+                    with_files(*exports, "compare", columns, "m", "c"),
+                    (2 if bad else 1 if listed else 0, listed, errors),
+                )
+
+            with self.subTest("with a key", main=main, copy=copy):
+                status, _, reported = by_key("compare", *exports, "id", columns)
+                self.assertEqual(reported, "".join(error(*each) for each in bad))
+                self.assertEqual(status == 2, bool(bad))
 
 
 unittest.main()
