@@ -27,6 +27,7 @@ None.
     deep they are.
 14. Any other difference in a space is still reported, by its path.
 15. Given an empty MAIN, `surplus` never lists a key.
+16. `compare` reports every damaged line of either file, with or without a key.
 
 ## Other rules
 - A row is a line of PostgreSQL's text export, `COPY ... TO`, with the default options.
@@ -77,9 +78,9 @@ None.
   which fails at the start of the row's first such field. A null deeper inside is an ordinary value.
 - Without a key, rowcheck pairs rows by line number, so both exports need the same order. It exits with
   0 if all is well, 1 if rows differ and 2 on any error, and `rewrite` stops at the first bad row.
-- rowcheck reports each file that's cut short. Without a key, neither the cut line nor the other file's
-  line of that number is compared, or listed as only in one file. The other file's later lines are
-  still listed.
+- rowcheck reports a cut line only as cut, whatever else is wrong with it. Without a key, neither a cut
+  or damaged line nor the other file's line of that number is compared, or listed as only in one file.
+  Later lines still are.
 - With a key, a row is bad if it has no key, is cut short, or repeats the key of an earlier row of its
   file. The first row with that key still counts. Each bad row is otherwise treated as absent.
 - With a key, rowcheck reports MAIN's bad rows, then COPY's, and then any rows that it would print but

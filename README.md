@@ -28,6 +28,9 @@ In every command, a last line without a line feed is a bad row. rowcheck says th
 short, at the byte just after that line's end, and exits with 2. An empty file has no rows. The
 library's own calls take a row with or without its ending, so your checker needs the same test.
 
+`compare` reports each damaged or cut line of either file once, and exits with 2. It never lists one as
+`only in` its file. Without a key, the reports go by line number, and then the first file's comes first.
+
 ## Pair rows by key, and repair a copy
 
 Without a key, `compare` pairs rows by line number. With one, the files may be in any order. A key is
@@ -120,7 +123,7 @@ int main(void) {
 |-|-|
 | `rowlit_Schema_parse` | A table's columns. Make this once, and share it between threads if you like |
 | `rowlit_Schema_decode` | A value for each column, or else a problem with its offset and path |
-| `rowlit_Schema_compare` | Each difference's path and both values, or else which row is damaged, and where |
+| `rowlit_Schema_compare` | Each difference's path and both values, or else which row is damaged, and where. If both are, it's the first, so decode the second to find its error |
 | `rowlit_Schema_encode` | The line that reloads as the values that you give |
 | `rowlit_Key_parse` | A table's key, from its columns' names. Threads can share it too, and it may outlive the schema |
 | `rowlit_Key_bytes` | A row's key, for your hash table. The bytes don't sort usefully, and may change in a later version. It fails as `decode` does, or else with `null_key` at the row's first null key column |
@@ -242,8 +245,8 @@ order of bounds that aren't numbers or times. So the database may still change o
   infinite bounds.
 - Which problem an error names, and its path, except as said above.
 - `literal`, the stack that a call needs, and its time on long damaged rows.
-- All of rowcheck, including its refusal of a cut export (rule 8), its pairing by key and its repairs
-  (rules 11, 12 and 15). slow/million_rows.py measures their time and memory.
+- All of rowcheck, including its reports of cut and damaged lines (rules 8 and 16), its pairing by key
+  and its repairs (rules 11, 12 and 15). slow/million_rows.py measures their time and memory.
 
 tests/ draws random rows of every kind of type, with arrays of up to six dimensions and ranges of
 every form. A speller that shares no code with the library spells them in many ways, changes them in

@@ -84,7 +84,7 @@ static void report_position(const Row *row, int64_t offset) {
   fprintf(stderr, "%s, line %zu, byte %" PRId64 ": ", row->file_name, row->line, offset);
 }
 
-// Only a whole row is left in `export->row`. A cut one is reported here, since the library takes a
+// Leaves the line in `export->row`. A cut one mustn't be given to the library, since that takes a
 // row without its line feed, and what's left of it may well decode.
 static Reading next_row(Export *export) {
   ssize_t size = getline(&export->buffer, &export->capacity, export->file);
@@ -92,14 +92,14 @@ static Reading next_row(Export *export) {
   if (size < 0) return END_OF_FILE;
 
   export->row.line++;
-  if (export->buffer[size - 1] != '\n') {
-    report_position(&export->row, size);
-    fputs("the export is cut short\n", stderr);
-    return CUT_ROW;
-  }
-
   export->row.text = (rowlit_Bytes){(const uint8_t *)export->buffer, (size_t)size};
-  return WHOLE_ROW;
+  return export->buffer[size - 1] == '\n' ? WHOLE_ROW : CUT_ROW;
+}
+
+static Status report_cut_row(const Row *row) {
+  report_position(row, (int64_t)row->text.size);
+  fputs("the export is cut short\n", stderr);
+  return TROUBLE;
 }
 
 static void report_problem(rowlit_Text path, rowlit_Problem problem) {
@@ -111,6 +111,22 @@ static void report_problem(rowlit_Text path, rowlit_Problem problem) {
 static void report_bad_row(const Row *row, const rowlit_RowError *error) {
   report_position(row, error->offset);
   report_problem(error->path, error->problem);
+}
+
+// Reports a line if it's cut or damaged. It's for those that `rowlit_Schema_compare` doesn't check.
+static Status check_line(const rowlit_Schema *schema, Reading reading, const Row *row) {
+  if (reading == END_OF_FILE) return ALL_WELL;
+  if (reading == CUT_ROW) return report_cut_row(row);
+
+  rowlit_ValueListOrRowError values = rowlit_Schema_decode(schema, row->text);
+  if (values.kind == rowlit_ValueListOrRowError_failed) {
+    report_bad_row(row, &values.failed);
+    rowlit_drop_RowError(&values.failed);
+    return TROUBLE;
+  }
+
+  rowlit_drop_ValueList(&values.ok);
+  return ALL_WELL;
 }
 
 // A quote inside ends one run of bytes and begins the next, so it's printed twice.
@@ -190,6 +206,7 @@ static Status compare_rows(const rowlit_Schema *schema, const rowlit_Key *key, c
   if (result.kind == rowlit_DifferenceListOrCompareError_failed) {
     if (result.failed.kind == rowlit_CompareError_left) {
       report_bad_row(left, &result.failed.left);
+      check_line(schema, WHOLE_ROW, right);  // The library stops at the first damaged row.
     } else {
       report_bad_row(right, &result.failed.right);
     }
@@ -221,10 +238,15 @@ static Status compare_files(const rowlit_Schema *schema, const char *first, cons
     Reading on_left = next_row(&left), on_right = next_row(&right);
     if (on_left == END_OF_FILE && on_right == END_OF_FILE) break;
 
-    if (on_left == CUT_ROW || on_right == CUT_ROW) {
-      status = TROUBLE;
-    } else if (on_left == WHOLE_ROW && on_right == WHOLE_ROW) {
+    if (on_left == WHOLE_ROW && on_right == WHOLE_ROW) {
       status = worse(status, compare_rows(schema, NULL, &left.row, &right.row));
+      continue;
+    }
+
+    Status of_left = check_line(schema, on_left, &left.row);
+    Status of_right = check_line(schema, on_right, &right.row);
+    if (of_left == TROUBLE || of_right == TROUBLE) {
+      status = TROUBLE;
     } else {
       status = worse(status, print_unpaired(NULL, on_left == WHOLE_ROW ? &left.row : &right.row));
     }
@@ -273,7 +295,7 @@ static Status rewrite_file(const rowlit_Schema *schema, const char *name) {
   while (status == ALL_WELL) {
     Reading next = next_row(&export);
     if (next == END_OF_FILE) break;
-    status = next == WHOLE_ROW ? rewrite_row(schema, &export.row) : TROUBLE;
+    status = next == WHOLE_ROW ? rewrite_row(schema, &export.row) : report_cut_row(&export.row);
   }
 
   close_export(&export);
@@ -382,7 +404,8 @@ static Status load(Table *table, const rowlit_Key *key, Export *export) {
 
   Status status = ALL_WELL;
   for (Reading next; (next = next_row(export)) != END_OF_FILE;) {
-    status = worse(status, next == WHOLE_ROW ? add_row(table, key, &export->row) : TROUBLE);
+    const Row *row = &export->row;
+    status = worse(status, next == WHOLE_ROW ? add_row(table, key, row) : report_cut_row(row));
   }
 
   close_export(export);
