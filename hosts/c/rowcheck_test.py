@@ -639,4 +639,18 @@ class DamagedLineTest(unittest.TestCase):
                 self.assertEqual(status == 2, bool(bad))
 
 
+class ReadmeTest(unittest.TestCase):
+    def test_its_build_is_proved_and_gives_its_output(self):
+        [shown] = re.findall(r"```text\n(.*?)```", Path("README.md").read_text(), re.DOTALL)
+        setup = 'stet() { [ "$1" = release ] && set -- "$@" --no-tests; command stet "$@" >&2; }\n'
+        with tempfile.TemporaryDirectory() as folder:
+            script = setup + readme_script("stet").replace("dist/", f"{folder}/").rstrip() + " 2>&1"
+            done = subprocess.run(["sh", "-ec", script], capture_output=True, text=True, timeout=500)
+            self.assertEqual((done.returncode, done.stdout), (2, shown), done.stderr)
+
+            header = Path(folder, "c/rowlit.h").read_text()
+            self.assertEqual(header.count("not proved"), 0)
+            self.assertTrue("Claims proved" in header)
+
+
 unittest.main()
