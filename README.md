@@ -8,10 +8,12 @@ an error by its byte offset in the row as you passed it. Your program keeps the 
 ## Build it and try it
 
 ```sh
-stet build --lib c rowlit.stet -o dist/c
+stet release --lib c rowlit.stet -o dist/c
 cc -O2 -iquote dist/c hosts/c/rowcheck.c dist/c/librowlit.a -pthread -o dist/rowcheck
 dist/rowcheck compare "$(cat demo/columns.txt)" demo/main.tsv demo/recovery.tsv
 ```
+
+The release proves the claims and runs the tests, so the first one takes a few minutes.
 
 The demo's first rows are spelled differently but are equal, so only the others are reported:
 

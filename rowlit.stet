@@ -1,4 +1,7 @@
 // Reads, compares and writes the rows of a PostgreSQL text export.
+//
+// "deep recursion" and "deep values" let a claim leave out running out of stack. `stet prove` may
+// say that one doesn't need "deep values", but the release for C does.
 
 must only panic explicitly
 must terminate
@@ -44,7 +47,7 @@ export fn Schema.parse(declaration: [u8]) -> Schema fails Fault {
 export fn Schema.decode(self, row: [u8]) -> List<Value> fails RowError {
   spec line = grammar.line_of(row)
 
-  claim never panics except ["deep recursion"]
+  claim never panics except ["deep recursion", "deep values"]
 
   // A valid row gives just the values that it stands for, and any other row is refused.
   claim identical(meaning.of_row(row, @columns), if succeeds { some(result) } else { none })
@@ -67,7 +70,7 @@ export fn Schema.decode(self, row: [u8]) -> List<Value> fails RowError {
 // Returns every difference between two rows' values, so none if they're only spelled differently.
 // The spaces at the end of a `char` are ignored, though a difference's values still have them.
 export fn Schema.compare(self, left: [u8], right: [u8]) -> List<Difference> fails CompareError {
-  claim never panics except ["deep recursion"]
+  claim never panics except ["deep recursion", "deep values"]
   claim if @decode(left) returns ours and @decode(right) returns theirs {
     succeeds and result.is_empty() == comparison.are_equal_rows(ours, theirs, @columns)
   } else {
@@ -131,7 +134,7 @@ export fn Schema.encode(self, fields: [Value]) -> List<u8> fails EncodeError {
   spec is_loadable =
     loadable.all_fit(fields, @columns) and written.line(fields).size < (1 << 30) - 2
 
-  claim never panics except ["deep recursion"]
+  claim never panics except ["deep recursion", "deep values"]
 
   // It loads as equal values. They're compared without their columns, so a `char`'s padding counts.
   claim if succeeds { comparison.are_equal_rows(fields, @decode(result), []) }
@@ -199,7 +202,7 @@ export fn Key.schema(self) -> Schema {
 // Returns the values of a row's key columns, in the key's order. All of the row has to decode, and
 // none of those can be null.
 export fn Key.decode(self, row: [u8]) -> List<Value> fails RowError {
-  claim never panics except ["deep recursion"]
+  claim never panics except ["deep recursion", "deep values"]
 
   claim if @whole.decode(row) fails RowError(error) { fails RowError(own) and own == error }
   claim if @whole.decode(row) returns all {
@@ -233,7 +236,7 @@ spec fn Key.reports_first_null(self, error: RowError, row: [u8], fields: [Value]
 // Returns bytes for a hash table, which two rows share just when their key columns hold equal
 // values. It fails as `decode` does. The bytes don't sort usefully, and aren't for storing.
 export fn Key.bytes(self, row: [u8]) -> List<u8> fails RowError {
-  claim never panics except ["deep recursion"]
+  claim never panics except ["deep recursion", "deep values"]
   claim if @decode(row) fails RowError(error) { fails RowError(own) and own == error }
   claim if @decode(row) returns fields {
     succeeds and result == key_bytes.fields_bytes(fields, @columns, 0)
@@ -260,7 +263,7 @@ pub proof fn same_key_means_equal_values(key: Key, left: [u8], right: [u8]) {
 
 // Returns a value's text as a query would show it, without a row's escapes, or none for a null.
 export fn literal(value: Value) -> List<u8>? fails Problem {
-  claim never panics except ["deep recursion"]
+  claim never panics except ["deep recursion", "deep values"]
 
   encoder.literal(value, encoder.max_row_size)
 }
