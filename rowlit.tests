@@ -18,20 +18,25 @@ test "rows that are only spelled differently are equal" {
 }
 
 test differing_paths {
-  "a int, b int, c int", "1\t2\t3", "0\t2\t4"        => ["a", "c"]
-  "a text", "x", "x "                                => ["a"]
-  "a text[]", `{NULL,"","NULL"}`, `{"","NULL",NULL}` => ["a[1]", "a[2]", "a[3]"]
+  "a int, b int, c int", "1\t2\t3", "0\t2\t4"               => ["a", "c"]
+  "a text", "x", "x "                                       => ["a"]
+  "a text[]", `{NULL,"","NULL"}`, `{"","NULL",NULL}`        => ["a[1]", "a[2]", "a[3]"]
   "a int[]", `[0:1][1:2]={{1,2},{3,4}}`, `[0:1][1:2]={{1,5},{3,4}}` => ["a[0][2]"]
-  "a int[]", `{1,2}`, `{1,2,3}`                      => ["a"]
-  "a int[]", `{1,2}`, `[0:1]={1,2}`                  => ["a"]
-  "a int[]", `{1}`, `{{1}}`                          => ["a[1]"]
-  "a int[]", `{}`, `\N`                              => ["a"]
-  "a (b int)", `()`, `\N`                            => ["a"]
+  "a int[]", `{1,2}`, `{1,2,3}`                             => ["a"]
+  "a int[]", `{1,2}`, `[0:1]={1,2}`                         => ["a"]
+  "a int[]", `{1}`, `{{1}}`                                 => ["a"]
+  "a int[]", `{{1,2},{3,4}}`, `{{1,2,0},{3,4,0}}`           => ["a"]
+  "a int[]", `{{1,2},{3,4}}`, `[1:2][0:1]={{1,2},{3,4}}`    => ["a"]
+  "a int[]", `{{1,2},{3,4}}`, `{{1,2},{3,5}}`               => ["a[2][2]"]
+  "a text[]", `{"{a}"}`, `{{a}}`                            => ["a"]
+  "p (t int[], n int)[]", `{"({NULL},1)"}`, `{"({{7}},2)"}` => ["p[1].t", "p[1].n"]
+  "a int[]", `{}`, `\N`                                     => ["a"]
+  "a (b int)", `()`, `\N`                                   => ["a"]
   `a ("b.c" int, d (e int))[]`, `{"(1,\\"(2)\\")"}`, `{"(,\\"(3)\\")"}` => [`a[1]."b.c"`, "a[1].d.e"]
-  "a numrange", "[1,2)", "[0,3)"                     => ["a.lower", "a.upper"]
-  "a numrange", "[1,2)", "[1,2]"                     => ["a"]
-  "a numrange", "(,)", "empty"                       => ["a"]
-  "a daterange", "(,)", "(,infinity)"                => ["a"]
+  "a numrange", "[1,2)", "[0,3)"                            => ["a.lower", "a.upper"]
+  "a numrange", "[1,2)", "[1,2]"                            => ["a"]
+  "a numrange", "(,)", "empty"                              => ["a"]
+  "a daterange", "(,)", "(,infinity)"                       => ["a"]
 }
 
 test "only the spaces after a char's last other byte are ignored" {

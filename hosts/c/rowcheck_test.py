@@ -492,6 +492,28 @@ class PaddingTest(unittest.TestCase):
             )
 
 
+class ShapeTest(unittest.TestCase):
+    def test_arrays_of_different_shapes_are_one_difference(self):
+        for columns, left, right in [
+            ("a int[]", "{{1,2},{3,4}}", "{{1,2,0},{3,4,0}}"),
+            ("a int[]", "{{1,2},{3,4}}", "[1:2][0:1]={{1,2},{3,4}}"),
+            ("a text[]", '{"{a}"}', "{{a}}"),
+        ]:
+            self.assertEqual(
+                by_line(columns, left, right), (1, f"line 1: a: '{left}' <> '{right}'\n", "")
+            )
+
+    def test_arrays_of_the_same_shape_are_compared_item_by_item(self):
+        self.assertEqual(
+            by_line("a int[]", "{{1,2},{3,4}}", "{{1,2},{3,5}}"),
+            (1, "line 1: a[2][2]: '4' <> '5'\n", ""),
+        )
+        self.assertEqual(
+            by_line("p (t int[], n int)[]", '{"({NULL},1)"}', '{"({{7}},2)"}'),
+            (1, lines("line 1: p[1].t: '{NULL}' <> '{{7}}'", "line 1: p[1].n: '1' <> '2'"), ""),
+        )
+
+
 def readme_script(word):
     """Returns the one shell script in README.md that has a word."""
     scripts = re.findall(r"```sh\n(.*?)```", Path("README.md").read_text(), re.DOTALL)
