@@ -1,5 +1,6 @@
 // Finds where two rows' values differ.
 
+import ./loadable
 import ./numbers
 import ./paths { Step }
 import ./types { Field, Type }
@@ -98,9 +99,10 @@ pub spec fn places(found: [Mismatch]) -> [Place] {
 }
 
 // Every difference between two values that are at `path`, once each and in the order of their text.
+// Two arrays are one difference unless they have the same extents in every dimension.
 pub spec fn differences(left: Value, right: Value, value_type: Type, path: [Step]) -> [Place] {
   match (left, right) {
-    (:array(a), :array(b)) if a.first_index == b.first_index and a.items.size == b.items.size =>
+    (:array(a), :array(b)) if loadable.extents_of(left) == loadable.extents_of(right) =>
       differences_in_parts(a.items, b.items, value_type, a.first_index, path, a.items.size)
     (:record(a), :record(b)) if a.size == b.size =>
       differences_in_parts(a, b, value_type, none, path, a.size)

@@ -1,8 +1,10 @@
 // Changes a random row in many places at once, and notes each difference as it makes it.
 
 import random { Rng }
-import ../rowlit { Difference }
-import ./speller { Node, Shape, has_members, plain, random_node, random_schema, row_of, value_of }
+import ../rowlit { Difference, literal }
+import ./speller {
+  Node, Shape, dimensions_of, has_members, plain, random_node, random_schema, row_of, value_of,
+}
 
 // Returns a changed copy of the node at `path`, and adds its differences to `made`.
 fn change(edit rng: Rng, shape: Shape, node: Node, path: Str, edit made: List<Difference>) -> Node {
@@ -82,10 +84,11 @@ fn is_same_sort(left: Node, right: Node) -> Bool {
   }
 }
 
-// Returns the same parts with other subscripts or brackets, where the type allows that.
+// Returns the same parts in another shape or with other brackets, where the type allows that.
 fn near_miss(edit rng: Rng, node: Node) -> Node {
   match node {
-    :array(first, items) if not items.is_empty() => :array(if first == 0 { 1 } else { 0 }, items)
+    :array(_, items) if not items.is_empty() =>
+      reshaped(node, rng.below(min(dimensions_of(node).size + 1, 6)), rng.chance(0.5))
     :range(brackets, bounds) if not brackets.is_discrete => {
       var other = brackets
       side = rng.below(2)
@@ -96,10 +99,23 @@ fn near_miss(edit rng: Rng, node: Node) -> Node {
   }
 }
 
+// Changes the size or the first subscript of one dimension, or adds one after the last.
+fn reshaped(node: Node, dimension: Int, is_resized: Bool) -> Node {
+  :array(first, items) = node else return :array(1, [node])
+  if dimension > 0 {
+    :array(first, items.map(item => reshaped(item, dimension - 1, is_resized)))
+  } else if is_resized and items.size > 1 {
+    :array(first, items[1..])
+  } else {
+    :array(if first == 0 { 1 } else { 0 }, items)
+  }
+}
+
 // Returns a node without what's in its parts. Nodes whose outlines differ are one difference.
 fn outline(node: Node) -> Node {
   match plain(node) {
-    :array(first, items) => :array(first, items.map(_ => Node.null))
+    :array(first, items) =>
+      :array(first, items.map(item => if item is :array(_, _) { outline(item) } else { Node.null }))
     :record(_) => :record([])
     :range(brackets, bounds) =>
       :range(brackets, bounds.map(bound => if bound is :null { Node.null } else { :record([]) }))
@@ -115,6 +131,10 @@ test "every difference is listed once and in order, with its path and both value
   for _ in 0..4 {
     var made = List<Difference>()
     changed = change_fields(edit rng, shapes, columns, "", edit made)
-    expect "{schema.compare(row, row_of(edit rng, changed))}" == "{made}"
+    found = schema.compare(row, row_of(edit rng, changed))
+    expect "{found}" == "{made}"
+
+    // Whoever reads a report can see that the two values differ.
+    expect found.all(difference => literal(difference.left) != literal(difference.right))
   }
 }
