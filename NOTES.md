@@ -47,8 +47,9 @@ None.
   soon, it's just after the last byte, and for an unclosed quote, it's at that quote.
 - A bad row escape, a line break or a zero byte has its column as its path, however deep it is.
 - Subscripts in a path are the array's own, so they usually start at 1.
-- Arrays whose sizes or first subscripts differ are one difference, at the array. So are ranges whose
-  brackets differ, or of which just one is empty or lacks a bound.
+- Arrays that differ in their number of dimensions, or in any dimension's size or first subscript, are
+  one difference, at the array, with both whole values. So are ranges whose brackets differ, or of which
+  just one is empty or lacks a bound.
 - A record whose fields are all null differs from a null, and a missing bound from an infinite one.
 - An `int4range`, `int8range` or `daterange` is read as `[low,high)`, though an infinite date keeps
   its bracket. A range whose bounds meet is `empty` unless it includes both. `encode` refuses a range

@@ -212,8 +212,9 @@ boolean, `bytea` or `uuid`,** except that every integer is proved to reload. So 
   order or size of its bounds.
 - **Comparing (rule 3).** For two rows that decode, `compare` lists every difference once and in
   order, with its path and both values, and nothing else. The list is empty exactly when their values
-  are equal. Numerics go by value, so 1.50 equals 1.5. If a row doesn't decode, `compare` fails with
-  `decode`'s error.
+  are equal. Numerics go by value, so 1.50 equals 1.5. Two arrays are compared item by item if they
+  have the same size and first subscript in every dimension, and are otherwise one difference. If a row
+  doesn't decode, `compare` fails with `decode`'s error.
 - **Padding (rules 13 and 14).** At any depth, two `char` values are equal exactly when they're the
   same without their trailing spaces, and two other texts exactly when they're the same bytes.
 - **Offsets (part of rule 4).** An error that names a zero byte, a bad row escape or a line break

@@ -10,7 +10,7 @@ import ./values { Array, Bound, Range, Value }
 pub data Mismatch { path: List<Step>, left: Value, right: Value }
 
 // Returns each place where the rows differ, in the order that they're written. A place is as deep
-// as the two values have the same shape, so arrays of different sizes are one mismatch.
+// as the two values have the same shape, so arrays that differ in any dimension are one mismatch.
 // `columns` only says which texts are `char`s, so without any, every space counts.
 pub fn mismatches(left: [Value], right: [Value], columns: [Field]) -> List<Mismatch> {
   spec row_type = Type.record(columns)
@@ -236,9 +236,10 @@ fn compare(
     places(old found) + differences(left, right, value_type, path + [step]),
   )
 
+  proof equal_values_have_one_shape(left, right, value_type)
   path.push(step)
   match (left, right) {
-    (:array(a), :array(b)) if a.first_index == b.first_index and a.items.size == b.items.size => {
+    (:array(a), :array(b)) if is_same_shape(left, right) => {
       for index in 0..a.items.size {
         invariant path == old path + [step]
         invariant (found.size == old found.size)
@@ -289,6 +290,20 @@ fn compare(
   _ = path.pop()
 }
 
+// Whether two values have as many dimensions, each with the same size and first subscript. All of a
+// decoded array's items have one shape, so the first stands for the rest.
+fn is_same_shape(left: Value, right: Value) -> Bool {
+  decreases values.weight(left)
+  claim result == (loadable.extents_of(left) == loadable.extents_of(right))
+
+  match (left, right) {
+    (:array(a), :array(b)) => a.first_index == b.first_index
+      and a.items.size == b.items.size
+      and (a.items.is_empty() or is_same_shape(a.items[0], b.items[0]))
+    else => left is not :array(_) and right is not :array(_)
+  }
+}
+
 fn is_same_kind(left: Bound, right: Bound) -> Bool {
   (left, right) is (:unbounded, :unbounded)
     | (:inclusive(_), :inclusive(_))
@@ -334,6 +349,21 @@ pub proof fn has_name(
       and part_at(right, step) is some(b)
       and paths.follow(outer, step) is some((_, inner)) {
     has_name(mismatch, skipped + 1, a, b, type_after(compared_as, step), inner)
+  }
+}
+
+// So arrays of different shapes always differ, and reporting them whole makes no rows unequal.
+proof fn equal_values_have_one_shape(left: Value, right: Value, value_type: Type) {
+  decreases values.weight(left)
+  claim if are_equal(left, right, value_type) {
+    loadable.extents_of(left) == loadable.extents_of(right)
+  }
+
+  if left is :array(a)
+      and right is :array(b)
+      and a.items is [ours, ..]
+      and b.items is [theirs, ..] {
+    equal_values_have_one_shape(ours, theirs, value_type)
   }
 }
 
