@@ -514,6 +514,22 @@ class ShapeTest(unittest.TestCase):
         )
 
 
+class ControlByteTest(unittest.TestCase):
+    def test_a_value_that_has_one_is_escaped(self):
+        for columns, left, right, report in [
+            ("a text", r"x\nline 7: a: ", "y", r"E'x\nline 7: a: ' <> 'y'"),
+            ("a text", r"it's\\\t\033\177", r"it's\\t", r"E'it''s\\\t\x1b\x7f' <> 'it''s\t'"),
+            ("a text[]", r'{"x\ny"}', "{}", r"""E'{"x\ny"}' <> '{}'"""),
+        ]:
+            with self.subTest(left):
+                self.assertEqual(by_line(columns, left, right), (1, f"line 1: a: {report}\n", ""))
+
+    def test_a_key_is_escaped_only_in_a_report(self):
+        table = lines("k"), lines("k", r"x\ry"), "a", "a text"
+        self.assertEqual(by_key("compare", *table), (1, lines(r"a=E'x\ry': only in c"), ""))
+        self.assertEqual(by_key("surplus", *table), (0, lines(r"x\ry"), ""))
+
+
 def readme_script(word):
     """Returns the one shell script in README.md that has a word."""
     scripts = re.findall(r"```sh\n(.*?)```", Path("README.md").read_text(), re.DOTALL)
