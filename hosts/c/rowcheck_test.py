@@ -514,6 +514,21 @@ class ShapeTest(unittest.TestCase):
         )
 
 
+CONTROL_BYTE = rb"[\x00-\x1f\x7f]"
+SQL_LITERAL = rb"E?'(?:[^']|'')*'"
+
+
+def read_sql_literal(literal):
+    """Returns the bytes that SQL reads, but knows only the escapes that a report may have."""
+    escapes = {b"''": b"'"}
+    if literal.startswith(b"E"):
+        escapes |= {rb"\n": b"\n", rb"\r": b"\r", rb"\t": b"\t", rb"\\": b"\\"}
+        escapes |= {rb"\x%02x" % n: bytes([n]) for n in [*range(32), 127] if n not in b"\n\r\t"}
+
+    pattern = rb"''|\\x..|\\." if literal.startswith(b"E") else rb"''"
+    return re.sub(pattern, lambda found: escapes[found[0]], literal.removeprefix(b"E")[1:-1])
+
+
 class ControlByteTest(unittest.TestCase):
     def test_a_value_that_has_one_is_escaped(self):
         for columns, left, right, report in [
@@ -528,6 +543,33 @@ class ControlByteTest(unittest.TestCase):
         table = lines("k"), lines("k", r"x\ry"), "a", "a text"
         self.assertEqual(by_key("compare", *table), (1, lines(r"a=E'x\ry': only in c"), ""))
         self.assertEqual(by_key("surplus", *table), (0, lines(r"x\ry"), ""))
+
+    def test_each_difference_is_one_line_that_reads_back_whatever_its_bytes(self):
+        rng = random.Random(0)
+        texts = [bytes([byte]) for byte in range(1, 256)] + [
+            bytes(rng.choices(b"\n\r\t\x01\x1b\x1f\x7f\\\\''nx0aE ~\x80\xff", k=rng.randint(2, 8)))
+            for _ in range(2000)
+        ]
+        texts = list(dict.fromkeys(texts))
+        fields = ["".join(f"\\{byte:03o}" for byte in text) for text in texts]
+        with tempfile.TemporaryDirectory() as folder:
+            Path(folder, "m").write_text(lines(*(f"{field}\t{field}\t\\N" for field in fields)))
+            Path(folder, "c").write_text(lines(*(f"{field}\t\\N\t{field}" for field in fields)))
+            for options, other, forms in [
+                ([], "c", [rb"line \d+: a: (V) <> NULL", rb"line \d+: b: NULL <> (V)"]),
+                (["--key", "k"], "c", [rb"k=(V): a: (V) <> NULL", rb"k=(V): b: NULL <> (V)"]),
+                (["--key", "k"], "/dev/null", [rb"k=(V): only in m"]),
+            ]:
+                command = [ROWCHECK, "compare", *options, "k text, a text, b text", "m", other]
+                done = subprocess.run(command, cwd=folder, capture_output=True, timeout=60)
+                *report, end = done.stdout.split(b"\n")
+                self.assertEqual((done.returncode, end, done.stderr), (1, b"", b""))
+                self.assertEqual(len(report), len(texts) * len(forms))
+                for line, (text, form) in zip(report, itertools.product(texts, forms)):
+                    self.assertNotRegex(line, CONTROL_BYTE)
+                    for literal in re.fullmatch(form.replace(b"V", SQL_LITERAL), line).groups():
+                        self.assertEqual(read_sql_literal(literal), text)
+                        self.assertEqual(literal[:1] == b"E", bool(re.search(CONTROL_BYTE, text)))
 
 
 def readme_script(word):
