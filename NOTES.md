@@ -28,6 +28,7 @@ None.
 14. Any other difference in a space is still reported, by its path.
 15. Given an empty MAIN, `surplus` never lists a key.
 16. `compare` reports every damaged line of either file, with or without a key.
+17. Each difference takes exactly one line of the report, whatever bytes its values hold.
 
 ## Other rules
 - A row is a line of PostgreSQL's text export, `COPY ... TO`, with the default options.
@@ -87,5 +88,6 @@ None.
 - With a key, rowcheck reports MAIN's bad rows, then COPY's, and then any rows that it would print but
   can't write. `surplus` writes only a row's key, so the other columns needn't fit their modifiers.
   If it refuses an empty MAIN, it has no key to print, so it reports none as one that it can't write.
+- Only values are escaped in a report. A column's or a file's name is printed as the user gave it.
 - rowcheck stops at the first write that fails. So its output has no gap, though its last line may
   then be cut short.

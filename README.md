@@ -24,6 +24,10 @@ line 2: supplies[1].usable.upper: '2029-01-01' <> '2028-01-01'
 demo/recovery.tsv, line 3, byte 39: supplies[1].doses[2]: a byte that doesn't belong here
 ```
 
+Each difference takes one line. A value or a key that has any byte below 32, or byte 127, is printed as
+SQL's `E'...'`, as in `E'it''s\n\x1b'`. Inside that, a line feed is `\n`, a carriage return `\r`, a tab
+`\t`, a backslash `\\` and a quote `''`. Any other such byte is `\x` and two lowercase hexadecimal digits.
+
 `dist/rowcheck rewrite "$(cat demo/columns.txt)" demo/main.tsv` prints rows for `COPY ... FROM`.
 
 In every command, a last line without a line feed is a bad row. rowcheck says that the export is cut
@@ -131,7 +135,7 @@ int main(void) {
 | `rowlit_Key_bytes` | A row's key, for your hash table. The bytes don't sort usefully, and may change in a later version. It fails as `decode` does, or else with `null_key` at the row's first null key column |
 | `rowlit_Key_decode` | The values of a row's key columns, in the key's order. It fails in the same way |
 | `rowlit_Key_names`, `rowlit_Key_schema` | Those columns' names, and a schema of just those columns, which encodes their values |
-| `rowlit_literal` | One value's text, for a report |
+| `rowlit_literal` | One value's text, for a report. Any control bytes in it are yours to escape |
 | `rowlit_describe` | A problem in words |
 
 The generated dist/c/rowlit.h has the types, and hosts/c/api_test.c reads and builds values. Free each
@@ -248,8 +252,9 @@ order of bounds that aren't numbers or times. So the database may still change o
   infinite bounds.
 - Which problem an error names, and its path, except as said above.
 - `literal`, the stack that a call needs, and its time on long damaged rows.
-- All of rowcheck, including its reports of cut and damaged lines (rules 8 and 16), its pairing by key
-  and its repairs (rules 11, 12 and 15). slow/million_rows.py measures their time and memory.
+- All of rowcheck, including its reports of cut and damaged lines (rules 8 and 16), how it prints values
+  (rule 17), its pairing by key and its repairs (rules 11, 12 and 15). slow/million_rows.py measures
+  their time and memory.
 
 tests/ draws random rows of every kind of type, with arrays of up to six dimensions and ranges of
 every form. A speller that shares no code with the library spells them in many ways, changes them in

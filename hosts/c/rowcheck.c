@@ -129,14 +129,42 @@ static Status check_line(const rowlit_Schema *schema, Reading reading, const Row
   return ALL_WELL;
 }
 
-// A quote inside ends one run of bytes and begins the next, so it's printed twice.
+static bool is_control(uint8_t byte) { return byte < 32 || byte == 127; }
+
+static bool has_control(const uint8_t *data, size_t size) {
+  for (size_t at = 0; at < size; at++) {
+    if (is_control(data[at])) return true;
+  }
+
+  return false;
+}
+
+static void print_escape(uint8_t byte) {
+  switch (byte) {
+    case '\'': put((const uint8_t *)"''", 2); break;
+    case '\\': print("\\\\"); break;
+    case '\n': print("\\n"); break;
+    case '\r': print("\\r"); break;
+    case '\t': print("\\t"); break;
+    default: print("\\x%02x", byte);
+  }
+}
+
+// A control byte could split a report's line or act on a terminal, so text that has one is printed as
+// SQL's E'...'. In other text, only a quote is escaped.
 static void print_quoted(const uint8_t *data, size_t size) {
+  bool uses_backslashes = has_control(data, size);
+  if (uses_backslashes) print("E");
+
   size_t start = 0;
   put((const uint8_t *)"'", 1);
   for (size_t at = 0; at < size; at++) {
-    if (data[at] != '\'') continue;
-    put(data + start, at + 1 - start);
-    start = at;
+    uint8_t byte = data[at];
+    if (byte == '\'' || (uses_backslashes && (byte == '\\' || is_control(byte)))) {
+      put(data + start, at - start);
+      print_escape(byte);
+      start = at + 1;
+    }
   }
 
   if (start < size) put(data + start, size - start);
