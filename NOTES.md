@@ -34,9 +34,7 @@ None.
 - A row is a line of PostgreSQL's text export, `COPY ... TO`, with the default options.
 - Numbers that the database calls equal are good copies of one another, such as `1.50` and `1.5`, `0`
   and `-0`, or two NaNs. A row that's written keeps a numeric's places and a float's sign.
-- Text is compared byte for byte, apart from a `char`'s padding, and its encoding isn't checked. So
-  both exports need the same one, and it can't be one that reuses ASCII bytes inside a character, as
-  Shift JIS does.
+- Text is compared byte for byte, apart from a `char`'s padding.
 - A row with several faults reports one. A layer's own punctuation is checked before what's inside it.
   But a row with the wrong number of fields reports its first zero byte, bad row escape or line break,
   in the column that's counted from the row's start. If that's beyond the last, it has too many fields.

@@ -192,6 +192,11 @@ Any other type's modifier is accepted and ignored. To give a range's bounds one,
 
 - A `varchar` or `char` length isn't applied, since counting characters needs the encoding. The
   database may pad, trim or refuse such text.
+- Both exports need the same encoding, which isn't checked. It can't be one like Shift JIS, which reuses
+  ASCII bytes inside a character, since such text may be changed without warning.
+- If both files are pipes, they must be written at the same time. A script that fills one named pipe
+  before it opens the other can leave itself and rowcheck waiting forever.
+- Output mustn't be appended to its own input. With `rewrite COLUMNS f >> f`, the file can keep growing.
 - A reversed range of `bool`, `uuid` or `bytea` is accepted. No export has one, and the database
   refuses it openly.
 - A value that you build thousands of levels deep, which no row decodes to, may run out of stack.
@@ -259,6 +264,9 @@ order of bounds that aren't numbers or times. So the database may still change o
 tests/ draws random rows of every kind of type, with arrays of up to six dimensions and ranges of
 every form. A speller that shares no code with the library spells them in many ways, changes them in
 several places at once and damages them, and a separate loader checks what `encode` writes.
+
+test/hosts.sh makes the release for C and tests that. It also runs this page's build, and its repair
+script with a stand-in for `psql`.
 
 No test runs against a PostgreSQL server, so a misreading of its format that the code, the
 definitions and the tests all share would go unnoticed. The SQL above was run by hand on

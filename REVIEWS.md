@@ -1,5 +1,9 @@
 # Reviews
 
+The owner has decided all ten points below. Four are accepted, and README.md has them under Limits: a
+text's length, Shift JIS, two pipes, and output that's appended to its input. The others are fixed, except
+that rowcheck still can't recognize a MAIN that's cut between rows.
+
 ## 2027-01-08, at 27cc6f2
 
 **No bug found.**
