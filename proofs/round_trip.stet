@@ -19,7 +19,6 @@ pub proof fn row_reads_back(fields: [Value], columns: [Field]) {
 
   // The row splits into the fields that were written, so what's left is that each one reads back.
   prove grammar.line_fields(line) == parts
-  parts_are_inside(parts, '\t', 0)
   prove every at in 0..fields.size {
     identical(meaning.of_column(parts[at], columns[at].field_type), some(fields[at]))
   } by {
