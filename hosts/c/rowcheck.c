@@ -139,10 +139,8 @@ static bool has_control(const uint8_t *data, size_t size) {
   return false;
 }
 
-static void print_escape(uint8_t byte) {
+static void print_control(uint8_t byte) {
   switch (byte) {
-    case '\'': put((const uint8_t *)"''", 2); break;
-    case '\\': print("\\\\"); break;
     case '\n': print("\\n"); break;
     case '\r': print("\\r"); break;
     case '\t': print("\\t"); break;
@@ -151,7 +149,7 @@ static void print_escape(uint8_t byte) {
 }
 
 // A control byte could split a report's line or act on a terminal, so text that has one is printed as
-// SQL's E'...'. In other text, only a quote is escaped.
+// SQL's E'...'. A byte that's doubled ends one run of bytes and begins the next.
 static void print_quoted(const uint8_t *data, size_t size) {
   bool uses_backslashes = has_control(data, size);
   if (uses_backslashes) print("E");
@@ -159,10 +157,12 @@ static void print_quoted(const uint8_t *data, size_t size) {
   size_t start = 0;
   put((const uint8_t *)"'", 1);
   for (size_t at = 0; at < size; at++) {
-    uint8_t byte = data[at];
-    if (byte == '\'' || (uses_backslashes && (byte == '\\' || is_control(byte)))) {
+    if (data[at] == '\'' || (uses_backslashes && data[at] == '\\')) {
+      put(data + start, at + 1 - start);
+      start = at;
+    } else if (is_control(data[at])) {
       put(data + start, at - start);
-      print_escape(byte);
+      print_control(data[at]);
       start = at + 1;
     }
   }
