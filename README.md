@@ -55,8 +55,8 @@ can't be written.
 
 An export that fails may write nothing. So if MAIN has no bytes and COPY has some, `surplus` prints
 nothing, reports `MAIN: the export is empty` before COPY's bad rows, and exits with 2. If the main
-table is truly empty, empty its copy by hand. Otherwise `reload` and `surplus` exit with 0, whether or
-not they print rows.
+table is truly empty, empty its copy by hand. If they report nothing, `reload` and `surplus` exit with 0,
+whether or not they print rows.
 
 Apply the two outputs together, and only if both commands succeeded. Here the copy is the table
 `kits`, whose primary key is `id`, and nothing has changed it since copy.tsv was exported. First set
