@@ -1,7 +1,8 @@
 # rowlit
 
 A library for C programs that reads, compares and writes the rows of a PostgreSQL text export
-(`COPY ... TO`, or the data lines of `pg_dump`). It peels arrays, records and ranges that are quoted
+(`COPY ... TO` with its default options, or the data lines of `pg_dump`).
+It peels arrays, records and ranges that are quoted
 inside one another into typed values, names the path of each difference between two rows, and locates
 an error by its byte offset in the row as you passed it. Your program keeps the files.
 
@@ -28,7 +29,8 @@ Each difference takes one line. A value or a key that has any byte below 32, or 
 SQL's `E'...'`, as in `E'it''s\n\x1b'`. Inside that, a line feed is `\n`, a carriage return `\r`, a tab
 `\t`, a backslash `\\` and a quote `''`. Any other such byte is `\x` and two lowercase hexadecimal digits.
 
-`dist/rowcheck rewrite "$(cat demo/columns.txt)" demo/main.tsv` prints rows for `COPY ... FROM`.
+`dist/rowcheck rewrite "$(cat demo/columns.txt)" demo/main.tsv` prints rows for `COPY ... FROM`,
+and stops at the first bad one. rowcheck exits with 0 if all is well, 1 if rows differ and 2 on any error.
 
 In every command, a last line without a line feed is a bad row. rowcheck says that the export is cut
 short, at the byte just after that line's end, and exits with 2. An empty file has no rows. The
@@ -39,7 +41,8 @@ library's own calls take a row with or without its ending, so your checker needs
 
 ## Pair rows by key, and repair a copy
 
-Without a key, `compare` pairs rows by line number. With one, the files may be in any order. A key is
+Without a key, `compare` pairs rows by line number, so both exports need the same order.
+With one, the files may be in any order. A key is
 one or more columns, spelled as they're declared and with commas between, such as `site, id`.
 
 | `rowcheck COMMAND --key KEY COLUMNS MAIN COPY` | What it prints |
@@ -49,7 +52,8 @@ one or more columns, spelled as they're declared and with commas between, such a
 | `surplus` | The key of each row that only COPY has, as a row of just the key's columns, in COPY's order |
 
 A row is bad if it doesn't decode, has a null key column, is cut short, or repeats the key of an
-earlier row of its file. Each is reported and otherwise treated as absent, and the command exits with
+earlier row of its file, which still counts. A null deeper inside a key column is an ordinary value.
+Each bad row is reported and otherwise treated as absent, and the command exits with
 2. `reload` and `surplus` then print nothing at all, and the same goes if a row that they would print
 can't be written.
 
@@ -174,6 +178,13 @@ The spaces at the end of a `char`, `character` or `bpchar` are ignored in `compa
 any depth, so a `char(8)` can be a good copy of a `char(6)`. Every other space counts, as all do in a
 `text` or a `varchar`. A `char` decodes as text with its padding, and is reported and written with it.
 
+Padding is each byte 32 after the value's last other byte, however it's escaped. So:
+- A `char` of only spaces equals an empty string, though never a null.
+- Keys that differ only in padding pair across files, and are a repeat within one. `reload` leaves alone
+  a row that differs only in padding.
+- A range's bounds meet if they differ only in padding, so `["A ",A)` is `empty` in a `range(char)`, as
+  it is in the database.
+
 ### Modifiers
 
 `encode` refuses a number or time that its modifier wouldn't let reload as it is, at any depth, with
@@ -203,46 +214,46 @@ Any other type's modifier is accepted and ignored. To give a range's bounds one,
 
 ## What's proved, checked and tested
 
-The rules are numbered as in NOTES.md, and their main claims are in rowlit.stet.
+The main claims are in rowlit.stet.
 
 The proofs take the database's format from our own definitions, in src/grammar.stet and
 src/meaning.stet. They start from the column types and the key that the library read from your
 declarations. **That reading is only tested, and so is reading or writing a single number, time,
-boolean, `bytea` or `uuid`,** except that every integer is proved to reload. So rules 2, 3, 5, 7, 9 and
-10 rest partly on tests.
+boolean, `bytea` or `uuid`,** except that every integer is proved to reload.
 
 **Proved for every input:**
-- **Reading (rules 1, 2, 6 and 7).** `decode` takes the quoting off any nesting of arrays, records and
+- **Reading.** `decode` takes the quoting off any nesting of arrays, records and
   ranges just as those definitions say, and refuses just the rows that they call invalid. Rows that
   stand for the same values compare as equal.
 - **Ranges.** An `int4range`, an `int8range` or a range of finite dates keeps its members when it's
   read. Any range but an `int4range`, `int8range` or `daterange` keeps its bounds, unless they're equal
   and not both included, which makes it `empty`. Only a range of numbers or times is refused for the
   order or size of its bounds.
-- **Comparing (rule 3).** For two rows that decode, `compare` lists every difference once and in
+- **Comparing.** For two rows that decode, `compare` lists every difference once and in
   order, with its path and both values, and nothing else. The list is empty exactly when their values
   are equal. Numerics go by value, so 1.50 equals 1.5. Two arrays are compared item by item if they
-  have the same size and first subscript in every dimension, and are otherwise one difference. If a row
+  have the same size and first subscript in every dimension, and are otherwise one difference, at
+  the array, with both whole values. If a row
   doesn't decode, `compare` fails with `decode`'s error.
-- **Padding (rules 13 and 14).** At any depth, two `char` values are equal exactly when they're the
+- **Padding.** At any depth, two `char` values are equal exactly when they're the
   same without their trailing spaces, and two other texts exactly when they're the same bytes.
-- **Offsets (part of rule 4).** An error that names a zero byte, a bad row escape or a line break
+- **Offsets.** An error that names a zero byte, a bad row escape or a line break
   points at the first of those in the row that you passed in. A wrong number of fields never hides one
   that's in a column. Any other error's offset is proved not to be beyond the row's end. That it
   points at the fault, such as a bad digit deep inside an array, is only tested.
-- **Writing (rules 1 and 5).** What `encode` returns is exactly one row: its only line break is the
+- **Writing.** What `encode` returns is exactly one row: its only line break is the
   last byte, and its only tabs are between the columns. Values that fit their columns decode from it
   as the very same values, so a null, an empty string and the word NULL stay apart at every depth.
   `encode` refuses such values only if the row is too large or they're nested too deep.
   src/loadable.stet defines what fits. It counts a number, time, boolean, `bytea` or `uuid` only if
   its own text reads back as it, and a range only if reading would leave it as it is.
-- **Modifiers (rule 9).** In a row that `encode` accepts, no numeric or timestamp at any depth has a
+- **Modifiers.** In a row that `encode` accepts, no numeric or timestamp at any depth has a
   digit that its type's modifier would round away, and no numeric is too large for its modifier.
-- **Keys (rule 10).** Two rows that have keys get the same bytes exactly when their values in each key
+- **Keys.** Two rows that have keys get the same bytes exactly when their values in each key
   column are equal, in the sense that `compare` uses. A row that doesn't decode fails with `decode`'s
   error. Any other has a key unless a key column is null, and then it fails at the start of the first
   such field, with that column as its path.
-- **Crashes (rule 6).** Every call ends, and none aborts, unless it runs out of stack or memory, or you
+- **Crashes.** Every call ends, and none aborts, unless it runs out of stack or memory, or you
   pass a struct that the header rules out, such as a numeric whose exponent is 200,000.
 
 **Checked on every call:** `encode` reads its row back, and fails unless it gets equal values, with
@@ -257,8 +268,8 @@ order of bounds that aren't numbers or times. So the database may still change o
   infinite bounds.
 - Which problem an error names, and its path, except as said above.
 - `literal`, the stack that a call needs, and its time on long damaged rows.
-- All of rowcheck, including its reports of cut and damaged lines (rules 8 and 16), how it prints values
-  (rule 17), its pairing by key and its repairs (rules 11, 12 and 15). slow/million_rows.py measures
+- All of rowcheck, including its reports of cut and damaged lines, how it prints values,
+  its pairing by key and its repairs. slow/million_rows.py measures
   their time and memory.
 
 tests/ draws random rows of every kind of type, with arrays of up to six dimensions and ranges of
