@@ -1,113 +1,80 @@
 """Runs the built checker. test/hosts.sh builds it, and starts this in the package's folder."""
-import contextlib
 import itertools
-import os
 import random
 import re
-import select
 import subprocess
-import tempfile
 import unittest
 from pathlib import Path
 
-DEMO_COLUMNS = Path("demo/columns.txt").read_text()
-ROWCHECK = Path("dist/rowcheck").resolve()
+from helpers import (
+    EMPTY_MAIN,
+    bad_byte,
+    bash,
+    by_key,
+    by_line,
+    compare_rows,
+    cut_short,
+    folder_with,
+    lines,
+    rewrite,
+    rowcheck,
+    rowcheck_with_full_pipe,
+    would_change,
+)
+
+DEMO = Path("demo")
+DEMO_COLUMNS = (DEMO / "columns.txt").read_text()
 KEYED_COMMANDS = ["compare", "reload", "surplus"]
-EMPTY_MAIN = "m: the export is empty\n"
-
-
-def rowcheck(*arguments, rows="", folder=None):
-    done = subprocess.run(
-        [ROWCHECK, *arguments], input=rows, cwd=folder, capture_output=True, text=True, timeout=60
-    )
-    return done.returncode, done.stdout, done.stderr
-
-
-def rowcheck_with_stalled_output(rows, *arguments):
-    """Feeds `rows` to /dev/stdin. Writes fail once a pipe is full, and halfway it's emptied."""
-    reader, writer = os.pipe()
-    os.set_blocking(writer, False)
-    with open(reader, "rb") as pipe, tempfile.TemporaryFile("w+") as errors:
-        child = subprocess.Popen(
-            [ROWCHECK, *arguments],
-            bufsize=0,
-            stdin=subprocess.PIPE,
-            stdout=writer,
-            stderr=errors,
-        )
-        os.close(writer)
-        half = len(rows) // 2
-        with contextlib.suppress(BrokenPipeError):
-            child.stdin.write(rows[:half].encode())
-
-        assert select.select([pipe], [], [], 60)[0], "nothing was written"
-        output = pipe.read1(1 << 20)
-        child.communicate(rows[half:].encode(), timeout=60)
-        errors.seek(0)
-        return child.returncode, (output + pipe.read()).decode(), errors.read()
-
-
-def cut_short(name, line, byte):
-    return f"{name}, line {line}, byte {byte}: the export is cut short\n"
 
 
 class RowcheckTest(unittest.TestCase):
-    def export(self, text):
-        file = tempfile.NamedTemporaryFile("w")
-        self.addCleanup(file.close)
-        file.write(text)
-        file.flush()
-        return file.name
-
     def test_the_demo_reports_its_differences_and_its_damaged_row(self):
-        offset = Path("demo/recovery.tsv").read_text().splitlines()[2].index("O")
+        offset = (DEMO / "recovery.tsv").read_text().splitlines()[2].index("O")
         self.assertEqual(
-            rowcheck("compare", DEMO_COLUMNS, "demo/main.tsv", "demo/recovery.tsv"),
+            rowcheck("compare", DEMO_COLUMNS, "demo/main.tsv", "demo/recovery.tsv", demo=DEMO),
             (
                 2,
                 "line 2: supplies[1].lots[2]: NULL <> 'NULL'\n"
                 "line 2: supplies[1].lots[3]: '' <> NULL\n"
                 "line 2: supplies[1].usable.upper: '2029-01-01' <> '2028-01-01'\n",
-                f"demo/recovery.tsv, line 3, byte {offset}: supplies[1].doses[2]: "
-                "a byte that doesn't belong here\n",
+                bad_byte("demo/recovery.tsv", 3, offset, "supplies[1].doses[2]"),
             ),
         )
 
     def test_an_export_is_rewritten_unchanged_but_in_utc(self):
+        main = (DEMO / "main.tsv").read_text()
         self.assertEqual(
-            rowcheck("rewrite", DEMO_COLUMNS, "demo/main.tsv"),
-            (0, Path("demo/main.tsv").read_text().replace("09:30:00+01", "08:30:00+00"), ""),
+            rewrite(main, DEMO_COLUMNS), (0, main.replace("09:30:00+01", "08:30:00+00"), "")
         )
 
     def test_a_missing_row_is_a_difference(self):
-        shorter, longer = self.export("1\n"), self.export("01\r\n2\n")
-        self.assertEqual(
-            rowcheck("compare", "a int", shorter, longer), (1, f"line 2: only in {longer}\n", "")
-        )
+        self.assertEqual(by_line("1\n", "01\r\n2\n", "a int"), (1, "line 2: only in c\n", ""))
 
     def test_each_quote_in_a_printed_value_is_doubled(self):
-        null = self.export("\\N\n")
         for text in ["", "'", "''", "'a", "a'", "a'b''c"]:
             quoted = text.replace("'", "''")
             self.assertEqual(
-                rowcheck("compare", "a text", self.export(text + "\n"), null),
-                (1, f"line 1: a: '{quoted}' <> NULL\n", ""),
+                compare_rows("a text", text, "\\N"), (1, f"line 1: a: '{quoted}' <> NULL\n", "")
             )
 
     def test_a_cut_row_is_not_rewritten(self):
-        cut = self.export("1\tSaline\n2\tInsulin 10")
         self.assertEqual(
-            rowcheck("rewrite", "id int, name text", cut), (2, "1\tSaline\n", cut_short(cut, 2, 12))
+            rewrite("1\tSaline\n2\tInsulin 10", "id int, name text"),
+            (2, "1\tSaline\n", cut_short("m", 2, 12)),
         )
-        self.assertEqual(rowcheck("rewrite", "id int, name text", self.export("")), (0, "", ""))
+        self.assertEqual(rewrite("", "id int, name text"), (0, "", ""))
 
     def test_a_cut_row_is_not_compared(self):
-        cut = self.export("1\tSaline\n2\tInsulin 10")
-        for other in [self.export("1\tSaline\n2\tInsulin 100\n"), self.export("1\tSaline\n"), cut]:
-            for files in [(cut, other), (other, cut)]:
+        files = {
+            "cut": "1\tSaline\n2\tInsulin 10",
+            "whole": "1\tSaline\n2\tInsulin 100\n",
+            "shorter": "1\tSaline\n",
+        }
+        for other in files:
+            for names in [("cut", other), (other, "cut")]:
                 self.assertEqual(
-                    rowcheck("compare", "id int, name text", *files),
-                    (2, "", cut_short(cut, 2, 12) * files.count(cut)),
+                    rowcheck("compare", "id int, name text", *names, **files),
+                    (2, "", cut_short("cut", 2, 12) * names.count("cut")),
                 )
 
     def test_only_whole_rows_are_used_wherever_an_export_is_cut(self):
@@ -116,35 +83,34 @@ class RowcheckTest(unittest.TestCase):
             ("a text", ["\n", "x\r\n", "\n"]),
             ("a int[]", ["{1,20}\n", "{}\n"]),
         ]:
-            whole = self.export("".join(rows))
+            whole = "".join(rows)
             for index, row in enumerate(rows):
                 for size in range(len(row)):
                     before = "".join(rows[:index])
-                    cut = self.export(before + row[:size])
-                    errors = cut_short(cut, index + 1, size) if size else ""
+                    cut = before + row[:size]
+                    errors = cut_short("m", index + 1, size) if size else ""
                     lost = range(index + (2 if size else 1), len(rows) + 1)
-                    missing = "".join(f"line {line}: only in {whole}\n" for line in lost)
-                    with self.subTest(before + row[:size]):
+                    missing = "".join(f"line {line}: only in c\n" for line in lost)
+                    with self.subTest(cut):
                         self.assertEqual(
-                            rowcheck("rewrite", columns, cut),
+                            rewrite(cut, columns),
                             (2 if size else 0, before.replace("\r", ""), errors),
                         )
-                        for files in [(cut, whole), (whole, cut)]:
+                        for names in [("m", "c"), ("c", "m")]:
                             self.assertEqual(
-                                rowcheck("compare", columns, *files),
+                                rowcheck("compare", columns, *names, m=cut, c=whole),
                                 (2 if size else 1, missing, errors),
                             )
 
     def test_rewriting_stops_at_a_value_that_would_be_rounded(self):
-        name = self.export("1.230\n1.234\n1.5\n")
         self.assertEqual(
-            rowcheck("rewrite", "dose numeric(5,2)", name),
-            (2, "1.230\n", f"{name}, line 2: dose: a value that would reload as a different one\n"),
+            rewrite("1.230\n1.234\n1.5\n", "dose numeric(5,2)"),
+            (2, "1.230\n", would_change("m", 2, "dose")),
         )
 
     def test_bad_columns_are_reported(self):
         self.assertEqual(
-            rowcheck("rewrite", b"gr\xf6sse int", "demo/main.tsv"),
+            rewrite("1\n", b"gr\xf6sse int"),
             (2, "", "columns, byte 2: a byte that doesn't belong here\n"),
         )
 
@@ -152,16 +118,19 @@ class RowcheckTest(unittest.TestCase):
         count = 50_000
         for width in [1, 100, 100_000]:  # The widest row doesn't fit in the pipe.
             rows = "".join(f"{n}\t{'lot' * (width if n == 7 else 5)}\n" for n in range(count))
-            for kind, command, others in [
-                ("rewritten rows", "rewrite", []),
-                ("differences", "compare", ["-1\t\\N\n" * count]),
-                ("differences between bad rows", "compare", ["-1\t'\nbad\n" * (count // 2)]),
-                ("missing rows", "compare", [""]),
+            half = len(rows) // 2
+            for kind, command, files in [
+                ("rewritten rows", "rewrite", {}),
+                ("differences", "compare", {"m": "-1\t\\N\n" * count}),
+                ("differences between bad rows", "compare", {"m": "-1\t'\nbad\n" * (count // 2)}),
+                ("missing rows", "compare", {"m": ""}),
             ]:
                 with self.subTest(kind, width=width):
-                    arguments = [command, "a int, b text", *map(self.export, others), "/dev/stdin"]
-                    _, whole, _ = rowcheck(*arguments, rows=rows)
-                    status, output, errors = rowcheck_with_stalled_output(rows, *arguments)
+                    arguments = [command, "a int, b text", *files, "/dev/stdin"]
+                    _, whole, _ = rowcheck(*arguments, stdin=rows, **files)
+                    status, output, errors = rowcheck_with_full_pipe(
+                        *arguments, stdin=rows[:half], later_stdin=rows[half:], **files
+                    )
                     self.assertTrue(whole.startswith(output))
                     self.assertEqual(status, 2)
                     self.assertRegex(errors.splitlines()[-1], "^standard output: ")
@@ -169,10 +138,9 @@ class RowcheckTest(unittest.TestCase):
     def test_a_row_with_a_million_records(self):
         columns = "a (b int, c text[])[]"
         row = "{" + ",".join(rf'"({n},\\"{{x,NULL}}\\")"' for n in range(1_000_000)) + "}\n"
-        original = self.export(row)
-        self.assertTrue(rowcheck("rewrite", columns, original) == (0, row, ""))
+        self.assertTrue(rewrite(row, columns) == (0, row, ""))
         self.assertEqual(
-            rowcheck("compare", columns, original, self.export(row.replace("(999999,", "(,"))),
+            by_line(row, row.replace("(999999,", "(,"), columns),
             (1, "line 1: a[1000000].b: '999999' <> NULL\n", ""),
         )
 
@@ -188,45 +156,27 @@ class RowcheckTest(unittest.TestCase):
             ("a float8", "9" * count, 0),
             ("a numeric", "." + "0" * count, 0),
         ]:
-            name = self.export(row + "\n")
-            status, output, errors = rowcheck("rewrite", columns, name)
+            status, output, errors = rewrite(lines(row), columns)
             self.assertEqual((status, output), (2, ""))
-            self.assertTrue(errors.startswith(f"{name}, line 1, byte {offset}: a: "), errors)
+            self.assertTrue(errors.startswith(f"m, line 1, byte {offset}: a: "), errors)
 
     def test_an_error_under_a_million_quotes(self):
         depth = 20
         row = "(1x)"
         for _ in range(depth - 1):
             row = '("' + row.replace('"', '""') + '")'
-        name = self.export(row + "\n")
-        path = "a" + ".a" * depth
         self.assertEqual(
-            rowcheck("rewrite", "a " + "(a " * depth + "int" + ")" * depth, name),
-            (
-                2,
-                "",
-                f"{name}, line 1, byte {row.index('x')}: {path}: a byte that doesn't belong here\n",
-            ),
+            rewrite(lines(row), "a " + "(a " * depth + "int" + ")" * depth),
+            (2, "", bad_byte("m", 1, row.index("x"), "a" + ".a" * depth)),
         )
 
 
-def lines(*rows):
-    return "".join(f"{row}\n" for row in rows)
-
-
-def with_files(main, copy, *arguments):
-    """Runs rowcheck beside two files that are named m and c."""
-    with tempfile.TemporaryDirectory() as folder:
-        Path(folder, "m").write_text(main)
-        Path(folder, "c").write_text(copy)
-        return rowcheck(*arguments, folder=folder)
-
-
-def by_key(command, main, copy, key="id", columns="id int, name text"):
-    return with_files(main, copy, command, "--key", key, columns, "m", "c")
-
-
 class KeyTest(unittest.TestCase):
+    def expect_bad_rows(self, main, copy, errors, report):
+        self.assertEqual(by_key("compare", main, copy), (2, report, errors))
+        self.assertEqual(by_key("reload", main, copy), (2, "", errors))
+        self.assertEqual(by_key("surplus", main, copy), (2, "", errors))
+
     def test_rows_are_paired_in_any_order(self):
         rows = ["1\tSaline", "2\tInsulin", "3\tGauze"]
         files = lines(*rows), lines("9\tTape", "3\t\\N", "01\tSaline")
@@ -281,11 +231,6 @@ class KeyTest(unittest.TestCase):
             for command in KEYED_COMMANDS:
                 self.assertEqual(by_key(command, "", "", key), (2, "", lines(error)))
 
-    def expect_bad_rows(self, main, copy, errors, report):
-        self.assertEqual(by_key("compare", main, copy), (2, report, errors))
-        self.assertEqual(by_key("reload", main, copy), (2, "", errors))
-        self.assertEqual(by_key("surplus", main, copy), (2, "", errors))
-
     def test_a_repeated_key_is_a_bad_row(self):
         self.expect_bad_rows(
             lines("1\ta", "2\tb", "+1\ta", "1\tz"),
@@ -298,7 +243,7 @@ class KeyTest(unittest.TestCase):
         self.expect_bad_rows(
             "1\ta\n2\tb",
             lines("2\tb", "x\tc"),
-            cut_short("m", 2, 3) + lines("c, line 2, byte 0: id: a byte that doesn't belong here"),
+            cut_short("m", 2, 3) + bad_byte("c", 2, 0, "id"),
             lines("id='1': only in m", "id='2': only in c"),
         )
 
@@ -316,8 +261,7 @@ class KeyTest(unittest.TestCase):
 
     def test_a_row_that_would_be_rounded_is_not_reloaded(self):
         table = lines("1\t1.5", "2\t1.234"), lines("3\t1"), "id", "id int, dose numeric(5,2)"
-        error = "m, line 2: dose: a value that would reload as a different one\n"
-        self.assertEqual(by_key("reload", *table), (2, "", error))
+        self.assertEqual(by_key("reload", *table), (2, "", would_change("m", 2, "dose")))
         self.assertEqual(by_key("surplus", *table), (0, "3\n", ""))
 
     def test_only_what_would_be_printed_has_to_fit_its_modifier(self):
@@ -328,12 +272,12 @@ class KeyTest(unittest.TestCase):
     def test_every_row_that_cannot_be_written_is_reported_after_the_bad_ones(self):
         rows = lines("1\t1.5", "2\t1.234", "3\t\\N", "4\t1000", "5\t2")
         key = "dose", "id int, dose numeric(5,2)"
-        other = "9\t9\n"
-        for command, name, files in [("reload", "m", (rows, "")), ("surplus", "c", (other, rows))]:
-            errors = lines(
-                f"{name}, line 3, byte 2: dose: a key column that's null",
-                f"{name}, line 2: dose: a value that would reload as a different one",
-                f"{name}, line 4: dose: a number that's out of range",
+        one_row = "9\t9\n"  # `surplus` would refuse an empty MAIN before it wrote any key.
+        for command, name, files in [("reload", "m", (rows, "")), ("surplus", "c", (one_row, rows))]:
+            errors = (
+                f"{name}, line 3, byte 2: dose: a key column that's null\n"
+                + would_change(name, 2, "dose")
+                + f"{name}, line 4: dose: a number that's out of range\n"
             )
             self.assertEqual(by_key(command, *files, *key), (2, "", errors))
 
@@ -383,68 +327,52 @@ class KeyTest(unittest.TestCase):
                 )
 
     def test_both_files_may_be_pipes(self):
-        script = '"$0" $1 --key id "id int" <(seq 1 100000) <(seq 100001 -1 2)'
         for command, expected in [("reload", "1\n"), ("surplus", "100001\n")]:
-            output = subprocess.check_output(["bash", "-c", script, ROWCHECK, command], timeout=60)
-            self.assertEqual(output.decode(), expected)
+            script = f"rowcheck {command} --key id 'id int' <(seq 1 100000) <(seq 100001 -1 2)"
+            self.assertEqual(bash(script), (0, expected, ""))
 
     def test_a_failed_write_stops_each_command(self):
         rows = lines(*range(100_000))
-        other_row = self.enterContext(tempfile.NamedTemporaryFile(buffering=0))
-        other_row.write(b"-1\n")
-        for command, files in [
+        one_row = "-1\n"  # `surplus` would refuse an empty MAIN, and have nothing to write.
+        for command, names in [
             ("compare", ["/dev/stdin", "/dev/null"]),
             ("reload", ["/dev/stdin", "/dev/null"]),
-            ("surplus", [other_row.name, "/dev/stdin"]),
+            ("surplus", ["m", "/dev/stdin"]),
         ]:
-            arguments = [command, "--key", "id", "id int", *files]
-            _, whole, _ = rowcheck(*arguments, rows=rows)
-
-            # Nothing reads this pipe until the command has ended, so writes fail once it's full.
-            reader, writer = os.pipe()
-            os.set_blocking(writer, False)
-            with self.subTest(command), open(reader) as pipe:
-                done = subprocess.run(
-                    [ROWCHECK, *arguments],
-                    input=rows,
-                    stdout=writer,
-                    stderr=subprocess.PIPE,
-                    text=True,
-                    timeout=60,
-                )
-                os.close(writer)
-                self.assertTrue(whole.startswith(pipe.read()))
-                self.assertEqual(done.returncode, 2)
-                self.assertRegex(done.stderr, r"\Astandard output: .*\n\Z")
-
-
-def by_line(columns, left, right):
-    """Compares two files of one row each."""
-    return with_files(lines(left), lines(right), "compare", columns, "m", "c")
+            arguments = [command, "--key", "id", "id int", *names]
+            with self.subTest(command):
+                _, whole, _ = rowcheck(*arguments, stdin=rows, m=one_row)
+                status, output, errors = rowcheck_with_full_pipe(*arguments, stdin=rows, m=one_row)
+                self.assertTrue(whole.startswith(output))
+                self.assertEqual(status, 2)
+                self.assertRegex(errors, r"\Astandard output: .*\n\Z")
 
 
 class PaddingTest(unittest.TestCase):
     def test_a_char_ignores_its_padding(self):
         for declared in ["char(6)", "char", "CHARACTER(6)", "bpchar", "char(1)"]:
             for other in ["1\tE1      ", "1\tE1", "1\tE1" + r"\040\x20"]:
-                self.assertEqual(by_line(f"id int, code {declared}", "1\tE1    ", other), (0, "", ""))
+                self.assertEqual(
+                    compare_rows(f"id int, code {declared}", "1\tE1    ", other), (0, "", "")
+                )
 
-        self.assertEqual(by_line("id int, code char(3)", "1\t   ", "1\t"), (0, "", ""))
+        self.assertEqual(compare_rows("id int, code char(3)", "1\t   ", "1\t"), (0, "", ""))
 
     def test_every_space_counts_in_other_text(self):
         for declared in ["text", "varchar(6)", "character varying(6)"]:
             self.assertEqual(
-                by_line(f"code {declared}", "E1  ", "E1"), (1, "line 1: code: 'E1  ' <> 'E1'\n", "")
+                compare_rows(f"code {declared}", "E1  ", "E1"),
+                (1, "line 1: code: 'E1  ' <> 'E1'\n", ""),
             )
 
     def test_a_difference_keeps_its_padding(self):
         self.assertEqual(
-            by_line("code char(6)", "E1    ", "E2"), (1, "line 1: code: 'E1    ' <> 'E2'\n", "")
+            compare_rows("code char(6)", "E1    ", "E2"), (1, "line 1: code: 'E1    ' <> 'E2'\n", "")
         )
 
     def test_padding_is_ignored_at_any_depth(self):
         self.assertEqual(
-            by_line(
+            compare_rows(
                 "parts (code char(4), note text)[]",
                 '{"(A1  ,x )","(B2  ,y)"}',
                 '{"(A1,x)","(B3,y)"}',
@@ -456,7 +384,7 @@ class PaddingTest(unittest.TestCase):
             ),
         )
         self.assertEqual(
-            by_line(
+            compare_rows(
                 "bins char(3)[], shelves range(char(3))",
                 '{{"A  "},{"B  "}}\t["A  ","M  "]',
                 "{{A},{B}}\t[A,M]",
@@ -466,9 +394,7 @@ class PaddingTest(unittest.TestCase):
 
     def test_rewriting_neither_adds_nor_removes_a_space(self):
         row = 'E1  \t{"A ",B}\n'
-        self.assertEqual(
-            rowcheck("rewrite", "code char(6), bins char(3)[]", "/dev/stdin", rows=row), (0, row, "")
-        )
+        self.assertEqual(rewrite(row, "code char(6), bins char(3)[]"), (0, row, ""))
 
     def test_padding_neither_unpairs_a_row_nor_gets_it_repaired(self):
         table = (
@@ -500,36 +426,34 @@ class ShapeTest(unittest.TestCase):
             ("a text[]", '{"{a}"}', "{{a}}"),
         ]:
             self.assertEqual(
-                by_line(columns, left, right), (1, f"line 1: a: '{left}' <> '{right}'\n", "")
+                compare_rows(columns, left, right), (1, f"line 1: a: '{left}' <> '{right}'\n", "")
             )
 
     def test_arrays_of_the_same_shape_are_compared_item_by_item(self):
         self.assertEqual(
-            by_line("a int[]", "{{1,2},{3,4}}", "{{1,2},{3,5}}"),
+            compare_rows("a int[]", "{{1,2},{3,4}}", "{{1,2},{3,5}}"),
             (1, "line 1: a[2][2]: '4' <> '5'\n", ""),
         )
         self.assertEqual(
-            by_line("p (t int[], n int)[]", '{"({NULL},1)"}', '{"({{7}},2)"}'),
+            compare_rows("p (t int[], n int)[]", '{"({NULL},1)"}', '{"({{7}},2)"}'),
             (1, lines("line 1: p[1].t: '{NULL}' <> '{{7}}'", "line 1: p[1].n: '1' <> '2'"), ""),
         )
 
 
-CONTROL_BYTE = rb"[\x00-\x1f\x7f]"
-SQL_LITERAL = rb"E?'(?:[^']|'')*'"
-
-
-def read_sql_literal(literal):
-    """Returns the bytes that SQL reads, but knows only the escapes that a report may have."""
-    escapes = {b"''": b"'"}
-    if literal.startswith(b"E"):
-        escapes |= {rb"\n": b"\n", rb"\r": b"\r", rb"\t": b"\t", rb"\\": b"\\"}
-        escapes |= {rb"\x%02x" % n: bytes([n]) for n in [*range(32), 127] if n not in b"\n\r\t"}
-
-    pattern = rb"''|\\x..|\\." if literal.startswith(b"E") else rb"''"
-    return re.sub(pattern, lambda found: escapes[found[0]], literal.removeprefix(b"E")[1:-1])
-
-
 class ControlByteTest(unittest.TestCase):
+    CONTROL_BYTE = r"[\x00-\x1f\x7f]"
+    SQL_LITERAL = r"E?'(?:[^']|'')*'"
+
+    def read_sql_literal(self, literal):
+        """Returns the text that SQL reads, but knows only the escapes that a report may have."""
+        escapes = {"''": "'"}
+        if literal.startswith("E"):
+            escapes |= {r"\n": "\n", r"\r": "\r", r"\t": "\t", r"\\": "\\"}
+            escapes |= {rf"\x{n:02x}": chr(n) for n in [*range(32), 127] if n not in b"\n\r\t"}
+
+        pattern = r"''|\\x..|\\." if literal.startswith("E") else r"''"
+        return re.sub(pattern, lambda found: escapes[found[0]], literal.removeprefix("E")[1:-1])
+
     def test_a_value_that_has_one_is_escaped(self):
         for columns, left, right, report in [
             ("a text", r"x\nline 7: a: ", "y", r"E'x\nline 7: a: ' <> 'y'"),
@@ -537,7 +461,9 @@ class ControlByteTest(unittest.TestCase):
             ("a text[]", r'{"x\ny"}', "{}", r"""E'{"x\ny"}' <> '{}'"""),
         ]:
             with self.subTest(left):
-                self.assertEqual(by_line(columns, left, right), (1, f"line 1: a: {report}\n", ""))
+                self.assertEqual(
+                    compare_rows(columns, left, right), (1, f"line 1: a: {report}\n", "")
+                )
 
     def test_a_key_is_escaped_only_in_a_report(self):
         table = lines("k"), lines("k", r"x\ry"), "a", "a text"
@@ -546,30 +472,30 @@ class ControlByteTest(unittest.TestCase):
 
     def test_each_difference_is_one_line_that_reads_back_whatever_its_bytes(self):
         rng = random.Random(0)
-        texts = [bytes([byte]) for byte in range(1, 256)] + [
-            bytes(rng.choices(b"\n\r\t\x01\x1b\x1f\x7f\\\\''nx0aE ~\x80\xff", k=rng.randint(2, 8)))
+        texts = [chr(byte) for byte in range(1, 256)] + [
+            "".join(rng.choices("\n\r\t\x01\x1b\x1f\x7f\\\\''nx0aE ~\x80\xff", k=rng.randint(2, 8)))
             for _ in range(2000)
         ]
         texts = list(dict.fromkeys(texts))
-        fields = ["".join(f"\\{byte:03o}" for byte in text) for text in texts]
-        with tempfile.TemporaryDirectory() as folder:
-            Path(folder, "m").write_text(lines(*(f"{field}\t{field}\t\\N" for field in fields)))
-            Path(folder, "c").write_text(lines(*(f"{field}\t\\N\t{field}" for field in fields)))
-            for options, other, forms in [
-                ([], "c", [rb"line \d+: a: (V) <> NULL", rb"line \d+: b: NULL <> (V)"]),
-                (["--key", "k"], "c", [rb"k=(V): a: (V) <> NULL", rb"k=(V): b: NULL <> (V)"]),
-                (["--key", "k"], "/dev/null", [rb"k=(V): only in m"]),
-            ]:
-                command = [ROWCHECK, "compare", *options, "k text, a text, b text", "m", other]
-                done = subprocess.run(command, cwd=folder, capture_output=True, timeout=60)
-                *report, end = done.stdout.split(b"\n")
-                self.assertEqual((done.returncode, end, done.stderr), (1, b"", b""))
-                self.assertEqual(len(report), len(texts) * len(forms))
-                for line, (text, form) in zip(report, itertools.product(texts, forms)):
-                    self.assertNotRegex(line, CONTROL_BYTE)
-                    for literal in re.fullmatch(form.replace(b"V", SQL_LITERAL), line).groups():
-                        self.assertEqual(read_sql_literal(literal), text)
-                        self.assertEqual(literal[:1] == b"E", bool(re.search(CONTROL_BYTE, text)))
+        fields = ["".join(f"\\{ord(byte):03o}" for byte in text) for text in texts]
+        main = lines(*(f"{field}\t{field}\t\\N" for field in fields))
+        copy = lines(*(f"{field}\t\\N\t{field}" for field in fields))
+        for options, other, forms in [
+            ([], copy, [r"line \d+: a: (V) <> NULL", r"line \d+: b: NULL <> (V)"]),
+            (["--key", "k"], copy, [r"k=(V): a: (V) <> NULL", r"k=(V): b: NULL <> (V)"]),
+            (["--key", "k"], "", [r"k=(V): only in m"]),
+        ]:
+            status, output, errors = rowcheck(
+                "compare", *options, "k text, a text, b text", "m", "c", m=main, c=other
+            )
+            *report, end = output.split("\n")
+            self.assertEqual((status, end, errors), (1, "", ""))
+            self.assertEqual(len(report), len(texts) * len(forms))
+            for line, (text, form) in zip(report, itertools.product(texts, forms)):
+                self.assertNotRegex(line, self.CONTROL_BYTE)
+                for literal in re.fullmatch(form.replace("V", self.SQL_LITERAL), line).groups():
+                    self.assertEqual(self.read_sql_literal(literal), text)
+                    self.assertEqual(literal[0] == "E", bool(re.search(self.CONTROL_BYTE, text)))
 
 
 def readme_script(word):
@@ -581,11 +507,8 @@ def readme_script(word):
 
 def deleted_by_readme_script(main, copy, expected_rows):
     """Returns the keys that the repair script gives psql to delete, or None if it stops first."""
-    with tempfile.TemporaryDirectory() as folder:
-        for name in ["demo", "dist"]:
-            Path(folder, name).symlink_to(Path(name).resolve())
-        Path(folder, "main.tsv").write_text(main)
-        Path(folder, "copy.tsv").write_text(copy)
+    files = {"main.tsv": main, "copy.tsv": copy}
+    with folder_with(demo=DEMO, dist=Path("dist"), **files) as folder:
         setup = f"expected_rows={expected_rows}\npsql() {{ cp surplus.tsv deleted; }}\n"
         done = subprocess.run(
             ["sh", "-c", setup + readme_script("psql")], cwd=folder, capture_output=True, timeout=60
@@ -604,12 +527,9 @@ class FailedExportTest(unittest.TestCase):
         self.assertEqual(by_key("surplus", "2\tb\n", self.copy), (0, "1\n3\n", ""))
 
     def test_surplus_refuses_a_pipe_that_gives_nothing(self):
-        script = """"$0" surplus --key id "id int" /dev/stdin <(seq 3) < <(false)"""
-        done = subprocess.run(
-            ["bash", "-c", script, ROWCHECK], capture_output=True, text=True, timeout=60
-        )
         self.assertEqual(
-            (done.returncode, done.stdout, done.stderr), (2, "", "/dev/stdin: the export is empty\n")
+            bash("rowcheck surplus --key id 'id int' /dev/stdin <(seq 3) < <(false)"),
+            (2, "", "/dev/stdin: the export is empty\n"),
         )
 
     def test_the_other_commands_take_an_empty_main(self):
@@ -643,16 +563,12 @@ class FailedExportTest(unittest.TestCase):
                 self.assertIsNone(deleted_by_readme_script(main, "9\tOld\t\\N\t{}\n", expected_rows))
 
 
-def bad_byte(name, line, byte, path):
-    return f"{name}, line {line}, byte {byte}: {path}: a byte that doesn't belong here\n"
-
-
 class DamagedLineTest(unittest.TestCase):
     def test_one_that_only_one_file_has_is_reported_and_not_listed(self):
-        files = lines("1\ta"), lines("1\ta", "x\tb", "3\tc")
+        main, copy = lines("1\ta"), lines("1\ta", "x\tb", "3\tc")
         for order in [("m", "c"), ("c", "m")]:
             self.assertEqual(
-                with_files(*files, "compare", "id int, n text", *order),
+                rowcheck("compare", "id int, n text", *order, m=main, c=copy),
                 (2, "line 3: only in c\n", bad_byte("c", 2, 0, "id")),
             )
 
@@ -663,9 +579,7 @@ class DamagedLineTest(unittest.TestCase):
             ("1", "1y\n", cut_short("m", 1, 1) + bad_byte("c", 1, 1, "id")),
         ]:
             with self.subTest(main=main, copy=copy):
-                self.assertEqual(
-                    with_files(main, copy, "compare", "id int", "m", "c"), (2, "", errors)
-                )
+                self.assertEqual(by_line(main, copy, "id int"), (2, "", errors))
 
     def test_each_is_reported_once_and_in_order_whatever_it_faces(self):
         # Each kind of line has its text after the id, and the offset and path of any damage.
@@ -709,8 +623,7 @@ class DamagedLineTest(unittest.TestCase):
             exports, columns = (export(main), export(copy)), "id int, a int[]"
             with self.subTest("without a key", main=main, copy=copy):
                 self.assertEqual(
-                    with_files(*exports, "compare", columns, "m", "c"),
-                    (2 if bad else 1 if listed else 0, listed, errors),
+                    by_line(*exports, columns), (2 if bad else 1 if listed else 0, listed, errors)
                 )
 
             with self.subTest("with a key", main=main, copy=copy):
@@ -723,7 +636,7 @@ class ReadmeTest(unittest.TestCase):
     def test_its_build_is_proved_and_gives_its_output(self):
         [shown] = re.findall(r"```text\n(.*?)```", Path("README.md").read_text(), re.DOTALL)
         setup = 'stet() { [ "$1" = release ] && set -- "$@" --no-tests; command stet "$@" >&2; }\n'
-        with tempfile.TemporaryDirectory() as folder:
+        with folder_with() as folder:
             script = setup + readme_script("stet").replace("dist/", f"{folder}/").rstrip() + " 2>&1"
             done = subprocess.run(["sh", "-ec", script], capture_output=True, text=True, timeout=500)
             self.assertEqual((done.returncode, done.stdout), (2, shown), done.stderr)
