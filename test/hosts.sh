@@ -13,3 +13,4 @@ dist/api_test
 
 compile rowcheck
 python3 -B hosts/c/rowcheck_test.py
+python3 -B hosts/c/readme_test.py

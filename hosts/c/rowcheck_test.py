@@ -2,7 +2,6 @@
 import itertools
 import random
 import re
-import subprocess
 import unittest
 from pathlib import Path
 
@@ -14,7 +13,6 @@ from helpers import (
     by_line,
     compare_rows,
     cut_short,
-    folder_with,
     lines,
     rewrite,
     rowcheck,
@@ -498,26 +496,6 @@ class ControlByteTest(unittest.TestCase):
                     self.assertEqual(literal[0] == "E", bool(re.search(self.CONTROL_BYTE, text)))
 
 
-def readme_script(word):
-    """Returns the one shell script in README.md that has a word."""
-    scripts = re.findall(r"```sh\n(.*?)```", Path("README.md").read_text(), re.DOTALL)
-    [script] = [script for script in scripts if word in script]
-    return script
-
-
-def deleted_by_readme_script(main, copy, expected_rows):
-    """Returns the keys that the repair script gives psql to delete, or None if it stops first."""
-    files = {"main.tsv": main, "copy.tsv": copy}
-    with folder_with(demo=DEMO, dist=Path("dist"), **files) as folder:
-        setup = f"expected_rows={expected_rows}\npsql() {{ cp surplus.tsv deleted; }}\n"
-        done = subprocess.run(
-            ["sh", "-c", setup + readme_script("psql")], cwd=folder, capture_output=True, timeout=60
-        )
-        deleted = Path(folder, "deleted")
-        assert deleted.exists() == (done.returncode == 0), done
-        return deleted.read_text() if deleted.exists() else None
-
-
 class FailedExportTest(unittest.TestCase):
     copy = lines("1\ta", "2\tb", "3\tc")
 
@@ -547,20 +525,6 @@ class FailedExportTest(unittest.TestCase):
             _, _, bad_rows = by_key("compare", "", copy, *key)
             with self.subTest(copy):
                 self.assertEqual(by_key("surplus", "", copy, *key), (2, "", EMPTY_MAIN + bad_rows))
-
-    def test_the_readme_script_deletes_nothing_wherever_an_export_stops(self):
-        main = lines(*(f"{n}\tKit\t\\N\t{{}}" for n in [1, 2, 3]))
-        copy = main + "9\tOld\t\\N\t{}\n"
-        self.assertEqual(deleted_by_readme_script(main, copy, 3), "9\n")
-        for size in range(len(main)):
-            with self.subTest(main[:size]):
-                self.assertIsNone(deleted_by_readme_script(main[:size], copy, 3))
-
-    def test_the_readme_script_deletes_nothing_without_the_right_count(self):
-        row = "1\tKit\t\\N\t{}\n"
-        for main, expected_rows in [(row, ""), (row, "one"), (row, 0), ("", 0)]:
-            with self.subTest(main, expected_rows=expected_rows):
-                self.assertIsNone(deleted_by_readme_script(main, "9\tOld\t\\N\t{}\n", expected_rows))
 
 
 class DamagedLineTest(unittest.TestCase):
@@ -630,20 +594,6 @@ class DamagedLineTest(unittest.TestCase):
                 status, _, reported = by_key("compare", *exports, "id", columns)
                 self.assertEqual(reported, "".join(error(*each) for each in bad))
                 self.assertEqual(status == 2, bool(bad))
-
-
-class ReadmeTest(unittest.TestCase):
-    def test_its_build_is_proved_and_gives_its_output(self):
-        [shown] = re.findall(r"```text\n(.*?)```", Path("README.md").read_text(), re.DOTALL)
-        setup = 'stet() { [ "$1" = release ] && set -- "$@" --no-tests; command stet "$@" >&2; }\n'
-        with folder_with() as folder:
-            script = setup + readme_script("stet").replace("dist/", f"{folder}/").rstrip() + " 2>&1"
-            done = subprocess.run(["sh", "-ec", script], capture_output=True, text=True, timeout=500)
-            self.assertEqual((done.returncode, done.stdout), (2, shown), done.stderr)
-
-            header = Path(folder, "c/rowlit.h").read_text()
-            self.assertEqual(header.count("not proved"), 0)
-            self.assertTrue("Claims proved" in header)
 
 
 unittest.main()
