@@ -25,6 +25,51 @@ DEMO_COLUMNS = (DEMO / "columns.txt").read_text()
 KEYED_COMMANDS = ["compare", "reload", "surplus"]
 
 
+class CommandLineTest(unittest.TestCase):
+    def test_a_line_of_any_other_form_gets_the_usage(self):
+        usage = lines(
+            "usage: rowcheck compare COLUMNS FILE FILE",
+            "       rowcheck rewrite COLUMNS FILE",
+            "       rowcheck compare|reload|surplus --key KEY COLUMNS MAIN COPY",
+        )
+        for arguments in [
+            [],
+            ["reload", "id int", "m", "c"],
+            ["rewrite", "--key", "id", "id int", "m", "c"],
+            ["rewrite", "id int", "m", "c"],
+            ["compare", "id int", "m"],
+            ["compare", "--key", "id", "id int", "m"],
+            ["compare", "--keys", "id", "id int", "m", "c"],
+            ["surplus", "--key", "id", "id int", "m", "c", "c"],
+        ]:
+            with self.subTest(arguments):
+                self.assertEqual(rowcheck(*arguments, m="1\n", c="1\n"), (2, "", usage))
+
+    def test_the_columns_and_then_the_key_and_both_files_are_checked_before_any_row(self):
+        unknown_type = "a type that isn't known, which can be declared as text"
+        for arguments, error in [
+            (["nope", "id money", "gone", "m"], f"columns, byte 3: {unknown_type}"),
+            (["nope", "id int", "gone", "m"], "key, byte 0: a name that isn't one of the columns"),
+            (["id", "id int", "m", "gone"], "gone: No such file or directory"),
+        ]:
+            self.assertEqual(rowcheck("compare", "--key", *arguments, m="x\n"), (2, "", lines(error)))
+
+    def test_bad_columns_are_reported(self):
+        self.assertEqual(
+            rewrite("1\n", b"gr\xf6sse int"),
+            (2, "", "columns, byte 2: a byte that doesn't belong here\n"),
+        )
+
+    def test_up_to_31_ranges_can_enclose_a_scalar(self):
+        def columns(depth):
+            return "a " + "range(" * depth + "int" + ")" * depth
+
+        self.assertEqual(rewrite("\\N\n", columns(31)), (0, "\\N\n", ""))
+        self.assertEqual(
+            rewrite("\\N\n", columns(32)), (2, "", "columns, byte 194: nesting that's too deep\n")
+        )
+
+
 class RowcheckTest(unittest.TestCase):
     def test_the_demo_reports_its_differences_and_its_damaged_row(self):
         offset = (DEMO / "recovery.tsv").read_text().splitlines()[2].index("O")
@@ -54,6 +99,17 @@ class RowcheckTest(unittest.TestCase):
             self.assertEqual(
                 compare_rows("a text", text, "\\N"), (1, f"line 1: a: '{quoted}' <> NULL\n", "")
             )
+
+    def test_a_value_is_printed_in_its_usual_spelling(self):
+        report = lines(
+            r"line 1: b: '\x0a' <> '\x41'",
+            "line 1: at: '2027-01-08 08:30:00+00' <> '2027-01-08 09:30:00+00'",
+            "line 1: r.upper: '4' <> '5'",
+        )
+        left, right = "\\n\t2027-01-08 09:30+01\t[1,3]", "A\t2027-01-08 09:30Z\t(0,4]"
+        self.assertEqual(
+            compare_rows("b bytea, at timestamptz, r int4range", left, right), (1, report, "")
+        )
 
     def test_a_cut_row_is_not_rewritten(self):
         self.assertEqual(
@@ -104,12 +160,6 @@ class RowcheckTest(unittest.TestCase):
         self.assertEqual(
             rewrite("1.230\n1.234\n1.5\n", "dose numeric(5,2)"),
             (2, "1.230\n", would_change("m", 2, "dose")),
-        )
-
-    def test_bad_columns_are_reported(self):
-        self.assertEqual(
-            rewrite("1\n", b"gr\xf6sse int"),
-            (2, "", "columns, byte 2: a byte that doesn't belong here\n"),
         )
 
     def test_a_failed_write_leaves_no_gap_in_any_kind_of_output(self):
@@ -390,6 +440,14 @@ class PaddingTest(unittest.TestCase):
             (0, "", ""),
         )
 
+    def test_padding_is_ignored_in_an_array_that_is_a_bound_but_its_shape_is_not(self):
+        columns, padded = "r range(char(3)[])", r'[{\\"A \\"},)'
+        self.assertEqual(compare_rows(columns, padded, "[{A},)"), (0, "", ""))
+        self.assertEqual(
+            compare_rows(columns, padded, "[{{A}},)"),
+            (1, """line 1: r.lower: '{"A "}' <> '{{A}}'\n""", ""),
+        )
+
     def test_rewriting_neither_adds_nor_removes_a_space(self):
         row = 'E1  \t{"A ",B}\n'
         self.assertEqual(rewrite(row, "code char(6), bins char(3)[]"), (0, row, ""))
@@ -510,6 +568,16 @@ class FailedExportTest(unittest.TestCase):
             (2, "", "/dev/stdin: the export is empty\n"),
         )
 
+    def test_a_main_with_any_byte_is_not_empty(self):
+        self.assertEqual(by_key("surplus", "\n", "k\n", "a", "a text"), (0, "k\n", ""))
+        self.assertEqual(by_key("surplus", "k", "k\n", "a", "a text"), (2, "", cut_short("m", 1, 1)))
+
+    def test_a_copy_that_cannot_be_read_is_reported_in_place_of_an_empty_main(self):
+        self.assertEqual(
+            rowcheck("surplus", "--key", "id", "id int", "m", "d", m="", d=DEMO),
+            (2, "", "d: Is a directory\n"),
+        )
+
     def test_the_other_commands_take_an_empty_main(self):
         report = lines(*(f"id='{n}': only in c" for n in [1, 2, 3]))
         self.assertEqual(by_key("compare", "", self.copy), (1, report, ""))
@@ -544,6 +612,13 @@ class DamagedLineTest(unittest.TestCase):
         ]:
             with self.subTest(main=main, copy=copy):
                 self.assertEqual(by_line(main, copy, "id int"), (2, "", errors))
+
+    def test_a_report_keeps_its_place_in_the_output(self):
+        both = "line 1: id: '1' <> '0'\n" + bad_byte("m", 3, 0, "id") + "line 4: only in m\n"
+        self.assertEqual(
+            bash("rowcheck compare 'id int' m c 2>&1", m=lines(1, 2, "x", 4), c=lines(0, 2, 3)),
+            (2, both, ""),
+        )
 
     def test_each_is_reported_once_and_in_order_whatever_it_faces(self):
         # Each kind of line has its text after the id, and the offset and path of any damage.
