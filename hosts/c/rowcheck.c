@@ -71,11 +71,11 @@ static void close_export(Export *export) {
   free(export->buffer);
 }
 
-// Whether there's a byte left to read. It's peeked at, since a pipe has no size.
-static bool has_more(Export *export) {
+// Call this before reading any row. It peeks at the first byte, since a pipe has no size.
+static bool is_empty(Export *export) {
   int byte = getc(export->file);
   if (ferror(export->file)) give_up(export->row.file_name);
-  return ungetc(byte, export->file) != EOF;
+  return ungetc(byte, export->file) == EOF;
 }
 
 // Begins the report of a bad row, after the output that came before it.
@@ -113,19 +113,27 @@ static void report_bad_row(const Row *row, const rowlit_RowError *error) {
   report_problem(error->path, error->problem);
 }
 
+// Gives a row's values, for the caller to drop, or else reports the row and returns false.
+static bool decode_row(const rowlit_Schema *schema, const Row *row, rowlit_ValueList *values) {
+  rowlit_ValueListOrRowError result = rowlit_Schema_decode(schema, row->text);
+  if (result.kind == rowlit_ValueListOrRowError_failed) {
+    report_bad_row(row, &result.failed);
+    rowlit_drop_RowError(&result.failed);
+    return false;
+  }
+
+  *values = result.ok;
+  return true;
+}
+
 // Reports a line if it's cut or damaged. It's for those that `rowlit_Schema_compare` doesn't check.
 static Status check_line(const rowlit_Schema *schema, Reading reading, const Row *row) {
   if (reading == END_OF_FILE) return ALL_WELL;
   if (reading == CUT_ROW) return report_cut_row(row);
 
-  rowlit_ValueListOrRowError values = rowlit_Schema_decode(schema, row->text);
-  if (values.kind == rowlit_ValueListOrRowError_failed) {
-    report_bad_row(row, &values.failed);
-    rowlit_drop_RowError(&values.failed);
-    return TROUBLE;
-  }
-
-  rowlit_drop_ValueList(&values.ok);
+  rowlit_ValueList values;
+  if (!decode_row(schema, row, &values)) return TROUBLE;
+  rowlit_drop_ValueList(&values);
   return ALL_WELL;
 }
 
@@ -184,27 +192,24 @@ static void print_value(const rowlit_Value *value) {
   }
 }
 
-// What a report calls a row. That's its line number, unless there's a key to give names and values.
+// What a report calls a row, which is its line number, or else its key's names and values.
 typedef struct {
-  size_t line;
-  rowlit_TextList names;
-  rowlit_ValueList values;
+  enum { LINE_LABEL, KEY_LABEL } kind;
+  union {
+    size_t line;
+    struct {
+      rowlit_TextList names;
+      rowlit_ValueList values;
+    };
+  };
 } Label;
 
-// A row is only kept in a table if it has a key, so decoding it again can't fail.
-static rowlit_ValueList values_of_kept_row(rowlit_ValueListOrRowError values) {
-  assert(values.kind == rowlit_ValueListOrRowError_ok);
-  return values.ok;
-}
-
-static Label label_of(const rowlit_Key *key, const Row *row) {
-  if (!key) return (Label){.line = row->line};
-  rowlit_ValueList values = values_of_kept_row(rowlit_Key_decode(key, row->text));
-  return (Label){.names = rowlit_Key_names(key), .values = values};
-}
-
 static void print_label(const Label *label) {
-  if (label->names.size == 0) print("line %zu", label->line);
+  if (label->kind == LINE_LABEL) {
+    print("line %zu", label->line);
+    return;
+  }
+
   for (size_t index = 0; index < label->names.size; index++) {
     rowlit_Text name = label->names.data[index];
     print("%s%.*s=", index > 0 ? ", " : "", (int)name.size, name.data);
@@ -213,22 +218,36 @@ static void print_label(const Label *label) {
 }
 
 static void drop_label(Label *label) {
-  if (label->names.size == 0) return;
+  if (label->kind == LINE_LABEL) return;
   rowlit_drop_TextList(&label->names);
   rowlit_drop_ValueList(&label->values);
 }
 
-// Here and in `compare_rows`, `key` is NULL if rows are paired by line number.
-static Status print_unpaired(const rowlit_Key *key, const Row *row) {
-  Label label = label_of(key, row);
+static Status print_unpaired(Label label, const char *file_name) {
   print_label(&label);
-  print(": only in %s\n", row->file_name);
+  print(": only in %s\n", file_name);
   drop_label(&label);
   return DIFFERENT;
 }
 
-static Status compare_rows(const rowlit_Schema *schema, const rowlit_Key *key, const Row *left,
-                           const Row *right) {
+static Status print_differences(Label label, const rowlit_DifferenceList *differences) {
+  for (size_t index = 0; index < differences->size; index++) {
+    const rowlit_Difference *difference = &differences->data[index];
+    print_label(&label);
+    print(": %.*s: ", (int)difference->path.size, difference->path.data);
+    print_value(&difference->left);
+    print(" <> ");
+    print_value(&difference->right);
+    print("\n");
+  }
+
+  drop_label(&label);
+  return DIFFERENT;
+}
+
+static Label line_label(const Row *row) { return (Label){.kind = LINE_LABEL, .line = row->line}; }
+
+static Status compare_rows(const rowlit_Schema *schema, const Row *left, const Row *right) {
   rowlit_DifferenceListOrCompareError result =
       rowlit_Schema_compare(schema, left->text, right->text);
   if (result.kind == rowlit_DifferenceListOrCompareError_failed) {
@@ -242,24 +261,12 @@ static Status compare_rows(const rowlit_Schema *schema, const rowlit_Key *key, c
     return TROUBLE;
   }
 
-  Label label = result.ok.size > 0 ? label_of(key, left) : (Label){0};
-  for (size_t index = 0; index < result.ok.size; index++) {
-    const rowlit_Difference *difference = &result.ok.data[index];
-    print_label(&label);
-    print(": %.*s: ", (int)difference->path.size, difference->path.data);
-    print_value(&difference->left);
-    print(" <> ");
-    print_value(&difference->right);
-    print("\n");
-  }
-
-  Status status = result.ok.size > 0 ? DIFFERENT : ALL_WELL;
-  drop_label(&label);
+  Status status = result.ok.size > 0 ? print_differences(line_label(left), &result.ok) : ALL_WELL;
   rowlit_drop_DifferenceList(&result.ok);
   return status;
 }
 
-static Status compare_files(const rowlit_Schema *schema, const char *first, const char *second) {
+static Status compare_by_line(const rowlit_Schema *schema, const char *first, const char *second) {
   Export left = open_export(first), right = open_export(second);
   Status status = ALL_WELL;
   for (;;) {
@@ -267,7 +274,7 @@ static Status compare_files(const rowlit_Schema *schema, const char *first, cons
     if (on_left == END_OF_FILE && on_right == END_OF_FILE) break;
 
     if (on_left == WHOLE_ROW && on_right == WHOLE_ROW) {
-      status = worse(status, compare_rows(schema, NULL, &left.row, &right.row));
+      status = worse(status, compare_rows(schema, &left.row, &right.row));
       continue;
     }
 
@@ -276,7 +283,8 @@ static Status compare_files(const rowlit_Schema *schema, const char *first, cons
     if (of_left == TROUBLE || of_right == TROUBLE) {
       status = TROUBLE;
     } else {
-      status = worse(status, print_unpaired(NULL, on_left == WHOLE_ROW ? &left.row : &right.row));
+      const Row *alone = on_left == WHOLE_ROW ? &left.row : &right.row;
+      status = worse(status, print_unpaired(line_label(alone), alone->file_name));
     }
   }
 
@@ -302,14 +310,10 @@ static Status report_unwritable(const Row *row, rowlit_EncodeError *error) {
 }
 
 static Status rewrite_row(const rowlit_Schema *schema, const Row *row) {
-  rowlit_ValueListOrRowError values = rowlit_Schema_decode(schema, row->text);
-  if (values.kind == rowlit_ValueListOrRowError_failed) {
-    report_bad_row(row, &values.failed);
-    rowlit_drop_RowError(&values.failed);
-    return TROUBLE;
-  }
+  rowlit_ValueList values;
+  if (!decode_row(schema, row, &values)) return TROUBLE;
 
-  Encoded line = encode_and_drop(schema, &values.ok);
+  Encoded line = encode_and_drop(schema, &values);
   if (line.kind == rowlit_U8ListOrEncodeError_failed) return report_unwritable(row, &line.failed);
   put(line.ok.data, line.ok.size);
   rowlit_drop_U8List(&line.ok);
@@ -426,21 +430,28 @@ static Status add_row(Table *table, const rowlit_Key *key, const Row *row) {
 }
 
 // Reads all of an export into a new table, and closes it.
-static Status load(Table *table, const rowlit_Key *key, Export *export) {
+static Status load(Table *table, const rowlit_Key *key, Export export) {
   *table = (Table){0};
   resize(table, 16);
 
   Status status = ALL_WELL;
-  for (Reading next; (next = next_row(export)) != END_OF_FILE;) {
-    const Row *row = &export->row;
+  for (Reading next; (next = next_row(&export)) != END_OF_FILE;) {
+    const Row *row = &export.row;
     status = worse(status, next == WHOLE_ROW ? add_row(table, key, row) : report_cut_row(row));
   }
 
-  close_export(export);
+  close_export(&export);
   return status;
 }
 
-// What a command with a key works on. `status` is TROUBLE if either file had a bad row.
+// What a command with a key is given. It closes both exports.
+typedef struct {
+  const rowlit_Schema *schema;
+  const rowlit_Key *key;
+  Export main, copy;
+} KeyedJob;
+
+// Both exports' good rows. `status` is TROUBLE if either had a bad one.
 typedef struct {
   const rowlit_Schema *schema;
   const rowlit_Key *key;
@@ -448,22 +459,61 @@ typedef struct {
   Status status;
 } Tables;
 
-typedef Status KeyedCommand(const Tables *tables);
+static Tables load_tables(KeyedJob job) {
+  Tables tables = {.schema = job.schema, .key = job.key};
+  Status of_main = load(&tables.main, job.key, job.main);
+  tables.status = worse(of_main, load(&tables.copy, job.key, job.copy));
+  return tables;
+}
 
-static Status compare_tables(const Tables *tables) {
-  Status status = tables->status;
-  for (const Entry *entry = tables->main.first; entry; entry = entry->next) {
-    const Entry *twin = find(&tables->copy, entry->key);
-    if (twin && are_same_bytes(entry->row.text, twin->row.text)) continue;
-    status = worse(status, twin ? compare_rows(tables->schema, tables->key, &entry->row, &twin->row)
-                                : print_unpaired(tables->key, &entry->row));
+static void drop_tables(Tables *tables) {
+  drop_table(&tables->main);
+  drop_table(&tables->copy);
+}
+
+// A row is only kept in a table if it decoded to give its key, so decoding it again can't fail.
+static rowlit_ValueList values_of_kept_row(rowlit_ValueListOrRowError values) {
+  assert(values.kind == rowlit_ValueListOrRowError_ok);
+  return values.ok;
+}
+
+// Nor can comparing two such rows.
+static rowlit_DifferenceList compare_kept_rows(const rowlit_Schema *schema, const Row *row,
+                                               const Row *copy) {
+  rowlit_DifferenceListOrCompareError result = rowlit_Schema_compare(schema, row->text, copy->text);
+  assert(result.kind == rowlit_DifferenceListOrCompareError_ok);
+  return result.ok;
+}
+
+static Label key_label(const rowlit_Key *key, const Row *row) {
+  rowlit_ValueList values = values_of_kept_row(rowlit_Key_decode(key, row->text));
+  return (Label){.kind = KEY_LABEL, .names = rowlit_Key_names(key), .values = values};
+}
+
+// `twin` is COPY's entry for the key of MAIN's `row`, or NULL if it has none.
+static Status compare_with_twin(const Tables *tables, const Row *row, const Entry *twin) {
+  if (!twin) return print_unpaired(key_label(tables->key, row), row->file_name);
+  if (are_same_bytes(row->text, twin->row.text)) return ALL_WELL;
+
+  rowlit_DifferenceList found = compare_kept_rows(tables->schema, row, &twin->row);
+  Status status = found.size > 0 ? print_differences(key_label(tables->key, row), &found) : ALL_WELL;
+  rowlit_drop_DifferenceList(&found);
+  return status;
+}
+
+static Status compare_by_key(KeyedJob job) {
+  Tables tables = load_tables(job);
+  Status status = tables.status;
+  for (const Entry *entry = tables.main.first; entry; entry = entry->next) {
+    status = worse(status, compare_with_twin(&tables, &entry->row, find(&tables.copy, entry->key)));
   }
 
-  for (const Entry *entry = tables->copy.first; entry; entry = entry->next) {
-    if (find(&tables->main, entry->key)) continue;
-    status = worse(status, print_unpaired(tables->key, &entry->row));
+  for (const Entry *entry = tables.copy.first; entry; entry = entry->next) {
+    if (find(&tables.main, entry->key)) continue;
+    status = worse(status, print_unpaired(key_label(tables.key, &entry->row), entry->row.file_name));
   }
 
+  drop_tables(&tables);
   return status;
 }
 
@@ -546,10 +596,9 @@ static Status print_repair(const Tables *tables, const Table *table, Selector *s
 static bool is_good_copy(const rowlit_Schema *schema, const Row *row, const Row *copy) {
   if (are_same_bytes(row->text, copy->text)) return true;
 
-  rowlit_DifferenceListOrCompareError result = rowlit_Schema_compare(schema, row->text, copy->text);
-  assert(result.kind == rowlit_DifferenceListOrCompareError_ok);  // Each decoded to give its key.
-  bool is_equal = result.ok.size == 0;
-  rowlit_drop_DifferenceList(&result.ok);
+  rowlit_DifferenceList found = compare_kept_rows(schema, row, copy);
+  bool is_equal = found.size == 0;
+  rowlit_drop_DifferenceList(&found);
   return is_equal;
 }
 
@@ -564,15 +613,30 @@ static rowlit_ValueList key_to_delete(const Tables *tables, const Entry *entry) 
   return values_of_kept_row(rowlit_Key_decode(tables->key, entry->row.text));
 }
 
-static Status print_reload(const Tables *tables) {
-  return print_repair(tables, &tables->main, row_to_reload, tables->schema);
+static Status print_reload(KeyedJob job) {
+  Tables tables = load_tables(job);
+  Status status = print_repair(&tables, &tables.main, row_to_reload, tables.schema);
+  drop_tables(&tables);
+  return status;
 }
 
-static Status print_surplus(const Tables *tables) {
-  rowlit_Schema columns;
-  rowlit_Key_schema(tables->key, &columns);
-  Status status = print_repair(tables, &tables->copy, key_to_delete, &columns);
-  rowlit_drop_Schema(&columns);
+static Status refuse_empty_main(KeyedJob job) {
+  fprintf(stderr, "%s: the export is empty\n", job.main.row.file_name);
+  Tables tables = load_tables(job);  // This reports COPY's bad rows.
+  drop_tables(&tables);
+  return TROUBLE;
+}
+
+static Status print_surplus(KeyedJob job) {
+  // An export that failed may have written nothing, and then all of the copy would look surplus.
+  if (is_empty(&job.main) && !is_empty(&job.copy)) return refuse_empty_main(job);
+
+  Tables tables = load_tables(job);
+  rowlit_Schema key_columns;
+  rowlit_Key_schema(tables.key, &key_columns);
+  Status status = print_repair(&tables, &tables.copy, key_to_delete, &key_columns);
+  rowlit_drop_Schema(&key_columns);
+  drop_tables(&tables);
   return status;
 }
 
@@ -588,53 +652,94 @@ static Status report_bad_declaration(const char *what, rowlit_Fault fault) {
   return TROUBLE;
 }
 
-static KeyedCommand *keyed_command(const char *name) {
-  if (strcmp(name, "compare") == 0) return compare_tables;
-  if (strcmp(name, "reload") == 0) return print_reload;
-  if (strcmp(name, "surplus") == 0) return print_surplus;
-  return NULL;
-}
+typedef struct {
+  const char *key, *columns, *main_name, *copy_name;
+} Arguments;
 
-static Status run_with_key(KeyedCommand *command, const rowlit_Schema *schema, const char *names,
-                           const char *main_name, const char *copy_name) {
-  rowlit_KeyOrFault key = rowlit_Key_parse(schema, bytes_of(names));
+static Status run_with_key(Status command(KeyedJob), const rowlit_Schema *schema,
+                           const Arguments *arguments) {
+  rowlit_KeyOrFault key = rowlit_Key_parse(schema, bytes_of(arguments->key));
   if (key.kind == rowlit_KeyOrFault_failed) return report_bad_declaration("key", key.failed);
 
-  Export main_export = open_export(main_name), copy_export = open_export(copy_name);
-  Tables tables = {.schema = schema, .key = &key.ok};
-  Status of_main = load(&tables.main, &key.ok, &main_export);
-
-  // An export that failed may have written nothing, and then all of the copy would look surplus.
-  bool is_refused = command == print_surplus && main_export.row.line == 0 && has_more(&copy_export);
-  if (is_refused) fprintf(stderr, "%s: the export is empty\n", main_name);
-  tables.status = worse(of_main, load(&tables.copy, &key.ok, &copy_export));
-
-  Status status = is_refused ? TROUBLE : command(&tables);
-  drop_table(&tables.main);
-  drop_table(&tables.copy);
+  KeyedJob job = {.schema = schema, .key = &key.ok};
+  job.main = open_export(arguments->main_name);
+  job.copy = open_export(arguments->copy_name);
+  Status status = command(job);
   rowlit_drop_Key(&key.ok);
   return status;
 }
 
-int main(int argc, char **argv) {
-  KeyedCommand *keyed = argc == 7 && strcmp(argv[2], "--key") == 0 ? keyed_command(argv[1]) : NULL;
-  bool is_compare = argc == 5 && strcmp(argv[1], "compare") == 0;
-  if (!keyed && !is_compare && !(argc == 4 && strcmp(argv[1], "rewrite") == 0)) {
-    fputs("usage: rowcheck compare COLUMNS FILE FILE\n"
-          "       rowcheck rewrite COLUMNS FILE\n"
-          "       rowcheck compare|reload|surplus --key KEY COLUMNS MAIN COPY\n", stderr);
-    return TROUBLE;
+typedef enum { COMPARE_BY_LINE, REWRITE, COMPARE_BY_KEY, RELOAD, SURPLUS } Command;
+
+static Status run(Command command, const Arguments *arguments) {
+  rowlit_SchemaOrFault parsed = rowlit_Schema_parse(bytes_of(arguments->columns));
+  if (parsed.kind == rowlit_SchemaOrFault_failed) {
+    return report_bad_declaration("columns", parsed.failed);
   }
 
-  rowlit_SchemaOrFault schema = rowlit_Schema_parse(bytes_of(argv[keyed ? 4 : 2]));
-  if (schema.kind == rowlit_SchemaOrFault_failed) {
-    return report_bad_declaration("columns", schema.failed);
+  const rowlit_Schema *schema = &parsed.ok;
+  Status status = TROUBLE;
+  switch (command) {
+    case COMPARE_BY_LINE:
+      status = compare_by_line(schema, arguments->main_name, arguments->copy_name);
+      break;
+    case REWRITE: status = rewrite_file(schema, arguments->main_name); break;
+    case COMPARE_BY_KEY: status = run_with_key(compare_by_key, schema, arguments); break;
+    case RELOAD: status = run_with_key(print_reload, schema, arguments); break;
+    case SURPLUS: status = run_with_key(print_surplus, schema, arguments); break;
   }
 
-  Status status = keyed        ? run_with_key(keyed, &schema.ok, argv[3], argv[5], argv[6])
-                  : is_compare ? compare_files(&schema.ok, argv[3], argv[4])
-                               : rewrite_file(&schema.ok, argv[3]);
-  rowlit_drop_Schema(&schema.ok);
+  rowlit_drop_Schema(&parsed.ok);
   flush_output();
   return status;
+}
+
+// How a command is written, which is NAME [--key KEY] COLUMNS MAIN [COPY].
+typedef struct {
+  Command command;
+  const char *name;
+  bool has_key, has_copy;
+} Form;
+
+static const Form forms[] = {
+    {COMPARE_BY_LINE, "compare", .has_key = false, .has_copy = true},
+    {REWRITE, "rewrite", .has_key = false, .has_copy = false},
+    {COMPARE_BY_KEY, "compare", .has_key = true, .has_copy = true},
+    {RELOAD, "reload", .has_key = true, .has_copy = true},
+    {SURPLUS, "surplus", .has_key = true, .has_copy = true},
+};
+
+// These two step over the next of some words that end with NULL, or return false if they can't.
+static bool take(char ***words, const char **word) {
+  if (!**words) return false;
+  *word = *(*words)++;
+  return true;
+}
+
+static bool take_exactly(char ***words, const char *expected) {
+  const char *word;
+  return take(words, &word) && strcmp(word, expected) == 0;
+}
+
+// Returns whether the command line has this form, and if so, fills in the form's arguments.
+static bool read_form(const Form *form, char **words, Arguments *arguments) {
+  const char *program;
+  if (!take(&words, &program) || !take_exactly(&words, form->name)) return false;
+  if (form->has_key && !(take_exactly(&words, "--key") && take(&words, &arguments->key))) return false;
+  if (!take(&words, &arguments->columns) || !take(&words, &arguments->main_name)) return false;
+  if (form->has_copy && !take(&words, &arguments->copy_name)) return false;
+  return *words == NULL;
+}
+
+int main(int argc, char **argv) {
+  (void)argc;  // `argv` ends with NULL.
+  for (size_t index = 0; index < sizeof forms / sizeof *forms; index++) {
+    Arguments arguments = {0};
+    if (read_form(&forms[index], argv, &arguments)) return run(forms[index].command, &arguments);
+  }
+
+  fputs("usage: rowcheck compare COLUMNS FILE FILE\n"
+        "       rowcheck rewrite COLUMNS FILE\n"
+        "       rowcheck compare|reload|surplus --key KEY COLUMNS MAIN COPY\n", stderr);
+  return TROUBLE;
 }
