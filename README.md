@@ -10,7 +10,7 @@ an error by its byte offset in the row as you passed it. Your program keeps the 
 
 ```sh
 stet release --lib c rowlit.stet -o dist/c
-cc -O2 -iquote dist/c hosts/c/rowcheck.c dist/c/librowlit.a -pthread -o dist/rowcheck
+cc -O2 -iquote dist/c hosts/c/rowcheck/*.c dist/c/librowlit.a -pthread -o dist/rowcheck
 dist/rowcheck compare "$(cat demo/columns.txt)" demo/main.tsv demo/recovery.tsv
 ```
 

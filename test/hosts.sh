@@ -5,12 +5,14 @@ set -e
 # A release can refuse claims that `stet prove` accepts. The Stet tests are run outside this script.
 stet release --lib c rowlit.stet -o dist/c --no-tests
 compile() {
-  cc -O2 -Wall -Wextra -Werror -iquote dist/c "hosts/c/$1.c" dist/c/librowlit.a -pthread -o "dist/$1"
+  program=$1
+  shift
+  cc -O2 -Wall -Wextra -Werror -iquote dist/c "$@" dist/c/librowlit.a -pthread -o "dist/$program"
 }
 
-compile api_test
+compile api_test hosts/c/api_test.c
 dist/api_test
 
-compile rowcheck
+compile rowcheck hosts/c/rowcheck/*.c
 python3 -B hosts/c/rowcheck_test.py
 python3 -B hosts/c/readme_test.py

@@ -1,117 +1,16 @@
 // A small checker that uses the library. It pairs two files' rows by line number or by key.
 // It exits with 0 if all is well, 1 if `compare` finds that rows differ, and 2 if something couldn't
 // be read or written.
+#include "export.h"
+#include "output.h"
+#include "report.h"
 #include "rowlit.h"
 
 #include <assert.h>
 #include <errno.h>
-#include <inttypes.h>
 #include <pthread.h>
-#include <stdarg.h>
-#include <stdio.h>
 #include <stdlib.h>
 #include <string.h>
-
-typedef enum { ALL_WELL, DIFFERENT, TROUBLE } Status;
-
-typedef enum { END_OF_FILE, WHOLE_ROW, CUT_ROW } Reading;
-
-typedef struct {
-  const char *file_name;
-  size_t line;
-  rowlit_Bytes text;
-} Row;
-
-typedef struct {
-  FILE *file;
-  char *buffer;
-  size_t capacity;
-  Row row;
-} Export;
-
-static Status worse(Status a, Status b) { return a > b ? a : b; }
-
-static _Noreturn void give_up(const char *name) {
-  perror(name);
-  exit(TROUBLE);
-}
-
-// Stdio drops what it fails to write, so carrying on would join parts of two different lines. All
-// output goes through the three functions after this one.
-static void check_output(void) {
-  if (ferror(stdout)) give_up("standard output");
-}
-
-static void put(const uint8_t *data, size_t size) {
-  fwrite(data, 1, size, stdout);
-  check_output();
-}
-
-__attribute__((format(printf, 1, 2))) static void print(const char *format, ...) {
-  va_list arguments;
-  va_start(arguments, format);
-  vprintf(format, arguments);
-  va_end(arguments);
-  check_output();
-}
-
-static void flush_output(void) {
-  fflush(stdout);
-  check_output();
-}
-
-static Export open_export(const char *name) {
-  FILE *file = fopen(name, "rb");
-  if (!file) give_up(name);
-  return (Export){.file = file, .row.file_name = name};
-}
-
-static void close_export(Export *export) {
-  fclose(export->file);
-  free(export->buffer);
-}
-
-// Call this before reading any row. It peeks at the first byte, since a pipe has no size.
-static bool is_empty(Export *export) {
-  int byte = getc(export->file);
-  if (ferror(export->file)) give_up(export->row.file_name);
-  return ungetc(byte, export->file) == EOF;
-}
-
-// Begins the report of a bad row, after the output that came before it.
-static void report_position(const Row *row, int64_t offset) {
-  flush_output();
-  fprintf(stderr, "%s, line %zu, byte %" PRId64 ": ", row->file_name, row->line, offset);
-}
-
-// Leaves the line in `export->row`. A cut one mustn't be given to the library, since that takes a
-// row without its line feed, and what's left of it may well decode.
-static Reading next_row(Export *export) {
-  ssize_t size = getline(&export->buffer, &export->capacity, export->file);
-  if (ferror(export->file) || (size < 0 && !feof(export->file))) give_up(export->row.file_name);
-  if (size < 0) return END_OF_FILE;
-
-  export->row.line++;
-  export->row.text = (rowlit_Bytes){(const uint8_t *)export->buffer, (size_t)size};
-  return export->buffer[size - 1] == '\n' ? WHOLE_ROW : CUT_ROW;
-}
-
-static Status report_cut_row(const Row *row) {
-  report_position(row, (int64_t)row->text.size);
-  fputs("the export is cut short\n", stderr);
-  return TROUBLE;
-}
-
-static void report_problem(rowlit_Text path, rowlit_Problem problem) {
-  rowlit_Str message = rowlit_describe(problem);
-  if (path.size > 0) fprintf(stderr, "%.*s: ", (int)path.size, path.data);
-  fprintf(stderr, "%.*s\n", (int)message.size, message.data);
-}
-
-static void report_bad_row(const Row *row, const rowlit_RowError *error) {
-  report_position(row, error->offset);
-  report_problem(error->path, error->problem);
-}
 
 // Gives a row's values, for the caller to drop, or else reports the row and returns false.
 static bool decode_row(const rowlit_Schema *schema, const Row *row, rowlit_ValueList *values) {
@@ -135,114 +34,6 @@ static Status check_line(const rowlit_Schema *schema, Reading reading, const Row
   if (!decode_row(schema, row, &values)) return TROUBLE;
   rowlit_drop_ValueList(&values);
   return ALL_WELL;
-}
-
-static bool is_control(uint8_t byte) { return byte < 32 || byte == 127; }
-
-static bool has_control(const uint8_t *data, size_t size) {
-  for (size_t at = 0; at < size; at++) {
-    if (is_control(data[at])) return true;
-  }
-
-  return false;
-}
-
-static void print_control(uint8_t byte) {
-  switch (byte) {
-    case '\n': print("\\n"); break;
-    case '\r': print("\\r"); break;
-    case '\t': print("\\t"); break;
-    default: print("\\x%02x", byte);
-  }
-}
-
-// A control byte could split a report's line or act on a terminal, so text that has one is printed as
-// SQL's E'...'. A byte that's doubled ends one run of bytes and begins the next.
-static void print_quoted(const uint8_t *data, size_t size) {
-  bool uses_backslashes = has_control(data, size);
-  if (uses_backslashes) print("E");
-
-  size_t start = 0;
-  put((const uint8_t *)"'", 1);
-  for (size_t at = 0; at < size; at++) {
-    if (data[at] == '\'' || (uses_backslashes && data[at] == '\\')) {
-      put(data + start, at + 1 - start);
-      start = at;
-    } else if (is_control(data[at])) {
-      put(data + start, at - start);
-      print_control(data[at]);
-      start = at + 1;
-    }
-  }
-
-  if (start < size) put(data + start, size - start);
-  put((const uint8_t *)"'", 1);
-}
-
-// Prints a value as SQL would, so that NULL, '' and 'NULL' look different.
-static void print_value(const rowlit_Value *value) {
-  rowlit_U8ListOrNoneOrProblem text = rowlit_literal(value);
-  if (text.kind == rowlit_U8ListOrNoneOrProblem_failed) {
-    print("(too large to show)");
-  } else if (!text.ok.is_some) {
-    print("NULL");
-  } else {
-    print_quoted(text.ok.value.data, text.ok.value.size);
-    rowlit_drop_U8ListOrNone(&text.ok);
-  }
-}
-
-// What a report calls a row, which is its line number, or else its key's names and values.
-typedef struct {
-  enum { LINE_LABEL, KEY_LABEL } kind;
-  union {
-    size_t line;
-    struct {
-      rowlit_TextList names;
-      rowlit_ValueList values;
-    };
-  };
-} Label;
-
-static void print_label(const Label *label) {
-  if (label->kind == LINE_LABEL) {
-    print("line %zu", label->line);
-    return;
-  }
-
-  for (size_t index = 0; index < label->names.size; index++) {
-    rowlit_Text name = label->names.data[index];
-    print("%s%.*s=", index > 0 ? ", " : "", (int)name.size, name.data);
-    print_value(&label->values.data[index]);
-  }
-}
-
-static void drop_label(Label *label) {
-  if (label->kind == LINE_LABEL) return;
-  rowlit_drop_TextList(&label->names);
-  rowlit_drop_ValueList(&label->values);
-}
-
-static Status print_unpaired(Label label, const char *file_name) {
-  print_label(&label);
-  print(": only in %s\n", file_name);
-  drop_label(&label);
-  return DIFFERENT;
-}
-
-static Status print_differences(Label label, const rowlit_DifferenceList *differences) {
-  for (size_t index = 0; index < differences->size; index++) {
-    const rowlit_Difference *difference = &differences->data[index];
-    print_label(&label);
-    print(": %.*s: ", (int)difference->path.size, difference->path.data);
-    print_value(&difference->left);
-    print(" <> ");
-    print_value(&difference->right);
-    print("\n");
-  }
-
-  drop_label(&label);
-  return DIFFERENT;
 }
 
 static Label line_label(const Row *row) { return (Label){.kind = LINE_LABEL, .line = row->line}; }
@@ -302,13 +93,6 @@ static Encoded encode_and_drop(const rowlit_Schema *schema, rowlit_ValueList *va
   return encoded;
 }
 
-static Status report_unwritable(const Row *row, rowlit_EncodeError *error) {
-  fprintf(stderr, "%s, line %zu: ", row->file_name, row->line);
-  report_problem(error->path, error->problem);
-  rowlit_drop_EncodeError(error);
-  return TROUBLE;
-}
-
 static Status rewrite_row(const rowlit_Schema *schema, const Row *row) {
   rowlit_ValueList values;
   if (!decode_row(schema, row, &values)) return TROUBLE;
@@ -352,11 +136,6 @@ typedef struct {
   Entry **slots;
   size_t slot_count;
 } Table;
-
-static void *allocated(void *memory) {
-  if (!memory) give_up("rowcheck");
-  return memory;
-}
 
 static bool are_same_bytes(rowlit_Bytes a, rowlit_Bytes b) {
   return a.size == b.size && memcmp(a.data, b.data, a.size) == 0;
@@ -644,12 +423,6 @@ static Status print_surplus(KeyedJob job) {
 
 static rowlit_Bytes bytes_of(const char *argument) {
   return (rowlit_Bytes){(const uint8_t *)argument, strlen(argument)};
-}
-
-static Status report_bad_declaration(const char *what, rowlit_Fault fault) {
-  fprintf(stderr, "%s, byte %" PRId64 ": ", what, fault.offset);
-  report_problem((rowlit_Text){0}, fault.problem);
-  return TROUBLE;
 }
 
 typedef struct {
