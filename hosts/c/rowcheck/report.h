@@ -28,6 +28,10 @@ typedef struct {
   };
 } Label;
 
+static inline Label line_label(const Row *row) {
+  return (Label){.kind = LINE_LABEL, .line = row->line};
+}
+
 // Each of these drops its label, and returns DIFFERENT.
 Status print_unpaired(Label label, const char *file_name);
 Status print_differences(Label label, const rowlit_DifferenceList *differences);
