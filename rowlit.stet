@@ -9,6 +9,7 @@ must terminate
 import ./proofs/keys
 import ./proofs/round_trip
 import ./src/comparison
+import ./src/declarations
 import ./src/decoder { RowError }
 import ./src/encoder { EncodeError }
 import ./src/fault { Fault, Problem }
@@ -40,7 +41,7 @@ pub type CompareError = left(RowError) | right(RowError)
 export fn Schema.parse(declaration: [u8]) -> Schema fails Fault {
   claim never panics except ["deep recursion"]
 
-  Schema { columns: types.parse_columns(declaration) }
+  Schema { columns: declarations.parse_columns(declaration) }
 }
 
 // Returns a value for each column. `row` is one line of an export, with or without its line ending.
@@ -180,7 +181,7 @@ export fn Schema.encode(self, fields: [Value]) -> List<u8> fails EncodeError {
 export fn Key.parse(schema: Schema, declaration: [u8]) -> Key fails Fault {
   claim never panics
 
-  indexes = types.parse_key(declaration, schema.columns)
+  indexes = declarations.parse_key(declaration, schema.columns)
   Key { whole: schema, indexes, columns: indexes.map(index => schema.columns[index]) }
 }
 

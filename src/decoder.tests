@@ -1,5 +1,7 @@
+import ./declarations
+
 fn decoded(declaration: Str, row: Str) -> List<Value> {
-  decode(types.parse_columns(declaration), row)
+  decode(declarations.parse_columns(declaration), row)
 }
 
 fn text(content: Str) -> Value { :text(copy content.bytes) }

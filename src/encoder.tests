@@ -1,5 +1,7 @@
+import ./declarations
+
 fn encoded(declaration: Str, fields: [Value], limit: u32 = max_row_size) -> Text {
-  encode(types.parse_columns(declaration), fields, limit).utf8_lossy()
+  encode(declarations.parse_columns(declaration), fields, limit).utf8_lossy()
 }
 
 fn array(take items: List<Value>) -> Value { :array(Array { first_index: 1, items }) }
@@ -21,7 +23,7 @@ test "a row in the database's own spelling is written back unchanged" {
     ("a (b tsrange, c timestamptz)", `("(""2027-01-08 09:30:00.5"",)","2027-01-08 09:30:00+00")`),
   )
 
-  fields = decoder.decode(types.parse_columns(declaration), row)
+  fields = decoder.decode(declarations.parse_columns(declaration), row)
   expect encoded(declaration, fields) == "{row}\n"
 }
 
@@ -99,7 +101,7 @@ test "no type that can be declared has a value that's too deep" {
   innermost = each("int", "int4range", "int8range", "daterange", "numrange", "tsrange", "tstzrange")
   var declared = innermost + each("", "[]")
   loop {
-    columns = types.parse_columns("a {declared}") catch found {
+    columns = declarations.parse_columns("a {declared}") catch found {
       expect found.problem == :too_deep
       return
     }

@@ -32,7 +32,7 @@ pub fn text(columns: [Field], path: [Step]) -> Text {
         field = fields[index]
         if at > 0 { name.push('.') }
         name.add(field.name)
-        fields = next_fields(field.field_type)
+        fields = outermost_fields(field.field_type)
       }
       :subscript(index) => name.add("[{index}]")
       :lower => name.add(".lower")
@@ -43,13 +43,14 @@ pub fn text(columns: [Field], path: [Step]) -> Text {
   name
 }
 
-// Returns the fields of the outermost record in a type.
-fn next_fields(outer: Type) -> [Field] {
+// Returns the fields of the outermost record in a type. Unlike `Type.fields`, it looks inside a
+// range, since `text` only follows the type at a `field` step, and not at `lower` or `upper`.
+fn outermost_fields(outer: Type) -> [Field] {
   claim result == fields_in(outer)
 
   match outer {
     :scalar(_) => []
-    :array(inner) | :range(inner, _) => next_fields(inner)
+    :array(inner) | :range(inner, _) => outermost_fields(inner)
     :record(fields) => fields
   }
 }

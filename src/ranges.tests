@@ -1,3 +1,4 @@
+import ./declarations
 import ./numbers
 import ./values { Bound }
 
@@ -82,5 +83,6 @@ test "bounds that are records meet when they're equal, however their numbers are
   lower = Value.record([:numeric(numbers.read_numeric("1e1"))])
   upper = Value.record([:numeric(numbers.read_numeric("10.0"))])
   range = Range { lower: :inclusive(lower), upper: :exclusive(upper) }
-  expect normalize(range, :record(types.parse_columns("a numeric")), :continuous) == :empty_range
+  expect normalize(range, :record(declarations.parse_columns("a numeric")), :continuous)
+    == :empty_range
 }
