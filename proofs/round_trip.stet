@@ -57,8 +57,8 @@ proof fn value_reads_back(value: Value, value_type: Type) {
     if array.items.is_empty() {
       prove text == ['{', '}']
     } else {
-      whole_arrays.array_splits(array, loadable.extents_of(value), element_type)
-      array_reads_back(array, loadable.extents_of(value), element_type)
+      whole_arrays.array_splits(array, values.shape_of(value), element_type)
+      array_reads_back(array, values.shape_of(value), element_type)
     }
   }
 
@@ -78,7 +78,7 @@ proof fn array_reads_back(array: Array, extents: [Extent], element_type: Type) {
   spec value = Value.array(array)
   spec elements = whole_arrays.elements(value)
 
-  require loadable.fills(value, extents, element_type)
+  require loadable.fits_in_shape(value, extents, element_type)
   require written.item_text(value).size <= Size.max_items()
   decreases (types.weight(element_type), extents.size + 1)
 
@@ -95,7 +95,7 @@ proof fn array_reads_back(array: Array, extents: [Extent], element_type: Type) {
     prove every at in 0..items.size {
       identical(meaning.of_element(elements[at], element_type), some(items[at]))
     } by {
-      prove loadable.fills(items[at], extents[1..], element_type)
+      prove loadable.fits_in_shape(items[at], extents[1..], element_type)
       whole_arrays.share_is_item(array, extents, element_type, at)
       value_reads_back(items[at], element_type)
       if written.text_of(items[at]) is some(text) { layers.unquotes(text, '\\') }
@@ -109,7 +109,7 @@ proof fn array_reads_back(array: Array, extents: [Extent], element_type: Type) {
         some(items[at]),
       )
     } by {
-      prove loadable.fills(items[at], extents[1..], element_type)
+      prove loadable.fits_in_shape(items[at], extents[1..], element_type)
       whole_arrays.share_is_item(array, extents, element_type, at)
       if items[at] is :array(inner) { array_reads_back(inner, extents[1..], element_type) }
     }
@@ -186,7 +186,7 @@ proof fn has_no_zero(value: Value, value_type: Type) {
   claim if written.text_of(value) is some(text) { not text.has(0) }
 
   if value is :array(array) and value_type is :array(element_type) and not array.items.is_empty() {
-    item_has_no_zero(value, loadable.extents_of(value), element_type)
+    item_has_no_zero(value, values.shape_of(value), element_type)
     subscripts_have_no_zero(array)
   }
 
@@ -207,7 +207,7 @@ proof fn has_no_zero(value: Value, value_type: Type) {
 }
 
 proof fn item_has_no_zero(item: Value, extents: [Extent], element_type: Type) {
-  require loadable.fills(item, extents, element_type)
+  require loadable.fits_in_shape(item, extents, element_type)
   decreases (types.weight(element_type), extents.size + 1)
   claim not written.item_text(item).has(0)
 

@@ -9,7 +9,7 @@ import ../src/written
 import ./layers
 
 pub proof fn array_splits(array: Array, extents: [Extent], element_type: Type) {
-  require loadable.fills(:array(array), extents, element_type), extents.size <= 6
+  require loadable.fits_in_shape(:array(array), extents, element_type), extents.size <= 6
   claim written.text_of(:array(array)) is some(text)
     and grammar.array_parts(text) == some((extents, elements(:array(array))))
 
@@ -38,7 +38,7 @@ spec fn extents_text(extents: [Extent]) -> [u8] {
 }
 
 proof fn subscripts_by_extents(array: Array, extents: [Extent], element_type: Type) {
-  require loadable.fills(:array(array), extents, element_type)
+  require loadable.fits_in_shape(:array(array), extents, element_type)
   decreases extents.size
   claim written.subscripts(array) == extents_text(extents)
   claim if written.starts_at_one(array) {
@@ -91,7 +91,7 @@ spec fn volume(extents: [Extent]) -> Int {
 }
 
 proof fn element_count(value: Value, extents: [Extent], element_type: Type) {
-  require loadable.fills(value, extents, element_type)
+  require loadable.fits_in_shape(value, extents, element_type)
   decreases extents.size
   claim elements(value).size == volume(extents)
 
@@ -111,7 +111,8 @@ proof fn equal_widths(items: [Value], width: Int) {
 }
 
 pub proof fn share_is_item(array: Array, extents: [Extent], element_type: Type, index: Int) {
-  require loadable.fills(:array(array), extents, element_type), 0 <= index < array.items.size
+  require loadable.fits_in_shape(:array(array), extents, element_type),
+    0 <= index < array.items.size
   claim meaning.share(elements(:array(array)), index, array.items.size)
     == elements(array.items[index])
   claim if extents.size == 1 { elements(:array(array)).size == array.items.size }
@@ -132,7 +133,7 @@ pub proof fn share_is_item(array: Array, extents: [Extent], element_type: Type, 
 // ---- Braces ----
 
 proof fn block_ends(item: Value, extents: [Extent], element_type: Type, depth: Int, later: [u8]) {
-  require loadable.fills(item, extents, element_type), extents.size <= depth
+  require loadable.fits_in_shape(item, extents, element_type), extents.size <= depth
   require item is :array(_) or later is [',' | '}', ..]
   decreases (extents.size, 0)
   claim grammar.block(written.item_text(item) + later, depth)
@@ -156,7 +157,7 @@ proof fn remaining_blocks_end(
   later: [u8],
 ) {
   require 0 <= from < items.size, extents.size <= depth
-  require every item in items { loadable.fills(item, extents, element_type) }
+  require every item in items { loadable.fits_in_shape(item, extents, element_type) }
   decreases (extents.size, items.size - from)
 
   spec rest = written.joined(written.item_texts(items), ',', from + 1) + ['}'] + later

@@ -1,6 +1,5 @@
 // Finds where two rows' values differ.
 
-import ./loadable
 import ./numbers
 import ./paths { Step }
 import ./types { Field, Type }
@@ -102,7 +101,7 @@ pub spec fn places(found: [Mismatch]) -> [Place] {
 // Two arrays are one difference unless they have the same extents in every dimension.
 pub spec fn differences(left: Value, right: Value, value_type: Type, path: [Step]) -> [Place] {
   match (left, right) {
-    (:array(a), :array(b)) if loadable.extents_of(left) == loadable.extents_of(right) =>
+    (:array(a), :array(b)) if values.shape_of(left) == values.shape_of(right) =>
       differences_in_parts(a.items, b.items, value_type, a.first_index, path, a.items.size)
     (:record(a), :record(b)) if a.size == b.size =>
       differences_in_parts(a, b, value_type, none, path, a.size)
@@ -294,7 +293,7 @@ fn compare(
 // decoded array's items have one shape, so the first stands for the rest.
 fn is_same_shape(left: Value, right: Value) -> Bool {
   decreases values.weight(left)
-  claim result == (loadable.extents_of(left) == loadable.extents_of(right))
+  claim result == (values.shape_of(left) == values.shape_of(right))
 
   match (left, right) {
     (:array(a), :array(b)) => a.first_index == b.first_index
@@ -355,9 +354,7 @@ pub proof fn has_name(
 // So arrays of different shapes always differ, and reporting them whole makes no rows unequal.
 proof fn equal_values_have_one_shape(left: Value, right: Value, value_type: Type) {
   decreases values.weight(left)
-  claim if are_equal(left, right, value_type) {
-    loadable.extents_of(left) == loadable.extents_of(right)
-  }
+  claim if are_equal(left, right, value_type) { values.shape_of(left) == values.shape_of(right) }
 
   if left is :array(a)
       and right is :array(b)

@@ -30,7 +30,8 @@ pub spec fn fits(value: Value, value_type: Type) -> Bool {
       and if array.items.is_empty() {
         array.first_index == 1
       } else {
-        extents_of(value).size <= 6 and fills(value, extents_of(value), element_type)
+        values.shape_of(value).size <= 6
+          and fits_in_shape(value, values.shape_of(value), element_type)
       }
     :record(parts) => value_type is :record(fields) and all_fit(parts, fields)
     :empty_range => value_type is :range(_, _)
@@ -74,8 +75,9 @@ pub spec fn survives_modifiers(value: Value, value_type: Type) -> Bool {
   }
 }
 
-// Whether a value is an array of just these extents, or an element if there are none.
-pub spec fn fills(value: Value, extents: [Extent], element_type: Type) -> Bool {
+// Whether a value is an array of just these extents whose elements fit, or such an element if there
+// are no extents.
+pub spec fn fits_in_shape(value: Value, extents: [Extent], element_type: Type) -> Bool {
   decreases (values.weight(value), if value is :array(_) { 0 } else { 1 })
 
   :array(array) = value else return extents.is_empty() and fits(value, element_type)
@@ -83,20 +85,13 @@ pub spec fn fills(value: Value, extents: [Extent], element_type: Type) -> Bool {
     and outer.first_index == array.first_index
     and outer.size == array.items.size
     and is_valid(outer)
-    and every item in array.items { fills(item, extents[1..], element_type) }
+    and every item in array.items { fits_in_shape(item, extents[1..], element_type) }
 }
 
 pub spec fn is_valid(extent: Extent) -> Bool {
   extent.size >= 1
     and -(1 << 31) <= extent.first_index
     and extent.first_index + extent.size < 1 << 31
-}
-
-// The extents of an array, of its first item, and so on.
-pub spec fn extents_of(value: Value) -> [Extent] {
-  :array(array) = value else return []
-  [Extent { first_index: array.first_index, size: array.items.size }]
-    + if array.items is [first, ..] { extents_of(first) } else { [] }
 }
 
 // ---- Lemmas ----
@@ -107,7 +102,7 @@ pub proof fn what_fits_survives(value: Value, value_type: Type) {
   claim survives_modifiers(value, value_type)
 
   if value is :array(array) and value_type is :array(element_type) and not array.items.is_empty() {
-    what_fills_survives(value, extents_of(value), element_type)
+    what_fits_in_shape_survives(value, values.shape_of(value), element_type)
   }
 
   if value is :record(parts) and value_type is :record(fields) {
@@ -122,8 +117,8 @@ pub proof fn what_fits_survives(value: Value, value_type: Type) {
   }
 }
 
-proof fn what_fills_survives(value: Value, extents: [Extent], element_type: Type) {
-  require fills(value, extents, element_type)
+proof fn what_fits_in_shape_survives(value: Value, extents: [Extent], element_type: Type) {
+  require fits_in_shape(value, extents, element_type)
   decreases (types.weight(element_type), extents.size + 1)
   claim survives_modifiers(value, element_type)
 
@@ -131,7 +126,7 @@ proof fn what_fills_survives(value: Value, extents: [Extent], element_type: Type
     prove every item in array.items {
       survives_modifiers(item, types.element_of(element_type))
     } by {
-      what_fills_survives(item, extents[1..], element_type)
+      what_fits_in_shape_survives(item, extents[1..], element_type)
     }
   } else {
     what_fits_survives(value, element_type)

@@ -1,6 +1,7 @@
 // The values in a row, with all their quoting removed.
 
 import ./calendar { Time }
+import ./grammar { Extent }
 import ./numbers { Numeric }
 import ./types { Type }
 
@@ -61,6 +62,13 @@ pub spec fn is_declared(value: Value, value_type: Type) -> Bool {
       and (range.upper is not :inclusive(upper) | :exclusive(upper) or is_declared(upper, inner))
     else => true
   }
+}
+
+// The extents of an array, of its first item, and so on. Any other value has none.
+pub spec fn shape_of(value: Value) -> [Extent] {
+  :array(array) = value else return []
+  [Extent { first_index: array.first_index, size: array.items.size }]
+    + if array.items is [first, ..] { shape_of(first) } else { [] }
 }
 
 // The number of values in a value, including itself.
