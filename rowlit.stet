@@ -12,6 +12,7 @@ import ./src/comparison
 import ./src/declarations
 import ./src/decoder { RowError }
 import ./src/encoder { EncodeError }
+import ./src/equality
 import ./src/fault { Fault, Problem }
 import ./src/grammar
 import ./src/key_bytes
@@ -73,7 +74,7 @@ export fn Schema.decode(self, row: [u8]) -> List<Value> fails RowError {
 export fn Schema.compare(self, left: [u8], right: [u8]) -> List<Difference> fails CompareError {
   claim never panics except ["deep recursion", "deep values"]
   claim if @decode(left) returns ours and @decode(right) returns theirs {
-    succeeds and result.is_empty() == comparison.are_equal_rows(ours, theirs, @columns)
+    succeeds and result.is_empty() == equality.are_equal_rows(ours, theirs, @columns)
   } else {
     fails
   }
@@ -82,7 +83,7 @@ export fn Schema.compare(self, left: [u8], right: [u8]) -> List<Difference> fail
     succeeds
       and lists(
         result,
-        comparison.differences(:record(ours), :record(theirs), :record(@columns), []),
+        equality.differences(:record(ours), :record(theirs), :record(@columns), []),
         @columns,
       )
   }
@@ -98,15 +99,15 @@ export fn Schema.compare(self, left: [u8], right: [u8]) -> List<Difference> fail
 
   left_values = @decode(left) catch error { fail CompareError.left(error) }
   right_values = @decode(right) catch error { fail CompareError.right(error) }
-  proof comparison.equals_itself(:record(left_values), :record(@columns))
+  proof equality.equals_itself(:record(left_values), :record(@columns))
 
   var differences = List<Difference>()
   mismatches = comparison.mismatches(left_values, right_values, @columns)
-  spec places = comparison.places(mismatches)
+  spec places = equality.places(mismatches)
   for _index, found in take mismatches {
     invariant lists(differences, places[.._index], @columns)
 
-    proof comparison.has_name(
+    proof equality.has_name(
       found,
       0,
       :record(left_values),
@@ -122,7 +123,7 @@ export fn Schema.compare(self, left: [u8], right: [u8]) -> List<Difference> fail
 }
 
 // Whether `differences` are just these places, in order, each with its name and its two values.
-spec fn lists(differences: [Difference], places: [comparison.Place], columns: [Field]) -> Bool {
+spec fn lists(differences: [Difference], places: [equality.Place], columns: [Field]) -> Bool {
   differences.size == places.size and every index, difference in differences {
     paths.name_in(:record(columns), places[index].path) == some(['.'] + difference.path.bytes)
       and identical(difference.left, places[index].left)
@@ -138,10 +139,9 @@ export fn Schema.encode(self, fields: [Value]) -> List<u8> fails EncodeError {
   claim never panics except ["deep recursion", "deep values"]
 
   // It loads as equal values. They're compared without their columns, so a `char`'s padding counts.
-  claim if succeeds { comparison.are_equal_rows(fields, @decode(result), []) }
+  claim if succeeds { equality.are_equal_rows(fields, @decode(result), []) }
   claim if succeeds {
-    meaning.of_row(result, @columns) is some(loaded)
-      and comparison.are_equal_rows(fields, loaded, [])
+    meaning.of_row(result, @columns) is some(loaded) and equality.are_equal_rows(fields, loaded, [])
   }
 
   // No modifier makes the database round or refuse a number or a time in it, however deep that is.
@@ -168,7 +168,7 @@ export fn Schema.encode(self, fields: [Value]) -> List<u8> fails EncodeError {
   }
 
   proof written.is_one_line(fields, 0)
-  proof comparison.equals_itself(:record(fields), :record([]))
+  proof equality.equals_itself(:record(fields), :record([]))
   proof if is_loadable {
     round_trip.row_reads_back(fields, @columns)
     loadable.what_fits_survives(:record(fields), :record(@columns))
@@ -253,7 +253,7 @@ pub proof fn same_key_means_equal_values(key: Key, left: [u8], right: [u8]) {
       and key.bytes(left) returns our_key
       and key.bytes(right) returns their_key {
     (our_key == their_key) == every index in key.indexes {
-      comparison.are_equal(ours[index], theirs[index], key.whole.columns[index].field_type)
+      equality.are_equal(ours[index], theirs[index], key.whole.columns[index].field_type)
     }
   }
 

@@ -7,6 +7,7 @@ import ./calendar
 import ./comparison
 import ./copy_text
 import ./decoder
+import ./equality
 import ./fault { Problem }
 import ./modifiers
 import ./numbers
@@ -36,7 +37,7 @@ pub fn encode(columns: [Field], fields: [Value], limit: u32) -> List<u8> fails E
 
   // They're compared without their columns, so that even a `char` has to keep each of its spaces.
   if comparison.mismatches(fields, reloaded, []).first() is some(mismatch) {
-    proof comparison.has_name(
+    proof equality.has_name(
       mismatch,
       0,
       :record(fields),

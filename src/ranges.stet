@@ -2,6 +2,7 @@
 
 import ./calendar
 import ./comparison
+import ./equality
 import ./fault { Problem }
 import ./types { Spacing, Type }
 import ./values { Bound, Range, Value }
@@ -55,7 +56,7 @@ spec fn has_order(bound: Bound) -> Bool {
 spec fn is_open_point(range: Range, bound_type: Type) -> Bool {
   range.lower is :inclusive(lower) | :exclusive(lower)
     and range.upper is :inclusive(upper) | :exclusive(upper)
-    and comparison.are_equal(lower, upper, bound_type)
+    and equality.are_equal(lower, upper, bound_type)
     and (range.lower, range.upper) is not (:inclusive(_), :inclusive(_))
 }
 
