@@ -139,7 +139,6 @@ export fn Schema.encode(self, fields: [Value]) -> List<u8> fails EncodeError {
   claim never panics except ["deep recursion", "deep values"]
 
   // It loads as equal values. They're compared without their columns, so a `char`'s padding counts.
-  claim if succeeds { equality.are_equal_rows(fields, @decode(result), []) }
   claim if succeeds {
     meaning.of_row(result, @columns) is some(loaded) and equality.are_equal_rows(fields, loaded, [])
   }
