@@ -8,7 +8,7 @@ must terminate
 
 import ./proofs/keys
 import ./proofs/round_trip
-import ./src/comparison
+import ./src/comparison { Padding }
 import ./src/declarations
 import ./src/decoder { RowError }
 import ./src/encoder { EncodeError }
@@ -74,7 +74,8 @@ export fn Schema.decode(self, row: [u8]) -> List<Value> fails RowError {
 export fn Schema.compare(self, left: [u8], right: [u8]) -> List<Difference> fails CompareError {
   claim never panics except ["deep recursion", "deep values"]
   claim if @decode(left) returns ours and @decode(right) returns theirs {
-    succeeds and result.is_empty() == equality.are_equal_rows(ours, theirs, @columns)
+    succeeds
+      and result.is_empty() == equality.are_equal_rows(ours, theirs, @columns, Padding.ignored)
   } else {
     fails
   }
@@ -83,7 +84,13 @@ export fn Schema.compare(self, left: [u8], right: [u8]) -> List<Difference> fail
     succeeds
       and lists(
         result,
-        equality.differences(:record(ours), :record(theirs), :record(@columns), []),
+        equality.differences(
+          :record(ours),
+          :record(theirs),
+          :record(@columns),
+          [],
+          Padding.ignored,
+        ),
         @columns,
       )
   }
@@ -99,10 +106,10 @@ export fn Schema.compare(self, left: [u8], right: [u8]) -> List<Difference> fail
 
   left_values = @decode(left) catch error { fail CompareError.left(error) }
   right_values = @decode(right) catch error { fail CompareError.right(error) }
-  proof equality.equals_itself(:record(left_values), :record(@columns))
+  proof equality.equals_itself(:record(left_values), :record(@columns), Padding.ignored)
 
   var differences = List<Difference>()
-  mismatches = comparison.mismatches(left_values, right_values, @columns)
+  mismatches = comparison.mismatches(left_values, right_values, @columns, Padding.ignored)
   spec places = equality.places(mismatches)
   for _index, found in take mismatches {
     invariant lists(differences, places[.._index], @columns)
@@ -113,7 +120,7 @@ export fn Schema.compare(self, left: [u8], right: [u8]) -> List<Difference> fail
       :record(left_values),
       :record(right_values),
       :record(@columns),
-      :record(@columns),
+      Padding.ignored,
     )
     path = paths.text(@columns, found.path)
     differences.push(Difference { path, left: found.left, right: found.right })
@@ -138,9 +145,10 @@ export fn Schema.encode(self, fields: [Value]) -> List<u8> fails EncodeError {
 
   claim never panics except ["deep recursion", "deep values"]
 
-  // It loads as equal values. They're compared without their columns, so a `char`'s padding counts.
+  // It loads as equal values, with the same padding.
   claim if succeeds {
-    meaning.of_row(result, @columns) is some(loaded) and equality.are_equal_rows(fields, loaded, [])
+    meaning.of_row(result, @columns) is some(loaded)
+      and equality.are_equal_rows(fields, loaded, @columns, Padding.counted)
   }
 
   // No modifier makes the database round or refuse a number or a time in it, however deep that is.
@@ -167,7 +175,7 @@ export fn Schema.encode(self, fields: [Value]) -> List<u8> fails EncodeError {
   }
 
   proof written.is_one_line(fields, 0)
-  proof equality.equals_itself(:record(fields), :record([]))
+  proof equality.equals_itself(:record(fields), :record(@columns), Padding.counted)
   proof if is_loadable {
     round_trip.row_reads_back(fields, @columns)
     loadable.what_fits_survives(:record(fields), :record(@columns))
@@ -252,7 +260,12 @@ pub proof fn same_key_means_equal_values(key: Key, left: [u8], right: [u8]) {
       and key.bytes(left) returns our_key
       and key.bytes(right) returns their_key {
     (our_key == their_key) == every index in key.indexes {
-      equality.are_equal(ours[index], theirs[index], key.whole.columns[index].field_type)
+      equality.are_equal(
+        ours[index],
+        theirs[index],
+        key.whole.columns[index].field_type,
+        Padding.ignored,
+      )
     }
   }
 

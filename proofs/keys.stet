@@ -1,6 +1,7 @@
 // Lemmas that two keys have the same bytes just when their values are equal. Each allows for any
 // bytes that follow, so it also shows that one value's bytes never run into the next one's.
 
+import ../src/comparison { Padding }
 import ../src/equality
 import ../src/key_bytes {
   Outline, bound_bytes, fields_bytes, inner_bytes, items_bytes, number_bytes, outline_bytes,
@@ -19,7 +20,7 @@ pub proof fn same_fields(
   after_b: [u8],
 ) {
   spec are_equal = a.size == b.size and every at in 0..a.size {
-    equality.are_equal(a[at], b[at], types.field_of(:record(fields), from + at))
+    equality.are_equal(a[at], b[at], types.field_of(:record(fields), from + at), Padding.ignored)
   }
 
   decreases (a.sum(part => values.weight(part)), 1)
@@ -41,7 +42,7 @@ pub proof fn same_fields(
 
 proof fn same_items(a: [Value], b: [Value], outer: Type, after_a: [u8], after_b: [u8]) {
   spec are_equal = a.size == b.size
-    and every at in 0..a.size { equality.are_equal(a[at], b[at], outer) }
+    and every at in 0..a.size { equality.are_equal(a[at], b[at], outer, Padding.ignored) }
 
   decreases (a.sum(item => values.weight(item)), 1)
 
@@ -63,7 +64,7 @@ proof fn same_items(a: [Value], b: [Value], outer: Type, after_a: [u8], after_b:
 proof fn same_value(a: Value, b: Value, declared: Type, after_a: [u8], after_b: [u8]) {
   decreases (values.weight(a), 0)
   claim (value_bytes(a, declared) + after_a == value_bytes(b, declared) + after_b)
-    == (equality.are_equal(a, b, declared) and after_a == after_b)
+    == (equality.are_equal(a, b, declared, Padding.ignored) and after_a == after_b)
 
   same_outline(
     outline_of(a, declared),
@@ -93,7 +94,7 @@ proof fn same_value(a: Value, b: Value, declared: Type, after_a: [u8], after_b: 
 proof fn same_bound(a: Bound, b: Bound, inner: Type, after_a: [u8], after_b: [u8]) {
   decreases (key_bytes.bound_weight(a), 1)
   claim (bound_bytes(a, inner) + after_a == bound_bytes(b, inner) + after_b)
-    == (equality.are_equal_bounds(a, b, inner) and after_a == after_b)
+    == (equality.are_equal_bounds(a, b, inner, Padding.ignored) and after_a == after_b)
 
   if a is :inclusive(x) | :exclusive(x) and b is :inclusive(y) | :exclusive(y) {
     same_value(x, y, inner, after_a, after_b)
@@ -104,7 +105,7 @@ proof fn outlines_agree(a: Value, b: Value, declared: Type) {
   claim (outline_of(a, declared) == outline_of(b, declared)) == match (a, b) {
     (:array(x), :array(y)) => x.first_index == y.first_index
     (:record(_), :record(_)) | (:range(_), :range(_)) => true
-    else => equality.are_equal(a, b, declared)
+    else => equality.are_equal(a, b, declared, Padding.ignored)
   }
 
   if (a, b) is (:numeric(:finite(x)), :numeric(:finite(y))) { numbers.equal_by_magnitude(x, y) }

@@ -4,7 +4,7 @@ import uuid
 import ./array_text
 import ./binary
 import ./calendar
-import ./comparison
+import ./comparison { Padding }
 import ./copy_text
 import ./decoder
 import ./equality
@@ -35,15 +35,14 @@ pub fn encode(columns: [Field], fields: [Value], limit: u32) -> List<u8> fails E
     fail EncodeError { problem: error.problem, path: error.path }
   }
 
-  // They're compared without their columns, so that even a `char` has to keep each of its spaces.
-  if comparison.mismatches(fields, reloaded, []).first() is some(mismatch) {
+  if comparison.mismatches(fields, reloaded, columns, Padding.counted).first() is some(mismatch) {
     proof equality.has_name(
       mismatch,
       0,
       :record(fields),
       :record(reloaded),
-      :record([]),
       :record(columns),
+      Padding.counted,
     )
     fail EncodeError { problem: :would_change, path: paths.text(columns, mismatch.path) }
   }

@@ -1,7 +1,7 @@
 // Puts a range in the one form in which the database stores it.
 
 import ./calendar
-import ./comparison
+import ./comparison { Padding }
 import ./equality
 import ./fault { Problem }
 import ./types { Spacing, Type }
@@ -56,7 +56,7 @@ spec fn has_order(bound: Bound) -> Bool {
 spec fn is_open_point(range: Range, bound_type: Type) -> Bool {
   range.lower is :inclusive(lower) | :exclusive(lower)
     and range.upper is :inclusive(upper) | :exclusive(upper)
-    and equality.are_equal(lower, upper, bound_type)
+    and equality.are_equal(lower, upper, bound_type, Padding.ignored)
     and (range.lower, range.upper) is not (:inclusive(_), :inclusive(_))
 }
 

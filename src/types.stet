@@ -28,6 +28,10 @@ pub type Type = scalar(Scalar) | array(Type) | record(List<Field>) | range(Type,
 // A name is kept as it was declared, with any quotes, so that a path can only be read one way.
 pub data Field { name: Text, field_type: Type }
 
+// What the lookups below give for a field or a bound that a type doesn't have. It only spares their
+// callers a proof, since a decoded value has no such part.
+const undeclared: Type = :scalar(:text)
+
 // The type of an array's elements, or else the type itself.
 pub spec fn element_of(outer: Type) -> Type {
   claim result is not :array(_)
@@ -40,17 +44,14 @@ pub spec fn field_of(outer: Type, index: Int) -> Type {
   if element_of(outer) is :record(fields) and fields.get(index) is some(field) {
     field.field_type
   } else {
-    :scalar(:text)
+    undeclared
   }
 }
 
 // The type of a range's bounds, in a range or in an array of them.
 pub spec fn bound_of(outer: Type) -> Type {
-  if element_of(outer) is :range(bound, _) { bound } else { :scalar(:text) }
+  if element_of(outer) is :range(bound, _) { bound } else { undeclared }
 }
-
-// The type of any part of a value that its own type doesn't declare. Every space in it counts.
-pub const undeclared: Type = :scalar(:text)
 
 pub fn Type.element(self) -> read Type {
   claim result == element_of(self)
