@@ -14,16 +14,6 @@ void *allocated(void *memory) {
   return memory;
 }
 
-// Stdio drops what it fails to write, so carrying on would join parts of two different lines.
-static void check_output(void) {
-  if (ferror(stdout)) give_up("standard output");
-}
-
-void put(const uint8_t *data, size_t size) {
-  fwrite(data, 1, size, stdout);
-  check_output();
-}
-
 void print(const char *format, ...) {
   va_list arguments;
   va_start(arguments, format);

@@ -4,10 +4,6 @@
 #include <stdlib.h>
 #include <string.h>
 
-bool are_same_bytes(rowlit_Bytes a, rowlit_Bytes b) {
-  return a.size == b.size && memcmp(a.data, b.data, a.size) == 0;
-}
-
 // This is FNV-1a, with its high bits folded in, since they're the better mixed.
 static uint64_t hash(rowlit_Bytes key) {
   uint64_t state = 0xcbf29ce484222325;

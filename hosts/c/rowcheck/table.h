@@ -3,6 +3,8 @@
 
 #include "export.h"
 
+#include <string.h>
+
 // A row and its key, which both point into `bytes`.
 typedef struct Entry {
   struct Entry *next;
@@ -29,4 +31,6 @@ const Entry *find(const Table *table, rowlit_Bytes key);
 // Copies in a row, with a key that the table doesn't have yet.
 void insert(Table *table, const Row *row, rowlit_Bytes key);
 
-bool are_same_bytes(rowlit_Bytes a, rowlit_Bytes b);
+static inline bool are_same_bytes(rowlit_Bytes a, rowlit_Bytes b) {
+  return a.size == b.size && memcmp(a.data, b.data, a.size) == 0;
+}
