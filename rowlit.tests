@@ -1,3 +1,5 @@
+import ./tests/helpers { error_in }
+
 fn differing_paths(declaration: Str, left: Str, right: Str) -> List<Text> {
   Schema.parse(declaration).compare(left, right).map(difference => difference.path)
 }
@@ -99,12 +101,6 @@ const kits_columns = "id int, kits (code text, lots text[])[]"
 
 // A row that has `damage` at offset 22, inside the name of a lot.
 fn kits_row(damage: Str) -> Text { "7\t" + `{"(\\"EPI 1\\",\\"{A` + damage + `1,B2}\\")"}` }
-
-fn error_in(declaration: Str, row: Str) -> (Problem, Int, Text)? {
-  schema = Schema.parse(declaration)
-  _ = schema.decode(row) catch error { return (error.problem, error.offset, error.path) }
-  none
-}
 
 test error_in {
   kits_columns, kits_row("")          => none

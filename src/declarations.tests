@@ -1,3 +1,5 @@
+import ../tests/helpers { remove_mark }
+
 fn type_of(declaration: Str) -> Type { parse_columns("a {declaration}")[0].field_type }
 
 test type_of {
@@ -94,7 +96,8 @@ test "a modifier that the database wouldn't take is refused at the ^" {
     ("a timestamp(3) with time zone^(0)", :unexpected_byte),
   )
 
-  expect fault_in(marked.replace("^", "")) == (problem, marked.bytes.find_or_end('^'))
+  (declaration, offset) = remove_mark(marked)
+  expect fault_in(declaration) == (problem, offset)
 }
 
 test "types nest only so deep" {

@@ -1,3 +1,4 @@
+import ../tests/helpers { array, error_at_mark, error_in }
 import ./declarations
 
 fn decoded(declaration: Str, row: Str) -> List<Value> {
@@ -5,7 +6,6 @@ fn decoded(declaration: Str, row: Str) -> List<Value> {
 }
 
 fn text(content: Str) -> Value { :text(copy content.bytes) }
-fn array(take items: List<Value>) -> Value { :array(Array { first_index: 1, items }) }
 
 test "a row may have any line ending" {
   expect decoded("a int, b text", "1\tx" + each("", "\n", "\r\n", "\r")) == [:integer(1), text("x")]
@@ -50,16 +50,6 @@ test "every type can be spelled in more than one way" {
   expect decoded("a {name}", usual) == decoded("a {name}", other)
 }
 
-// Decodes a row from which a ^ is first removed, and expects an error just where that was.
-fn error_at_mark(declaration: Str, marked_row: Str) -> (Problem, Text)? {
-  _ = decoded(declaration, marked_row.replace("^", "")) catch RowError(error) {
-    expect marked_row.find('^') == error.offset
-    return (error.problem, error.path)
-  }
-
-  none
-}
-
 const kits = "kits (name text, lots (counts int2[], dates daterange)[])[]"
 
 test error_at_mark {
@@ -91,7 +81,7 @@ test "a zero byte is reported before a wrong number of fields, if it's in a colu
 test "an error five layers down is located in the original row" {
   before = `{NULL,"(\\"a\tb\\",\\"{\\"\\"(\\\\\\\\\\"\\"{1,`
   after = `}\\\\\\\\\\"\\",)\\"\\"}\\")"}`
-  expect error_at_mark(kits, "{before}32767{after}") == none
+  expect error_in(kits, "{before}32767{after}") == none
   expect error_at_mark(kits, "{before}^32768{after}")
     == (:out_of_range, "kits[2].lots[1].counts[2]")
   expect error_at_mark(kits, before + `^\\\\\\\\\\"\\"\\\\\\\\\\"\\"2` + after)

@@ -1,10 +1,9 @@
+import ../tests/helpers { array, refusal }
 import ./declarations
 
 fn encoded(declaration: Str, fields: [Value], limit: u32 = max_row_size) -> Text {
   encode(declarations.parse_columns(declaration), fields, limit).utf8_lossy()
 }
-
-fn array(take items: List<Value>) -> Value { :array(Array { first_index: 1, items }) }
 
 test "a row in the database's own spelling is written back unchanged" {
   (declaration, row) = each(
@@ -25,14 +24,6 @@ test "a row in the database's own spelling is written back unchanged" {
 
   fields = decoder.decode(declarations.parse_columns(declaration), row)
   expect encoded(declaration, fields) == "{row}\n"
-}
-
-fn refusal(declaration: Str, fields: [Value]) -> (Problem, Text)? {
-  _ = encoded(declaration, fields, 1000) catch EncodeError(error) {
-    return (error.problem, error.path)
-  }
-
-  none
 }
 
 test "values that wouldn't reload as they are aren't written" {

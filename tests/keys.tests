@@ -4,6 +4,7 @@ import random { Rng }
 import ../rowlit { Key, Schema }
 import ../src/decoder { RowError }
 import ../src/fault { Fault, Problem }
+import ./helpers { remove_mark, row_error }
 import ./speller { Node, plain, printed, random_node, random_schema, row_of, value_of }
 
 fn key_for(columns: Str, names: [u8]) -> Key { Key.parse(Schema.parse(columns), names) }
@@ -38,8 +39,8 @@ test "a missing, unknown or repeated name is refused at the ^" {
     ("id,site,^id,nope", :duplicate_name),
   )
 
-  offset = marked.bytes.find_or_end('^')
-  expect key_for(odd_columns, marked.replace("^", "")) fails Fault { problem, offset }
+  (names, offset) = remove_mark(marked)
+  expect key_for(odd_columns, names) fails Fault { problem, offset }
 }
 
 test "a name that isn't UTF-8 is never taken for one that is" {
@@ -104,13 +105,12 @@ test "a key has a numeric's exponent, and not the zeros that it stands for" {
   expect key.bytes("1e131071").size == key.bytes("1").size + 2
 }
 
-fn error_in(row: Str) -> (Problem, Int, Text)? {
+fn why_no_key(row: Str) -> (Problem, Int, Text)? {
   key = key_for("id int, site text, n int", "site, id")
-  _ = key.bytes(row) catch error { return (error.problem, error.offset, error.path) }
-  none
+  row_error(() => key.bytes(row))
 }
 
-test error_in {
+test why_no_key {
   "7\tNULL\t\\N"    => none
   "7\t\t1"          => none
   "7\t\\N\t1"       => some((:null_key, 2, "site"))

@@ -1,8 +1,7 @@
 // Tries each scalar just inside and just outside what its type accepts.
 
 import ../rowlit { Schema, literal }
-import ../src/decoder { RowError }
-import ../src/fault { Problem }
+import ./helpers { error_at_mark }
 
 fn rewritten(declared: Str, row: Str) -> Text? {
   literal(Schema.parse("a {declared}").decode(row)[0]).map(text => text.utf8_lossy())
@@ -30,16 +29,6 @@ test "odd spellings that decode today keep their values" {
   expect rewritten(declared, row) == usual
 }
 
-// Decodes a row from which a ^ is first removed, and expects an error just where that was.
-fn problem_at_mark(declared: Str, marked_row: Str) -> Problem? {
-  _ = Schema.parse("a {declared}").decode(marked_row.replace("^", "")) catch RowError(error) {
-    expect marked_row.find('^') == error.offset
-    return error.problem
-  }
-
-  none
-}
-
 test "a value that's one step beyond its type is refused" {
   (declared, row) = each(
     ("int2", " ^-32769"),
@@ -62,7 +51,7 @@ test "a value that's one step beyond its type is refused" {
     ("daterange", " ^(,5874897-12-31]"),
   )
 
-  expect problem_at_mark(declared, row) == :out_of_range
+  expect error_at_mark("a {declared}", row) == (:out_of_range, "a")
 }
 
 test "a scalar with a byte missing, wrong or left over is refused" {
@@ -83,7 +72,7 @@ test "a scalar with a byte missing, wrong or left over is refused" {
     ("bytea", `\\00^8`),
   )
 
-  expect problem_at_mark(declared, row) == :unexpected_byte
+  expect error_at_mark("a {declared}", row) == (:unexpected_byte, "a")
 }
 
 test "each ordered type refuses a reversed range" {
@@ -97,5 +86,5 @@ test "each ordered type refuses a reversed range" {
     ("tstzrange", "^[2027-01-08 09:30Z,2027-01-08 10:00+01]"),
   )
 
-  expect problem_at_mark(declared, row) == :reversed_range
+  expect error_at_mark("a {declared}", row) == (:reversed_range, "a")
 }

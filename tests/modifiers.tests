@@ -6,21 +6,24 @@ import ../src/encoder { EncodeError }
 import ../src/fault { Problem }
 import ../src/numbers { Decimal }
 import ../src/values { Value }
+import ./helpers { refusal }
 import ./scalars { Scalar, pick }
-import ./speller { Node, field_list, printed, random_node, random_schema, row_of, value_of }
+import ./speller {
+  Node, field_list, printed, random_node, random_schema, row_of, step_name, value_of,
+}
 
 // Encodes a row's values. If they're written, it has to be just as `row` has them.
-fn refusal(declaration: Str, row: Str) -> (Problem, Text)? {
+fn misfit_in(declaration: Str, row: Str) -> (Problem, Text)? {
   schema = Schema.parse(declaration)
   fields = schema.decode(row)
-  written = schema.encode(fields) catch EncodeError(error) { return (error.problem, error.path) }
-  expect written == "{row}\n".bytes
-  none
+  found = refusal(declaration, fields, encoder.max_row_size)
+  if found is none { expect schema.encode(fields) == "{row}\n".bytes }
+  found
 }
 
 const kits = "kits (doses numeric(5,2)[], checked timestamp(0))[]"
 
-test refusal {
+test misfit_in {
   "dose numeric(5,2)", "1.230"                  => none
   "dose numeric(5,2)", "1.5"                    => none
   "dose numeric(5,2)", "-999.990"               => none
@@ -46,17 +49,17 @@ test refusal {
 
 test "the largest modifiers are applied to the last digit" {
   (nines, zeros) = ("9".repeat(1000), "0".repeat(1000))
-  expect refusal("a numeric(1000,1000)", "-0.{nines}{zeros}") == none
-  expect refusal("a numeric(1000,1000)", "0.{zeros}1") == (:would_change, "a")
-  expect refusal("a numeric(1000,1000)", "1") == (:out_of_range, "a")
-  expect refusal("a numeric(1000,-1000)", "{nines}{zeros}") == none
-  expect refusal("a numeric(1000,-1000)", nines) == (:would_change, "a")
-  expect refusal("a numeric(1000,-1000)", "1{zeros}{zeros}") == (:out_of_range, "a")
+  expect misfit_in("a numeric(1000,1000)", "-0.{nines}{zeros}") == none
+  expect misfit_in("a numeric(1000,1000)", "0.{zeros}1") == (:would_change, "a")
+  expect misfit_in("a numeric(1000,1000)", "1") == (:out_of_range, "a")
+  expect misfit_in("a numeric(1000,-1000)", "{nines}{zeros}") == none
+  expect misfit_in("a numeric(1000,-1000)", nines) == (:would_change, "a")
+  expect misfit_in("a numeric(1000,-1000)", "1{zeros}{zeros}") == (:out_of_range, "a")
 }
 
 test "a timestamp may have as many places as its precision, before the year 2000 too" {
   (precision, places, year) = (each(0..=7), each(1..=6), each(1999, 2027))
-  found = refusal("a timestamptz({precision})", "{year}-01-08 09:30:00.{"5".repeat(places)}+00")
+  found = misfit_in("a timestamptz({precision})", "{year}-01-08 09:30:00.{"5".repeat(places)}+00")
   expect if places > precision { found == (:would_change, "a") } else { found is none }
 }
 
@@ -139,14 +142,7 @@ fn Modifiers.errors_in(self, node: Node, path: Str) -> List<EncodeError> {
 
   (:array(_, parts) | :record(parts) | :range(_, parts)) = node else return []
   var errors = List<EncodeError>()
-  for at, part in parts {
-    errors += @errors_in(part, match node {
-      :array(first, _) => "{path}[{at + first}]"
-      :range(_, _) => "{path}{[".lower", ".upper"][at]}"
-      else => "{path}.f{at}"
-    })
-  }
-
+  for at, part in parts { errors += @errors_in(part, path + step_name(node, at)) }
   errors
 }
 

@@ -157,6 +157,15 @@ pub fn dimensions_of(node: Node) -> List<(Int, Int)> {
   if items.is_empty() { [] } else { [(Int(first), items.size)] + dimensions_of(items[0]) }
 }
 
+// Returns what a path calls the step from a node to its part at index `at`.
+pub fn step_name(node: Node, at: Int) -> Text {
+  match node {
+    :array(first, _) => "[{at + first}]"
+    :range(_, _) => [".lower", ".upper"][at]
+    else => ".f{at}"
+  }
+}
+
 pub fn value_of(node: Node) -> Value {
   match node {
     :null => :null

@@ -4,10 +4,11 @@ import random { Rng }
 import ../rowlit { CompareError, Schema }
 import ../src/decoder { RowError }
 import ../src/fault { Problem }
+import ./helpers { remove_mark }
 import ./scalars { Scalar, pick, text_scalar }
 import ./speller {
   Brackets, Node, cells, declaration, has_members, marked_offset, moved, plain, printed,
-  random_node, random_shape, random_table, row_of, spell, spell_row, value_of,
+  random_node, random_shape, random_table, row_of, spell, spell_row, step_name, value_of,
 }
 
 // Returns each way to replace one node, with that node's path.
@@ -21,13 +22,14 @@ fn variations(node: Node, replacements: fn(Node) -> List<Node>) -> List<(Node, T
 
       var changed = copy parts
       changed[at] = other
+      whole_path = step_name(node, at) + path
       found.push(match node {
-        :array(first, _) => (:array(first, changed), "[{at + first}]{path}")
+        :array(first, _) => (:array(first, changed), whole_path)
         // It lost a bound.
         :range(brackets, _) if other is :null => (:range(brackets, changed), "")
         :range(brackets, _) if not has_members(brackets, changed) => continue
-        :range(brackets, _) => (:range(brackets, changed), "{[".lower", ".upper"][at]}{path}")
-        else => (:record(changed), ".f{at}{path}")
+        :range(brackets, _) => (:range(brackets, changed), whole_path)
+        else => (:record(changed), whole_path)
       })
     }
   }
@@ -74,10 +76,9 @@ test "one changed value is found at its path, and nothing else is" (seed: u64) {
   }
 }
 
-// The ^ is left out, and marks the byte after it.
-fn damaged_at_mark(text: Str) -> Node {
-  (before, after) = text.cut('^')
-  :damaged(cells(before) + cells(after else panic("it has a mark"), true))
+fn damaged_at_mark(marked: Str) -> Node {
+  (text, offset) = remove_mark(marked)
+  :damaged(cells(text[..offset]) + cells(text[offset..], true))
 }
 
 fn damage(node: Node) -> List<Node> {
