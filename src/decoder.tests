@@ -1,3 +1,4 @@
+import ../rowlit { CompareError, Schema }
 import ../tests/helpers { array, error_at_mark, error_in }
 import ./declarations
 
@@ -50,8 +51,6 @@ test "every type can be spelled in more than one way" {
   expect decoded("a {name}", usual) == decoded("a {name}", other)
 }
 
-const kits = "kits (name text, lots (counts int2[], dates daterange)[])[]"
-
 test error_at_mark {
   "a int, b int", "1^\n"                        => some((:too_few_fields, ""))
   "a int, b int", "1\t2^\t3"                    => some((:too_many_fields, ""))
@@ -66,6 +65,27 @@ test error_at_mark {
   "a range((b int))", `["(1)","(^x)")`          => some((:unexpected_byte, "a.upper.b"))
 }
 
+const kits_columns = "id int, kits (code text, lots text[])[]"
+
+// A row that has `damage` at offset 22, inside the name of a lot.
+fn kits_row(damage: Str) -> Text { "7\t" + `{"(\\"EPI 1\\",\\"{A` + damage + `1,B2}\\")"}` }
+
+test error_in {
+  kits_columns, kits_row("")          => none
+  kits_columns, kits_row("\u{0}")     => some((:zero_byte, 22, "kits"))
+  kits_columns, kits_row("\r")        => some((:line_break, 22, "kits"))
+  "note text", `a\tb\tc\000defgh`     => some((:zero_byte, 7, "note"))
+  "note text", `\101\102\400CDEFGHIJ` => some((:bad_escape, 8, "note"))
+  "a int[]", `{\061,\062x}`           => some((:unexpected_byte, 10, "a[2]"))
+}
+
+test "a comparison locates a zero byte in either row" {
+  schema = Schema.parse(kits_columns)
+  error = RowError { problem: :zero_byte, offset: 22, path: "kits" }
+  expect schema.compare(kits_row(""), kits_row("\u{0}")) fails CompareError.right(error)
+  expect schema.compare(kits_row("\u{0}"), kits_row("")) fails CompareError.left(error)
+}
+
 test "a zero byte is reported before a wrong number of fields, if it's in a column" {
   (row, problem, path) = each(
     ("1^\u{0}Saline\t3", Problem.zero_byte, "id"),
@@ -78,12 +98,14 @@ test "a zero byte is reported before a wrong number of fields, if it's in a colu
   expect error_at_mark("id int, name text, n int", row) == (problem, path)
 }
 
+const deep_columns = "kits (name text, lots (counts int2[], dates daterange)[])[]"
+
 test "an error five layers down is located in the original row" {
   before = `{NULL,"(\\"a\tb\\",\\"{\\"\\"(\\\\\\\\\\"\\"{1,`
   after = `}\\\\\\\\\\"\\",)\\"\\"}\\")"}`
-  expect error_in(kits, "{before}32767{after}") == none
-  expect error_at_mark(kits, "{before}^32768{after}")
+  expect error_in(deep_columns, "{before}32767{after}") == none
+  expect error_at_mark(deep_columns, "{before}^32768{after}")
     == (:out_of_range, "kits[2].lots[1].counts[2]")
-  expect error_at_mark(kits, before + `^\\\\\\\\\\"\\"\\\\\\\\\\"\\"2` + after)
+  expect error_at_mark(deep_columns, before + `^\\\\\\\\\\"\\"\\\\\\\\\\"\\"2` + after)
     == (:unclosed_quote, "kits[2].lots[1].counts")
 }

@@ -9,6 +9,10 @@ import ../src/values { Array, Value }
 
 pub fn array(take items: List<Value>) -> Value { :array(Array { first_index: 1, items }) }
 
+pub fn differing_paths(declaration: Str, left: Str, right: Str) -> List<Text> {
+  Schema.parse(declaration).compare(left, right).map(difference => difference.path)
+}
+
 // A test writes a ^ just before the byte at which it expects an error. This returns the text
 // without it, and that byte's offset.
 pub fn remove_mark(marked: Str) -> (Text, Size) {

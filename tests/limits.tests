@@ -1,13 +1,13 @@
 // Tries each scalar just inside and just outside what its type accepts.
 
 import ../rowlit { Schema, literal }
-import ./helpers { error_at_mark }
+import ./helpers { error_at_mark, error_in }
 
 fn rewritten(declared: Str, row: Str) -> Text? {
   literal(Schema.parse("a {declared}").decode(row)[0]).map(text => text.utf8_lossy())
 }
 
-test "odd spellings that decode today keep their values" {
+test "an odd spelling gives the same value as the usual one" {
   (declared, row, usual) = each(
     ("int4", "-0", "0"),
     ("float8", "-nan", "NaN"),
@@ -73,6 +73,21 @@ test "a scalar with a byte missing, wrong or left over is refused" {
   )
 
   expect error_at_mark("a {declared}", row) == (:unexpected_byte, "a")
+}
+
+test "a dot straight after a time's minutes doesn't belong" {
+  expect error_in("id int, at timestamp", "7\t2027-01-08 09:30.5") == (:unexpected_byte, 18, "at")
+  expect error_in("id int, at timestamp", "7\t2027-01-08 " + each("09:30", "09:30:00.5")) == none
+  expect error_in("id int, at timestamptz[]", "7\t" + `{"2027-01-08 09:30.+00"}`)
+    == (:unexpected_byte, 20, "at[1]")
+}
+
+test "a colon after a zone's four digits doesn't belong" {
+  zone = each("+0005:30", "+0530:15", "-1559:59", "+0000:00", "+0530:99", "+0530:")
+
+  // The second day only exists in its era, which comes after the colon.
+  row = each("2027-01-08 09:30{zone}", "0001-02-29 09:30{zone} BC")
+  expect error_in("at timestamptz", row) == (:unexpected_byte, 21, "at")
 }
 
 test "each ordered type refuses a reversed range" {

@@ -74,10 +74,10 @@ const awkward_bytes: List<List<u8>> = [[], [0], ['\\', 'x'], ['N', 'U', 'L', 'L'
 
 pub type Rank = minus_infinity | finite(Int) | infinity | not_a_number
 
-// Two scalars of a kind are equal just when their ranks are. One that `is_padded` is held another
-// way, if its type has one: a numeric with an extra place, a float's zero with a sign, or a char
-// with spaces after it.
-pub data Scalar { kind: Kind, rank: Rank, is_padded: Bool = false }
+// Two scalars of a kind are equal just when their ranks are. `has_other_form` chooses a second way
+// to hold the same value, if its type has one: a numeric with an extra place, a float's zero with a
+// sign, or a char with spaces after it.
+pub data Scalar { kind: Kind, rank: Rank, has_other_form: Bool = false }
 
 pub fn pick<T: Copy>(edit rng: Rng, choices: [T]) -> T { choices[rng.below(choices.size)] }
 
@@ -100,7 +100,7 @@ pub fn random_scalar(edit rng: Rng, kind: Kind) -> Scalar {
     else => :finite(rng.between(-3, 3))
   }
 
-  Scalar { kind, rank, is_padded: (is_fraction or kind is :char) and rng.chance(0.5) }
+  Scalar { kind, rank, has_other_form: (is_fraction or kind is :char) and rng.chance(0.5) }
 }
 
 // A key that puts scalars of an ordered kind in the database's order.
@@ -116,7 +116,7 @@ pub fn Scalar.position(self) -> (Int, Int) {
 pub fn Scalar.value(self) -> Value {
   match @kind {
     :text => :text(copy awkward_texts[@number()].bytes)
-    :char => :text(char_text(@number(), @is_padded).into_bytes())
+    :char => :text(char_text(@number(), @has_other_form).into_bytes())
     :bytea => :bytea(awkward_bytes[@number()])
     :bool => :boolean(@number() == 1)
     :uuid => :uuid(uuid_bytes(@number()))
@@ -148,7 +148,7 @@ fn uuid_bytes(number: Int) -> [u8; 16] {
 fn Scalar.float(self) -> F64 {
   match @rank {
     :minus_infinity => -F64.infinity()
-    :finite(0) if @is_padded => -0.0
+    :finite(0) if @has_other_form => -0.0
     :finite(eighths) => F64(eighths) / 8.0
     :infinity => F64.infinity()
     :not_a_number => F64.nan()
@@ -160,8 +160,8 @@ fn Scalar.numeric(self) -> Numeric {
     :minus_infinity => :minus_infinity
     :finite(hundredths) => :finite(Decimal {
       is_negative: hundredths < 0,
-      digits: "{hundredths.abs()}{if @is_padded and hundredths != 0 { "0" } else { "" }}",
-      exponent: if @is_padded { -3 } else { -2 },
+      digits: "{hundredths.abs()}{if @has_other_form and hundredths != 0 { "0" } else { "" }}",
+      exponent: if @has_other_form { -3 } else { -2 },
     })
     :infinity => :infinity
     :not_a_number => :not_a_number
@@ -181,16 +181,16 @@ pub fn Scalar.spellings(self) -> List<Text> {
   is_time = @kind is :date | :timestamp | :timestamptz
   match @rank {
     :minus_infinity => if is_time { ["-infinity", " -Infinity "] } else { ["-Infinity", " -inf "] }
-    :finite(number) => finite_spellings(@kind, number, @is_padded)
+    :finite(number) => finite_spellings(@kind, number, @has_other_form)
     :infinity => if is_time { ["infinity", "+INFINITY"] } else { ["Infinity", "+INF"] }
     :not_a_number => ["NaN", " nan "]
   }
 }
 
-fn finite_spellings(kind: Kind, number: Int, is_padded: Bool) -> List<Text> {
+fn finite_spellings(kind: Kind, number: Int, has_other_form: Bool) -> List<Text> {
   match kind {
     :text => [awkward_texts[number]]
-    :char => [char_text(number, is_padded)]
+    :char => [char_text(number, has_other_form)]
     :bytea => bytea_spellings(awkward_bytes[number])
     :bool if number == 1 => ["t", "tr", "Tru", " TRUE ", "y", "ye", "yes", "on", "1"]
     :bool => ["f", "fa", "fal", "Fals", " FALSE ", "n", "no", "of", "off", "0"]
@@ -200,12 +200,12 @@ fn finite_spellings(kind: Kind, number: Int, is_padded: Bool) -> List<Text> {
       " {if number < 0 { "-" } else { "+" }}00{"{number}".trim_prefix("-")}\n",
     ]
     :float4 | :float8 => {
-      sign = if number < 0 or (number == 0 and is_padded) { "-" } else { "" }
+      sign = if number < 0 or (number == 0 and has_other_form) { "-" } else { "" }
       others = decimal_spellings(sign, number.abs() / 8, (number.abs() % 8 * 125).zero_pad(3))
       [Text(others[0].trim_end_chars("0").trim_suffix("."))] + others
     }
     :numeric => {
-      fraction = (number.abs() % 100).zero_pad(2) + if is_padded { "0" } else { "" }
+      fraction = (number.abs() % 100).zero_pad(2) + if has_other_form { "0" } else { "" }
       decimal_spellings(if number < 0 { "-" } else { "" }, number.abs() / 100, fraction)
     }
     :date => [day_text(number, ""), " {day_text(number, "").lower_ascii()}\t"]

@@ -119,7 +119,7 @@ pub fn moved(node: Node, distance: Int) -> Node? {
 pub fn plain(node: Node) -> Node {
   match node {
     :null | :damaged(_) => node
-    :scalar(scalar) => :scalar(Scalar { ..scalar, is_padded: false })
+    :scalar(scalar) => :scalar(Scalar { ..scalar, has_other_form: false })
     :array(first, items) => :array(first, items.map(plain))
     :record(fields) => :record(fields.map(plain))
     :range(brackets, bounds) => {
