@@ -1,22 +1,123 @@
 # rowlit
 
-A library for C programs that reads, compares and writes the rows of a PostgreSQL text export
-(`COPY ... TO` with its default options, or the data lines of `pg_dump`).
-It peels arrays, records and ranges that are quoted
-inside one another into typed values, names the path of each difference between two rows, and locates
-an error by its byte offset in the row as you passed it. Your program keeps the files.
+rowlit is a library for C programs that check a copy of a PostgreSQL table against the original, by
+comparing their text exports. Comparing the bytes isn't enough, since one value has many spellings,
+and each array, record or range adds its own quoting to whatever is inside it.
 
-## Build it and try it
+Your program keeps the files, and passes in rows with their column types. The library reads them into
+typed values, names the path of each difference between two rows, and writes rows for reloading. It
+locates an error by its byte offset in the row as you passed it. A row is one line of `COPY ... TO`
+with its default options, or one of the data lines of `pg_dump`.
+
+The library comes with rowcheck, a command that uses it to compare two whole exports and to repair a
+copy. Much of the library is proved correct, and the [last section](#whats-proved-checked-and-tested)
+says what is and what's only tested.
+
+## Build it
+
+You need the Stet toolchain and a C compiler. Run these commands, and all the others here, in this folder:
 
 ```sh
 stet release --lib c rowlit.stet -o dist/c
 cc -O2 -iquote dist/c hosts/c/rowcheck/*.c dist/c/librowlit.a -pthread -o dist/rowcheck
-dist/rowcheck compare "$(cat demo/columns.txt)" demo/main.tsv demo/recovery.tsv
 ```
 
-The release proves the claims and runs the tests, so the first one takes a few minutes.
+The first command writes the library and its header to dist/c. It also runs the proofs and the tests,
+so it takes a few minutes the first time. The second builds rowcheck.
 
-The demo's first rows are spelled differently but are equal, so only the others are reported:
+## Call it from C
+
+This program, hosts/c/example.c, compares a row with three copies of it:
+
+```c
+#include "rowlit.h"
+
+#include <stdio.h>
+#include <string.h>
+
+static rowlit_Bytes bytes(const char *s) { return (rowlit_Bytes){(const uint8_t *)s, strlen(s)}; }
+
+static void compare(const rowlit_Schema *schema, const char *row, const char *copy) {
+  rowlit_DifferenceListOrCompareError found = rowlit_Schema_compare(schema, bytes(row), bytes(copy));
+  if (found.kind == rowlit_DifferenceListOrCompareError_failed) {
+    bool is_left = found.failed.kind == rowlit_CompareError_left;
+    const rowlit_RowError *error = is_left ? &found.failed.left : &found.failed.right;
+    rowlit_Str problem = rowlit_describe(error->problem);
+    printf("the %s is damaged at byte %lld: %.*s\n", is_left ? "row" : "copy",
+           (long long)error->offset, (int)problem.size, problem.data);
+    rowlit_drop_CompareError(&found.failed);
+    return;
+  }
+
+  if (found.ok.size == 0) puts("equal");
+  for (size_t i = 0; i < found.ok.size; i++) {
+    rowlit_Text path = found.ok.data[i].path;
+    printf("different at %.*s\n", (int)path.size, path.data);
+  }
+  rowlit_drop_DifferenceList(&found.ok);
+}
+
+int main(void) {
+  rowlit_SchemaOrFault schema = rowlit_Schema_parse(bytes("id int, lots text[]"));
+  if (schema.kind == rowlit_SchemaOrFault_failed) return 2;
+
+  const char *row = "7\t{A1,NULL}";
+  compare(&schema.ok, row, "7\t{\"A1\",null}");      // Only the spelling differs.
+  compare(&schema.ok, row, "7\t{A1,\"NULL\"}");      // The word NULL isn't a null.
+  compare(&schema.ok, row, "7\t{A1,\"never ends}");  // A quote isn't closed.
+  rowlit_drop_Schema(&schema.ok);
+}
+```
+
+```sh
+cc -iquote dist/c hosts/c/example.c dist/c/librowlit.a -pthread -o dist/example
+dist/example
+```
+
+```text
+equal
+different at lots[2]
+the copy is damaged at byte 6: a quote that's never closed
+```
+
+| Function | What it returns |
+|-|-|
+| `rowlit_Schema_parse` | A table's columns. Make this once, and share it between threads if you like |
+| `rowlit_Schema_decode` | A value for each column, or else a problem with its offset and path |
+| `rowlit_Schema_compare` | Each difference's path and both values, or else which row is damaged, and where. If both are, it's the first, so decode the second to find its error |
+| `rowlit_Schema_encode` | The line that reloads as the values that you give |
+| `rowlit_Key_parse` | A table's key, from its columns' names. Threads can share it too, and it may outlive the schema |
+| `rowlit_Key_bytes` | A row's key, for your hash table. The bytes don't sort usefully, and may change in a later version. It fails as `decode` does, or else with `null_key` at the row's first null key column |
+| `rowlit_Key_decode` | The values of a row's key columns, in the key's order. It fails in the same way |
+| `rowlit_Key_names`, `rowlit_Key_schema` | Those columns' names, and a schema of just those columns, which encodes their values |
+| `rowlit_literal` | One value's text, for a report. Any control bytes in it are yours to escape |
+| `rowlit_describe` | A problem in words |
+
+The generated dist/c/rowlit.h has the types. For more examples, hosts/c/rowcheck/rows.c decodes and
+encodes rows, and hosts/c/api_test.c reads and builds values. In your own program, keep these in mind:
+
+- **Memory.** Free each result or failure with its `rowlit_drop_` function, if it has one. Text that the
+  library returns has no zero byte after it.
+- **Cut rows.** The library takes a row with or without its line ending, so it can't tell that an export
+  was cut short. Treat a last line without a line feed as damaged, as rowcheck does.
+- **Errors.** A bad row or declaration is an ordinary failure. But the process aborts if it runs out of
+  memory, or if you build a struct that the header rules out, such as one with an unknown `kind`. To
+  carry on even then, make the call in `rowlit_TRY`.
+- **Stack.** Running out of stack aborts too, outside `rowlit_TRY`, so give each thread that calls the
+  library at least 256 KiB. The release's own output advises about 1 MB, but 256 KiB is tested, by making
+  the deepest calls on a stack of that size.
+- **Speed and size.** Comparing two files of a million rows like those in demo/ takes about 5 s on one
+  core. A row is decoded whole, and each value in it takes 56 bytes besides its text. So comparing two
+  20 MB rows of ten million integers takes about 1.4 GB, or 3 GB if they all differ.
+
+## Compare two exports with rowcheck
+
+Give rowcheck the table's [columns](#column-types), the main site's export and the copy's export. This
+page calls those files MAIN and COPY. Here it compares two exports of three equipment kits:
+
+```sh
+dist/rowcheck compare "$(cat demo/columns.txt)" demo/main.tsv demo/recovery.tsv
+```
 
 ```text
 line 2: supplies[1].lots[2]: NULL <> 'NULL'
@@ -25,42 +126,59 @@ line 2: supplies[1].usable.upper: '2029-01-01' <> '2028-01-01'
 demo/recovery.tsv, line 3, byte 39: supplies[1].doses[2]: a byte that doesn't belong here
 ```
 
-Each difference takes one line. A value or a key that has any byte below 32, or byte 127, is printed as
-SQL's `E'...'`, as in `E'it''s\n\x1b'`. Inside that, a line feed is `\n`, a carriage return `\r`, a tab
-`\t`, a backslash `\\` and a quote `''`. Any other such byte is `\x` and two lowercase hexadecimal digits.
+The first rows are spelled differently but are equal, so they aren't listed. The second rows differ in
+three places, and the copy's third row is damaged. rowcheck exits with 0 if all is well, 1 if `compare`
+finds that rows differ, and 2 on any error, as it does here.
 
-`dist/rowcheck rewrite "$(cat demo/columns.txt)" demo/main.tsv` prints rows for `COPY ... FROM`,
-and stops at the first bad one. rowcheck exits with 0 if all is well, 1 if rows differ and 2 on any error.
+`rowcheck rewrite COLUMNS FILE` prints a file's rows for `COPY ... FROM`, and stops at the first bad one.
 
-In every command, a last line without a line feed is a bad row. rowcheck says that the export is cut
-short, at the byte just after that line's end, and exits with 2. An empty file has no rows. The
-library's own calls take a row with or without its ending, so your checker needs the same test.
+### Pair rows by key
 
-`compare` reports each damaged or cut line of either file once, and exits with 2. It never lists one as
-`only in` its file. Without a key, the reports go by line number, and then the first file's comes first.
+Without a key, `compare` pairs rows by line number, so both exports need the same order. With one, they
+may be in any order. A key is one or more columns, spelled as they're declared and with commas between,
+such as `site, id`.
 
-## Pair rows by key, and repair a copy
+```sh
+dist/rowcheck compare --key id "$(cat demo/columns.txt)" demo/main.tsv demo/shuffled.tsv
+```
 
-Without a key, `compare` pairs rows by line number, so both exports need the same order.
-With one, the files may be in any order. A key is
-one or more columns, spelled as they're declared and with commas between, such as `site, id`.
+```text
+id='2': only in demo/main.tsv
+id='3': supplies[1].doses[2]: '500' <> '550'
+id='9': only in demo/shuffled.tsv
+```
+
+Three commands take a key:
 
 | `rowcheck COMMAND --key KEY COLUMNS MAIN COPY` | What it prints |
 |-|-|
-| `compare` | Lines such as `id='3': name: 'Gauze' <> NULL` and `id='2': only in MAIN` in MAIN's order, and then the rows that only COPY has, in its order |
+| `compare` | The differences and the rows that only MAIN has, in MAIN's order, and then the rows that only COPY has, in its order |
 | `reload` | Each row of MAIN that COPY lacks or has differently, as `rewrite` would, in MAIN's order |
 | `surplus` | The key of each row that only COPY has, as a row of just the key's columns, in COPY's order |
 
-A row is bad if it doesn't decode, has a null key column, is cut short, or repeats the key of an
-earlier row of its file, which still counts. A null deeper inside a key column is an ordinary value.
-Each bad row is reported and otherwise treated as absent, and the command exits with
-2. `reload` and `surplus` then print nothing at all, and the same goes if a row that they would print
-can't be written.
+Either file may be a pipe, so both are held in memory. Two shuffled files of a million rows like the
+demo's take under 600 MB with the key `id`, and about 10 s if few rows differ. If every row does,
+`reload` takes about 18 s on four cores. `compare` then takes 17 to 30 s with one difference in each
+row, and longer with several.
 
-An export that fails may write nothing. So if MAIN has no bytes and COPY has some, `surplus` prints
-nothing, reports `MAIN: the export is empty` before COPY's bad rows, and exits with 2. If the main
-table is truly empty, empty its copy by hand. If they report nothing, `reload` and `surplus` exit with 0,
-whether or not they print rows.
+### Repair a copy
+
+`surplus` says which rows to delete from the copy, and `reload` gives the rows to put in:
+
+```sh
+dist/rowcheck surplus --key id "$(cat demo/columns.txt)" demo/main.tsv demo/shuffled.tsv
+dist/rowcheck reload --key id "$(cat demo/columns.txt)" demo/main.tsv demo/shuffled.tsv
+```
+
+```text
+9
+2	Airway kit	\N	{"(ETT-7,\\"{A1,NULL,\\"\\"\\"\\"}\\",,\\"[2026-01-01,2029-01-01)\\")"}
+3	Infusion pump	\N	{"(NACL,{},\\"{250,500}\\",empty)"}
+```
+
+If they report no error, both exit with 0, whether or not they print rows. If either file has a
+[bad row](#bad-rows), or a row that they would print can't be written, they print nothing at all and
+exit with 2.
 
 Apply the two outputs together, and only if both commands succeeded. Here the copy is the table
 `kits`, whose primary key is `id`, and nothing has changed it since copy.tsv was exported. First set
@@ -95,65 +213,31 @@ rows for you to delete, which is why the script counts them first. Check that CO
 too, by its exit code or its number of rows. Take most care with a pipe, since rowcheck can't see its
 writer fail.
 
-Either file may be a pipe, so both are held in memory. Two shuffled files of a million rows like the
-demo's take under 600 MB with the key `id`, and about 10 s if few rows differ. If every row does,
-`reload` takes about 18 s on four cores. `compare` then takes 17 to 30 s with one difference in each
-row, and longer with several.
+An export that fails may also write nothing. So if MAIN has no bytes and COPY has some, `surplus` prints
+nothing, reports `MAIN: the export is empty` before COPY's bad rows, and exits with 2. If the main
+table is truly empty, empty its copy by hand.
 
-## Call it
+### Bad rows
 
-```c
-#include "rowlit.h"
-#include <stdio.h>
-#include <string.h>
+In every command, a row is bad if it doesn't decode, or if it's a last line without a line feed. For the
+latter, rowcheck says that the export is cut short, at the byte just after that line's end. An empty
+file has no rows.
 
-static rowlit_Bytes bytes(const char *s) { return (rowlit_Bytes){(const uint8_t *)s, strlen(s)}; }
+`compare` reports each damaged or cut line of either file once, and exits with 2. It never lists one as
+`only in` its file. Without a key, the reports go by line number, and MAIN's comes first within a line.
 
-int main(void) {
-  rowlit_SchemaOrFault schema = rowlit_Schema_parse(bytes("id int, lots text[]"));
-  if (schema.kind == rowlit_SchemaOrFault_failed) return 2;
+With a key, a row is also bad if it has a null key column, or if it repeats the key of an earlier row of
+its file. That earlier row still counts, and a null deeper inside a key column is an ordinary value.
+Each bad row is reported and otherwise treated as absent, and the command exits with 2.
 
-  rowlit_DifferenceListOrCompareError found =
-      rowlit_Schema_compare(&schema.ok, bytes("7\t{A1,NULL}"), bytes("7\t{\"A1\",\"NULL\"}"));
-  rowlit_drop_Schema(&schema.ok);
-  if (found.kind == rowlit_DifferenceListOrCompareError_failed) {
-    rowlit_drop_CompareError(&found.failed);
-    return 2;
-  }
+### How differences are printed
 
-  for (size_t i = 0; i < found.ok.size; i++) {
-    rowlit_Text path = found.ok.data[i].path;
-    printf("%.*s\n", (int)path.size, path.data);  // lots[2]
-  }
-  rowlit_drop_DifferenceList(&found.ok);
-}
-```
+Each difference takes one line. Two arrays are compared item by item if they have the same size and
+first subscript in every dimension. Otherwise they're one difference, with both whole values.
 
-| Function | What it returns |
-|-|-|
-| `rowlit_Schema_parse` | A table's columns. Make this once, and share it between threads if you like |
-| `rowlit_Schema_decode` | A value for each column, or else a problem with its offset and path |
-| `rowlit_Schema_compare` | Each difference's path and both values, or else which row is damaged, and where. If both are, it's the first, so decode the second to find its error |
-| `rowlit_Schema_encode` | The line that reloads as the values that you give |
-| `rowlit_Key_parse` | A table's key, from its columns' names. Threads can share it too, and it may outlive the schema |
-| `rowlit_Key_bytes` | A row's key, for your hash table. The bytes don't sort usefully, and may change in a later version. It fails as `decode` does, or else with `null_key` at the row's first null key column |
-| `rowlit_Key_decode` | The values of a row's key columns, in the key's order. It fails in the same way |
-| `rowlit_Key_names`, `rowlit_Key_schema` | Those columns' names, and a schema of just those columns, which encodes their values |
-| `rowlit_literal` | One value's text, for a report. Any control bytes in it are yours to escape |
-| `rowlit_describe` | A problem in words |
-
-The generated dist/c/rowlit.h has the types, and hosts/c/api_test.c reads and builds values. Free each
-result or failure with its `rowlit_drop_` function, if it has one. Text has no zero byte after it. A
-bad row or declaration is an ordinary failure, but the process aborts if it runs out of memory, or if
-you build a struct that the header rules out, such as one with an unknown `kind`. To carry on even
-then, make the call in `rowlit_TRY`.
-
-Running out of stack aborts too, outside `rowlit_TRY`, so give each thread that calls the library at
-least 256 KiB.
-
-Comparing two files of a million rows like the demo's takes about 5 s on one core. A row is decoded
-whole, and each value in it takes 56 bytes besides its text. So comparing two 20 MB rows of ten
-million integers takes about 1.4 GB, or 3 GB if they all differ.
+A value or a key that has any byte below 32, or byte 127, is printed as SQL's `E'...'`, as in
+`E'it''s\n\x1b'`. Inside that, a line feed is `\n`, a carriage return `\r`, a tab `\t`, a backslash `\\`
+and a quote `''`. Any other such byte is `\x` and two lowercase hexadecimal digits.
 
 ## Column types
 

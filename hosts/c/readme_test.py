@@ -15,20 +15,37 @@ def script_with(word):
     return script
 
 
-class BuildTest(unittest.TestCase):
-    def test_it_is_proved_and_gives_its_output(self):
-        [shown] = re.findall(r"```text\n(.*?)```", README, re.DOTALL)
-        setup = 'stet() { [ "$1" = release ] && set -- "$@" --no-tests; command stet "$@" >&2; }\n'
-        with folder_with() as folder:
-            script = script_with("stet").replace("dist/", f"{folder}/").rstrip() + " 2>&1"
-            status, output, errors = run(
-                ["sh", "-ec", f"cd -P package\n{setup}{script}"], timeout=500, package=Path(".")
-            )
-            self.assertEqual((status, output), (2, shown), errors)
+class ExampleTest(unittest.TestCase):
+    """Makes the README's build, but in a folder of its own in place of dist/."""
 
-            header = (folder / "c/rowlit.h").read_text()
-            self.assertEqual(header.count("not proved"), 0)
-            self.assertTrue("Claims proved" in header)
+    @classmethod
+    def setUpClass(cls):
+        cls.dist = cls.enterClassContext(folder_with())
+        no_tests = 'stet() { [ "$1" = release ] && set -- "$@" --no-tests; command stet "$@"; }\n'
+        status, output = cls.run_in_package(no_tests + script_with("stet release"))
+        assert status == 0, output
+
+    @classmethod
+    def run_in_package(cls, script):
+        """Returns a script's exit code, and its output and reports as a terminal would show them."""
+        script = "exec 2>&1\ncd -P package\n" + script.replace("dist/", f"{cls.dist}/")
+        status, output, _ = run(["sh", "-ec", script], timeout=500, package=Path("."))
+        return status, output
+
+    def test_the_build_is_proved(self):
+        header = (self.dist / "c/rowlit.h").read_text()
+        self.assertEqual(header.count("not proved"), 0)
+        self.assertTrue("Claims proved" in header)
+
+    def test_each_example_gives_the_output_that_follows_it(self):
+        examples = re.findall(r"```sh\n([^`]*)```\n\n```text\n([^`]*)```", README)
+        exit_codes = [0, 2, 1, 0]  # The C program, `compare` without and with a key, and the repair.
+        for (script, shown), status in zip(examples, exit_codes, strict=True):
+            with self.subTest(script):
+                self.assertEqual(self.run_in_package(script), (status, shown))
+
+    def test_the_c_program_is_shown_as_it_is(self):
+        self.assertIn(f"```c\n{Path('hosts/c/example.c').read_text()}```", README)
 
 
 class RepairScriptTest(unittest.TestCase):
