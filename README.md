@@ -298,47 +298,49 @@ Any other type's modifier is accepted and ignored. To give a range's bounds one,
 
 ## What's proved, checked and tested
 
-The main claims are in rowlit.stet.
+The library is written in Stet, whose compiler proves that the claims in the code hold for every input.
+Taking off and putting on the quoting, comparing rows and making keys are proved, as listed below.
+Nothing in rowcheck is proved. The main claims are in rowlit.stet.
 
 The proofs take the database's format from our own definitions, in src/grammar.stet and
 src/meaning.stet. They start from the column types and the key that the library read from your
 declarations. **That reading is only tested, and so is reading or writing a single number, time,
-boolean, `bytea` or `uuid`,** except that every integer is proved to reload.
+boolean, `bytea` or `uuid`,** except that every integer is proved to reload. So it rests partly on
+tests that equal rows compare as equal and share a key, that no difference is missed, and that a
+written row reloads as the values that you gave.
 
 **Proved for every input:**
-- **Reading.** `decode` takes the quoting off any nesting of arrays, records and
-  ranges just as those definitions say, and refuses just the rows that they call invalid. Rows that
-  stand for the same values compare as equal.
+- **Reading.** `decode` takes the quoting off any nesting of arrays, records and ranges just as those
+  definitions say, and refuses just the rows that they call invalid. Rows that stand for the same values
+  compare as equal.
 - **Ranges.** An `int4range`, an `int8range` or a range of finite dates keeps its members when it's
   read. Any range but an `int4range`, `int8range` or `daterange` keeps its bounds, unless they're equal
   and not both included, which makes it `empty`. Only a range of numbers or times is refused for the
   order or size of its bounds.
-- **Comparing.** For two rows that decode, `compare` lists every difference once and in
-  order, with its path and both values, and nothing else. The list is empty exactly when their values
-  are equal. Numerics go by value, so 1.50 equals 1.5. Two arrays are compared item by item if they
-  have the same size and first subscript in every dimension, and are otherwise one difference, at
-  the array, with both whole values. If a row
+- **Comparing.** For two rows that decode, `compare` lists every difference once and in order, with its
+  path and both values, and nothing else. The list is empty exactly when their values are equal.
+  Numerics go by value, so 1.50 equals 1.5, and arrays of different shapes are one difference. If a row
   doesn't decode, `compare` fails with `decode`'s error.
-- **Padding.** At any depth, two `char` values are equal exactly when they're the
-  same without their trailing spaces, and two other texts exactly when they're the same bytes.
-- **Offsets.** An error that names a zero byte, a bad row escape or a line break
-  points at the first of those in the row that you passed in. A wrong number of fields never hides one
-  that's in a column. Any other error's offset is proved not to be beyond the row's end. That it
-  points at the fault, such as a bad digit deep inside an array, is only tested.
-- **Writing.** What `encode` returns is exactly one row: its only line break is the
-  last byte, and its only tabs are between the columns. Values that fit their columns decode from it
-  as the very same values, so a null, an empty string and the word NULL stay apart at every depth.
-  `encode` refuses such values only if the row is too large or they're nested too deep.
-  src/loadable.stet defines what fits. It counts a number, time, boolean, `bytea` or `uuid` only if
-  its own text reads back as it, and a range only if reading would leave it as it is.
-- **Modifiers.** In a row that `encode` accepts, no numeric or timestamp at any depth has a
-  digit that its type's modifier would round away, and no numeric is too large for its modifier.
-- **Keys.** Two rows that have keys get the same bytes exactly when their values in each key
-  column are equal, in the sense that `compare` uses. A row that doesn't decode fails with `decode`'s
-  error. Any other has a key unless a key column is null, and then it fails at the start of the first
-  such field, with that column as its path.
-- **Crashes.** Every call ends, and none aborts, unless it runs out of stack or memory, or you
-  pass a struct that the header rules out, such as a numeric whose exponent is 200,000.
+- **Padding.** At any depth, two `char` values are equal exactly when they're the same without their
+  trailing spaces, and two other texts exactly when they're the same bytes.
+- **Offsets.** An error that names a zero byte, a bad row escape or a line break points at the first of
+  those in the row that you passed in. A wrong number of fields never hides one that's in a column. Any
+  other error's offset is proved not to be beyond the row's end. That it points at the fault, such as a
+  bad digit deep inside an array, is only tested.
+- **Writing.** What `encode` returns is exactly one row: its only line break is the last byte, and its
+  only tabs are between the columns. Values that fit their columns decode from it as the very same
+  values, so a null, an empty string and the word NULL stay apart at every depth. `encode` refuses such
+  values only if the row is too large or they're nested too deep. src/loadable.stet defines what fits.
+  It counts a number, time, boolean, `bytea` or `uuid` only if its own text reads back as it, and a
+  range only if reading would leave it as it is.
+- **Modifiers.** In a row that `encode` accepts, no numeric or timestamp at any depth has a digit that
+  its type's modifier would round away, and no numeric is too large for its modifier.
+- **Keys.** Two rows that have keys get the same bytes exactly when their values in each key column are
+  equal, in the sense that `compare` uses. A row that doesn't decode fails with `decode`'s error. Any
+  other has a key unless a key column is null, and then it fails at the start of the first such field,
+  with that column as its path.
+- **Crashes.** Every call ends, and none aborts, unless it runs out of stack or memory, or you pass a
+  struct that the header rules out, such as a numeric whose exponent is 200,000.
 
 **Checked on every call:** `encode` reads its row back, and fails unless it gets equal values, with
 the same padding. That covers whatever the proof of writing doesn't, such as a value of the wrong type.
@@ -352,16 +354,15 @@ order of bounds that aren't numbers or times. So the database may still change o
   infinite bounds.
 - Which problem an error names, and its path, except as said above.
 - `literal`, the stack that a call needs, and its time on long damaged rows.
-- All of rowcheck, including its reports of cut and damaged lines, how it prints values,
-  its pairing by key and its repairs. slow/million_rows.py measures
-  their time and memory.
+- All of rowcheck, including its reports of cut and damaged lines, how it prints values, its pairing by
+  key and its repairs. slow/million_rows.py measures their time and memory.
 
 tests/ draws random rows of every kind of type, with arrays of up to six dimensions and ranges of
 every form. A speller that shares no code with the library spells them in many ways, changes them in
 several places at once and damages them, and a separate loader checks what `encode` writes.
 
-test/hosts.sh makes the release for C and tests that. It also runs this page's build, and its repair
-script with a stand-in for `psql`.
+test/hosts.sh makes the release for C and tests that. It also runs this page's build and examples,
+and its repair script with a stand-in for `psql`.
 
 No test runs against a PostgreSQL server, so a misreading of its format that the code, the
 definitions and the tests all share would go unnoticed. The SQL above was run by hand on
