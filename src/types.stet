@@ -28,8 +28,8 @@ pub type Type = scalar(Scalar) | array(Type) | record(List<Field>) | range(Type,
 // A name is kept as it was declared, with any quotes, so that a path can only be read one way.
 pub data Field { name: Text, field_type: Type }
 
-// What the lookups below give for a field or a bound that a type doesn't have. It only spares their
-// callers a proof, since a decoded value has no such part.
+// Each lookup below gives text for a field or a bound that a type doesn't have. That only spares
+// its callers a proof, and no answer depends on it, since a decoded value has no such part.
 const undeclared: Type = :scalar(:text)
 
 // The type of an array's elements, or else the type itself.
@@ -44,13 +44,13 @@ pub spec fn field_of(outer: Type, index: Int) -> Type {
   if element_of(outer) is :record(fields) and fields.get(index) is some(field) {
     field.field_type
   } else {
-    undeclared
+    :scalar(:text)
   }
 }
 
 // The type of a range's bounds, in a range or in an array of them.
 pub spec fn bound_of(outer: Type) -> Type {
-  if element_of(outer) is :range(bound, _) { bound } else { undeclared }
+  if element_of(outer) is :range(bound, _) { bound } else { :scalar(:text) }
 }
 
 pub fn Type.element(self) -> read Type {
